@@ -35,6 +35,13 @@ pub fn ratio(numerator: Integer, denominator: Integer) -> F64 {
   numerator.divide_to_float(denominator) else { F64.infinity() * F64(numerator.sign()) }
 }
 
+// Divides, and rounds down.
+pub fn quotient(numerator: Integer, denominator: Integer) -> Integer {
+  require denominator.sign() > 0
+
+  (numerator.div_rem_floor(denominator) else panic("the denominator isn't 0")).quotient
+}
+
 pub fn Vector.over(self, denominator: Integer) -> Vec3<F64> {
   vec3(ratio(@x, denominator), ratio(@y, denominator), ratio(@z, denominator))
 }

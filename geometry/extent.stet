@@ -1,0 +1,55 @@
+// Boxes on the grid, with their sides at right angles to the axes.
+
+import big { Integer }
+import vectors { Axis }
+import ./grid { Vector }
+import ./polygon { Polygon }
+
+pub data Extent { low: Vector, high: Vector }
+
+// The smallest box that holds some points, of which there has to be at least one.
+pub fn Extent.around(points: [Vector]) -> Extent {
+  var extent = Extent { low: points[0], high: points[0] }
+  for point in points { extent = extent.joined(Extent { low: point, high: point }) }
+  extent
+}
+
+// The smallest box that holds both.
+pub fn Extent.joined(self, other: Extent) -> Extent {
+  Extent { low: lowest(@low, other.low), high: highest(@high, other.high) }
+}
+
+pub fn Extent.has_volume(self) -> Bool {
+  size = @high.sub(@low)
+  size.x.sign() > 0 and size.y.sign() > 0 and size.z.sign() > 0
+}
+
+// One of the six sides, facing outward. The box has to have some volume.
+pub fn Extent.side(self, axis: Axis, is_high: Bool) -> Polygon {
+  size = @high.sub(@low)
+  start = if is_high { @low.add(part_along(size, axis)) } else { @low }
+  first = part_along(size, (axis + 1) % 3)
+  second = part_along(size, (axis + 2) % 3)
+  corners = [start, start.add(first), start.add(first).add(second), start.add(second)]
+  if is_high { Polygon(corners) } else { Polygon(corners.reversed()) }
+}
+
+fn part_along(vector: Vector, axis: Axis) -> Vector {
+  Vector.unit(axis).scale(vector.component(axis))
+}
+
+fn lowest(a: Vector, b: Vector) -> Vector {
+  Vector { x: lesser(a.x, b.x), y: lesser(a.y, b.y), z: lesser(a.z, b.z) }
+}
+
+fn highest(a: Vector, b: Vector) -> Vector {
+  Vector { x: greater(a.x, b.x), y: greater(a.y, b.y), z: greater(a.z, b.z) }
+}
+
+fn lesser(a: Integer, b: Integer) -> Integer {
+  if a.compare(b) <= 0 { a } else { b }
+}
+
+fn greater(a: Integer, b: Integer) -> Integer {
+  if a.compare(b) >= 0 { a } else { b }
+}
