@@ -11,13 +11,18 @@ import ./geometry/extent { Extent }
 import ./geometry/grid { Vector }
 import ./geometry/invalid
 import ./geometry/measure
+import ./geometry/plane { Point }
 import ./geometry/polygon { Polygon }
+import ./geometry/tree { Tree }
 
 // A position or a direction, which `vectors.vec3(x, y, z)` makes.
 pub type Vec3 = vectors.Vec3<F64>
 
 // Why a solid couldn't be made.
 pub type Invalid = invalid.Invalid
+
+// Where a point is: `:inside`, on the `:boundary` or `:outside`.
+pub type Location = tree.Location
 
 // A flat, convex face. Its corners run counterclockwise as seen from outside the solid.
 pub data Face<Tag: Owned + Copy> { corners: List<Vec3>, tag: Tag }
@@ -27,7 +32,10 @@ pub data Bounds { low: Vec3, high: Vec3 }
 
 // A closed solid, whose faces each carry a tag of your own type. It may have several parts, and
 // hollows inside them.
-pub type Solid<Tag: Owned + Copy> { patches: List<Patch<Tag>> }
+pub type Solid<Tag: Owned + Copy> {
+  patches: List<Patch<Tag>>,
+  extent: Extent,  // This holds the solid, and may be larger than it has to be.
+}
 
 // A face as it's stored. One that an operation leaves whole is shared with the result.
 type Patch<Tag: Owned + Copy> { polygon: Frozen<Polygon>, tag: Frozen<Tag> }
@@ -43,7 +51,9 @@ pub table BoxFace | axis: Axis | is_high: Bool {
 }
 
 // The solid that has no faces and holds nothing.
-pub fn Solid.empty() -> Solid<Tag> { Solid { patches: [] } }
+pub fn Solid.empty() -> Solid<Tag> {
+  Solid { patches: [], extent: Extent.around([Vector(0, 0, 0)]) }
+}
 
 // Makes the box between any two opposite corners, with the same tag on each face.
 pub fn box<Tag: Owned + Copy>(corner: Vec3, opposite: Vec3, tag: Tag) -> Solid<Tag> fails Invalid {
@@ -65,7 +75,7 @@ pub fn box_tagged_by<Tag: Owned + Copy>(
     }
   })
 
-  Solid { patches }
+  Solid { patches, extent }
 }
 
 fn snapped(position: Vec3) -> Vector fails Invalid { grid.snap(position) else fail :not_finite }
@@ -113,3 +123,21 @@ pub fn Solid.bounds(self) -> Bounds? {
 
   Bounds { low, high }
 }
+
+// Whether a point is inside the solid or on its surface.
+pub fn Solid.contains(self, point: Vec3) -> Bool { @locate(point) != :outside }
+
+// The point is rounded to nine decimal places, as corners are. One that isn't finite is outside.
+// Each call goes through all of the faces, so give many points to `locate_all`.
+pub fn Solid.locate(self, point: Vec3) -> Location { @locate_all([point])[0] }
+
+// Locates each point, and sorts the solid's faces only once for all of them.
+pub fn Solid.locate_all(self, points: [Vec3]) -> List<Location> {
+  var partition = @partition()
+  points.map(point => {
+    position = grid.snap(point) else return :outside
+    partition.locate(Point.on_grid(position))
+  })
+}
+
+fn Solid.partition(self) -> Tree { Tree(@patches.map(patch => patch.polygon), @extent) }

@@ -3,6 +3,7 @@
 import big { Integer }
 import vectors { Axis }
 import ./grid { Vector }
+import ./plane { Plane }
 import ./polygon { Polygon }
 
 pub data Extent { low: Vector, high: Vector }
@@ -22,6 +23,17 @@ pub fn Extent.joined(self, other: Extent) -> Extent {
 pub fn Extent.has_volume(self) -> Bool {
   size = @high.sub(@low)
   size.x.sign() > 0 and size.y.sign() > 0 and size.z.sign() > 0
+}
+
+// The planes of the six sides, facing outward.
+pub fn Extent.planes(self) -> List<Frozen<Plane>> {
+  var planes = List<Frozen<Plane>>()
+  for axis in 0..3 {
+    planes.push(Frozen.of(Plane.across(axis, @low).flipped()))
+    planes.push(Frozen.of(Plane.across(axis, @high)))
+  }
+
+  planes
 }
 
 // One of the six sides, facing outward. The box has to have some volume.
