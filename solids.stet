@@ -7,12 +7,14 @@
 pub module
 
 import vectors { Axis, vec3 }
+import ./geometry/clip
 import ./geometry/extent { Extent }
 import ./geometry/grid { Vector }
 import ./geometry/invalid
 import ./geometry/measure
 import ./geometry/plane { Point }
 import ./geometry/polygon { Polygon }
+import ./geometry/rules { Operand, Operation }
 import ./geometry/tree { Tree }
 
 // A position or a direction, which `vectors.vec3(x, y, z)` makes.
@@ -79,6 +81,52 @@ pub fn box_tagged_by<Tag: Owned + Copy>(
 }
 
 fn snapped(position: Vec3) -> Vector fails Invalid { grid.snap(position) else fail :not_finite }
+
+// Returns all that's in either solid. Where their faces coincide, this one's tag is kept.
+pub fn Solid.union(self, other: Solid<Tag>) -> Solid<Tag> { @combine(:union, other) }
+
+// Returns what's in both solids. Where their faces coincide, this one's tag is kept.
+pub fn Solid.intersection(self, other: Solid<Tag>) -> Solid<Tag> { @combine(:intersection, other) }
+
+// Returns what's in this solid and not in the other. The faces that the cut exposes have the
+// other's tags.
+pub fn Solid.difference(self, other: Solid<Tag>) -> Solid<Tag> { @combine(:difference, other) }
+
+fn Solid.combine(self, operation: Operation, other: Solid<Tag>) -> Solid<Tag> {
+  patches = @survivors(operation, :first, other) + other.survivors(operation, :second, self)
+  Solid {
+    patches,
+    extent: if operation == :union { @extent.joined(other.extent) } else { @extent },
+  }
+}
+
+// Returns the fragments of this solid's faces that an operation keeps.
+fn Solid.survivors(
+  self,
+  operation: Operation,
+  operand: Operand,
+  other: Solid<Tag>,
+) -> List<Patch<Tag>> {
+  var partition = other.partition(), survivors = List<Patch<Tag>>()
+  for patch in @patches {
+    kept = clip.fragments(
+      edit partition,
+      patch.polygon,
+      contact => rules.keeps(operation, operand, contact),
+    )
+    for fragment in kept {
+      polygon = if rules.flips(operation, operand) {
+        Frozen.of(fragment.flipped())
+      } else {
+        fragment
+      }
+
+      survivors.push(Patch { polygon, tag: patch.tag })
+    }
+  }
+
+  survivors
+}
 
 // Returns the faces, with each corner rounded to the nearest float.
 pub fn Solid.faces(self) -> List<Face<Tag>> {

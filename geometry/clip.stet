@@ -1,0 +1,79 @@
+// Cutting a polygon against a solid's tree.
+
+import ./polygon { Polygon }
+import ./rules { Contact }
+import ./tree { CellId, Tree }
+
+// Which sides of a piece a descent is finding out about. A piece that lies in a dividing plane has
+// different cells on its two sides, so it goes down one subtree and then down the other.
+type Probe =
+  | both_sides
+  | front(CellId)  // This holds the cell that's behind the piece, which comes next.
+  | back(Bool)     // This holds whether the solid fills the front.
+
+// Returns the fragments of a polygon whose contact with the tree's solid is wanted.
+pub fn fragments(
+  edit tree: Tree,
+  polygon: Frozen<Polygon>,
+  is_wanted: fn(Contact) -> Bool,
+) -> List<Frozen<Polygon>> {
+  var kept = List<Frozen<Polygon>>()
+  _ = descend(edit tree, tree.root(), polygon, :both_sides, is_wanted, edit kept)
+  kept
+}
+
+// Adds the wanted parts of a piece to `kept`, and returns whether that was all of it.
+fn descend(
+  edit tree: Tree,
+  id: CellId,
+  piece: Frozen<Polygon>,
+  probe: Probe,
+  is_wanted: fn(Contact) -> Bool,
+  edit kept: List<Frozen<Polygon>>,
+) -> Bool {
+  cell = tree.open(id)
+  :divided(branch) = cell else {
+    is_filled = cell is :inside
+    contact = match probe {
+      :both_sides => rules.contact(is_filled, is_filled)
+      :front(behind) =>
+        return descend(edit tree, behind, piece, :back(is_filled), is_wanted, edit kept)
+      :back(fills_front) => rules.contact(fills_front, is_filled)
+    }
+
+    if not is_wanted(contact) { return false }
+    kept.push(piece)
+    return true
+  }
+
+  match piece.lie(branch.plane.value) {
+    :front => descend(edit tree, branch.front, piece, probe, is_wanted, edit kept)
+    :back => descend(edit tree, branch.back, piece, probe, is_wanted, edit kept)
+    :coplanar => {
+      is_aligned = piece.plane.faces_same_way(branch.plane.value)
+      (ahead, behind) = if is_aligned {
+        (branch.front, branch.back)
+      } else {
+        (branch.back, branch.front)
+      }
+
+      match probe {
+        :both_sides => descend(edit tree, ahead, piece, :front(behind), is_wanted, edit kept)
+        :front(_) => descend(edit tree, ahead, piece, probe, is_wanted, edit kept)
+        :back(_) => descend(edit tree, behind, piece, probe, is_wanted, edit kept)
+      }
+    }
+    :across => {
+      start = kept.size
+      (front, back) = piece.split(branch.plane)
+      has_front = descend(edit tree, branch.front, Frozen.of(front), probe, is_wanted, edit kept)
+      has_back = descend(edit tree, branch.back, Frozen.of(back), probe, is_wanted, edit kept)
+      if not (has_front and has_back) { return false }
+
+      // The cut removed nothing, so it's undone.
+      kept.truncate(start)
+      kept.push(piece)
+      true
+    }
+  }
+}
