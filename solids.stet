@@ -15,6 +15,7 @@ import ./geometry/measure
 import ./geometry/plane { Point }
 import ./geometry/polygon { Polygon }
 import ./geometry/rules { Operand, Operation }
+import ./geometry/seams
 import ./geometry/tree { Tree }
 
 // A position or a direction, which `vectors.vec3(x, y, z)` makes.
@@ -128,11 +129,15 @@ fn Solid.survivors(
   survivors
 }
 
-// Returns the faces, with each corner rounded to the nearest float.
+// Returns the faces, with each corner rounded to the nearest float. They're watertight: a face has
+// a corner wherever a neighbor along its edge does, so three of its corners may be in line.
 pub fn Solid.faces(self) -> List<Face<Tag>> {
-  @patches.map(patch => {
-    Face { corners: patch.polygon.corners.map(corner => corner.point.near), tag: patch.tag.value }
-  })
+  var faces = List<Face<Tag>>()
+  for i, corners in take seams.stitched_outlines(@polygons()) {
+    faces.push(Face { corners, tag: @patches[i].tag.value })
+  }
+
+  faces
 }
 
 pub fn Solid.face_count(self) -> Size { @patches.size }
@@ -188,4 +193,6 @@ pub fn Solid.locate_all(self, points: [Vec3]) -> List<Location> {
   })
 }
 
-fn Solid.partition(self) -> Tree { Tree(@patches.map(patch => patch.polygon), @extent) }
+fn Solid.partition(self) -> Tree { Tree(@polygons(), @extent) }
+
+fn Solid.polygons(self) -> List<Frozen<Polygon>> { @patches.map(patch => patch.polygon) }

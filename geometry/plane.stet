@@ -36,10 +36,14 @@ pub fn Point.meeting(a: Plane, b: Plane, c: Plane) -> Point {
   Point(solve(a.exact, b.exact, c.exact))
 }
 
+// Returns the direction of the line where two planes meet, and its moment about the origin.
+pub fn Equation.line_with(self, other: Equation) -> (Vector, Vector) {
+  (@normal.cross(other.normal), @normal.scale(other.offset).sub(other.normal.scale(@offset)))
+}
+
 // This is Cramer's rule.
 fn solve(a: Equation, b: Equation, c: Equation) -> Fraction {
-  along = a.normal.cross(b.normal)
-  moment = a.normal.scale(b.offset).sub(b.normal.scale(a.offset))
+  (along, moment) = a.line_with(b)
   scaled = moment.cross(c.normal).sub(along.scale(c.offset))
   weight = along.dot(c.normal)
   if weight.sign() < 0 {

@@ -1,5 +1,6 @@
 import solids { Solid }
 import vectors { vec3 }
+import ./checks
 
 fn cube(x: F64, y: F64, z: F64, size: F64, tag: Str) -> Solid<Text> {
   solids.box<Text>(vec3(x, y, z), vec3(x + size, y + size, z + size), tag)
@@ -52,4 +53,9 @@ test "the empty solid combines like the empty set" {
     same => same.faces() == a.faces()
   )
   expect [a.intersection(empty), empty.intersection(a), empty.difference(a)].all(Solid.is_empty)
+}
+
+test "a face that wasn't cut gains the corners of the fragments beside it" {
+  faces = cube(0.0, 0.0, 0.0, 3.0, "block").difference(cube(1.0, 1.0, 2.0, 1.0, "pocket")).faces()
+  expect checks.is_watertight(faces) and faces.any(face => face.corners.size == 6)
 }

@@ -5,6 +5,7 @@ import arrays
 import random
 import solids { Location, Solid }
 import vectors { vec3 }
+import ./checks
 
 const world = 4
 
@@ -119,7 +120,7 @@ test "boxes combine as sets of cubes do, with each face there once and rightly t
       else => (a.intersection(b), a_model.combined(b_model, (in_a, in_b) => in_a and in_b))
     }
 
-    expect surface_of(solid) == model.surface
+    expect surface_of(solid) == model.surface and checks.is_watertight(solid.faces())
     expect solid.volume() == F64(model.cubes.size) and solid.area() == F64(model.surface.size)
     expect solid.locate_all(all_cubes().map(position))
       == all_cubes().map(cube => model.locate(cube))
