@@ -12,11 +12,13 @@ import ./geometry/extent { Extent }
 import ./geometry/grid { Vector }
 import ./geometry/invalid
 import ./geometry/measure
+import ./geometry/outline
 import ./geometry/plane { Point }
 import ./geometry/polygon { Polygon }
 import ./geometry/rules { Operand, Operation }
 import ./geometry/seams
 import ./geometry/tree { Tree }
+import ./geometry/validity
 
 // A position or a direction, which `vectors.vec3(x, y, z)` makes.
 pub type Vec3 = vectors.Vec3<F64>
@@ -79,6 +81,28 @@ pub fn box_tagged_by<Tag: Owned + Copy>(
   })
 
   Solid { patches, extent }
+}
+
+// Makes a solid from a closed set of faces. An edge may be met by several shorter ones. A face that
+// rounding has left slightly bent becomes triangles, which all have its tag.
+pub fn from_faces<Tag: Owned + Copy>(faces: [Face<Tag>]) -> Solid<Tag> fails Invalid {
+  if faces.is_empty() { return Solid.empty() }
+
+  outlines = faces.map(face => face.corners.map(corner => snapped(corner)))
+  var patches = List<Patch<Tag>>()
+  for i, corners in outlines {
+    tag = Frozen.of(faces[i].tag)
+    for polygon in take outline.polygons(corners, face: i) {
+      patches.push(Patch { polygon: Frozen.of(polygon), tag })
+    }
+  }
+
+  if validity.open_corner(outlines) is some(corner) { fail :not_closed(Point.on_grid(corner).near) }
+  solid = Solid { patches, extent: Extent.around(outlines.join([])) }
+  volume = solid.volume()
+  if volume == 0.0 { fail :no_volume }
+  if volume < 0.0 { fail :inside_out }
+  solid
 }
 
 fn snapped(position: Vec3) -> Vector fails Invalid { grid.snap(position) else fail :not_finite }

@@ -60,6 +60,11 @@ pub fn Vector.dominant_axis(self) -> Axis {
 // is at most 1.74 times as much.
 pub fn Vector.reach(self) -> Integer { @component(@dominant_axis()).abs() }
 
+// The sign of the first component that isn't 0.
+pub fn Vector.leading_sign(self) -> Int {
+  if not @x.is_zero() { @x.sign() } else if not @y.is_zero() { @y.sign() } else { @z.sign() }
+}
+
 pub fn Vector.is_zero(self) -> Bool { @x.is_zero() and @y.is_zero() and @z.is_zero() }
 
 pub fn Vector.map(self, change: fn(Integer) -> Integer) -> Vector {

@@ -1,0 +1,146 @@
+// Turns the outline of a caller's face into polygons that are exactly flat and convex.
+//
+// A slanted face is seldom exactly flat once its corners are rounded. Moving a corner would open a
+// gap beside it, so such a face becomes triangles instead. They don't depend on where the outline
+// starts or which way it runs, so two solids that share a face still meet exactly.
+
+import big { Integer }
+import ./extent { Extent }
+import ./grid { Vector }
+import ./invalid { Invalid }
+import ./polygon { Polygon }
+
+// A face may be bent or dented by its width over this, as by a file with six decimal places.
+const widths_per_flaw = 10_000
+
+// An outline with no three neighboring corners in line, and with some area.
+type Ring {
+  corners: List<Vector>,
+  normal: Vector,
+  tolerance: Integer,  // A flaw of this many grid steps is put down to rounding.
+}
+
+// Returns no polygons for an outline that's just a line, since it covers nothing.
+pub fn polygons(outline: [Vector], face: Int) -> List<Polygon> fails Invalid {
+  if outline.size < 3 { fail :too_few_corners(face) }
+  corners = turning_corners(outline)
+  if corners.size < 3 { return [] }
+
+  ring = Ring { normal: grid.doubled_area(corners), tolerance: tolerance_for(corners), corners }
+  if ring.normal.is_zero() { fail :not_convex(face) }
+  if not ring.is_flat_within(ring.tolerance) { fail :not_flat(face) }
+  if not ring.turns_by_more_than(ring.tolerance.neg()) { fail :not_convex(face) }
+
+  // The corners are scaled up, to put their exact mean on the grid.
+  count = Integer.from_int(ring.corners.size)
+  total = ring.total()
+  if not ring.circles_once(ring.corners.map(corner => corner.scale(count).sub(total))) {
+    fail :not_convex(face)
+  }
+
+  exactly = Integer.from_int(0)
+  if ring.is_flat_within(exactly) and ring.turns_by_more_than(exactly) {
+    return [Polygon(ring.corners)]
+  }
+
+  if ring.corners.size == 4 and ring.turns_by_more_than(ring.tolerance) { return ring.halves() }
+  ring.fan(total.map(part => grid.quotient(part, count))) else fail :not_convex(face)
+}
+
+// Leaves out each corner that's repeated, or in line with its neighbors.
+fn turning_corners(outline: [Vector]) -> List<Vector> {
+  var kept = List<Vector>()
+  for corner in outline {
+    while kept.size >= 2 and are_in_line(kept[kept.size - 2], kept[kept.size - 1], corner) {
+      _ = kept.pop()
+    }
+
+    kept.push(corner)
+  }
+
+  // The same goes for where the two ends join.
+  var start = 0, end = kept.size
+  while end - start >= 3 {
+    decreases end - start
+
+    if are_in_line(kept[end - 2], kept[end - 1], kept[start]) {
+      end -= 1
+    } else if are_in_line(kept[end - 1], kept[start], kept[start + 1]) {
+      start += 1
+    } else {
+      break
+    }
+  }
+
+  copy kept[start..end]
+}
+
+fn are_in_line(a: Vector, b: Vector, c: Vector) -> Bool { b.sub(a).cross(c.sub(b)).is_zero() }
+
+// Besides a share of the face's width, this allows for the grid, and for a float's last few bits.
+fn tolerance_for(corners: [Vector]) -> Integer {
+  extent = Extent.around(corners)
+  share = grid.quotient(extent.high.sub(extent.low).reach(), Integer.from_int(widths_per_flaw))
+  share.add_int(8).add(extent.low.reach().shr(48))
+}
+
+fn Ring.corner(self, i: Int) -> read Vector { @corners[i % @corners.size] }
+
+fn Ring.total(self) -> Vector {
+  var total = Vector(0, 0, 0)
+  for corner in @corners { total = total.add(corner) }
+  total
+}
+
+// The cross product as seen along the axis that's nearest to the normal. It's positive if `b` is
+// counterclockwise from `a`.
+fn Ring.turn(self, a: Vector, b: Vector) -> Integer {
+  axis = @normal.dominant_axis()
+  a.cross(b).component(axis).mul_int(@normal.component(axis).sign())
+}
+
+fn Ring.is_flat_within(self, steps: Integer) -> Bool {
+  limit = steps.mul(@normal.reach())
+  @corners.all(corner => @normal.dot(corner.sub(@corners[0])).abs().compare(limit) <= 0)
+}
+
+// Whether each corner stands out from the line between its neighbors by more than some steps.
+fn Ring.turns_by_more_than(self, steps: Integer) -> Bool {
+  for i, before in @corners {
+    chord = @corner(i + 2).sub(before)
+    if @turn(@corner(i + 1).sub(before), chord).compare(steps.mul(chord.reach())) <= 0 {
+      return false
+    }
+  }
+
+  true
+}
+
+// Whether some spokes go around counterclockwise, and just once. A five-pointed star's go twice.
+fn Ring.circles_once(self, spokes: [Vector]) -> Bool {
+  var laps = 0
+  for i, spoke in spokes {
+    next = spokes[(i + 1) % spokes.size]
+    if @turn(spoke, next).sign() <= 0 { return false }
+    if @turn(spokes[0], spoke).sign() < 0 and @turn(spokes[0], next).sign() >= 0 { laps += 1 }
+  }
+
+  laps == 1
+}
+
+// Cuts a ring of four along the diagonal from its least corner.
+fn Ring.halves(self) -> List<Polygon> {
+  var least = 0
+  for i, corner in @corners {
+    if corner.sub(@corners[least]).leading_sign() < 0 { least = i }
+  }
+
+  [1, 2].map(i => Polygon([@corner(least), @corner(least + i), @corner(least + i + 1)]))
+}
+
+// Joins each edge to the center. Diagonals would make slivers where corners are nearly in line, and
+// a sliver can tilt any way. Returns none if the ring is so thin that the center has missed it.
+fn Ring.fan(self, center: Vector) -> List<Polygon>? {
+  if not @circles_once(@corners.map(corner => corner.sub(center))) { return none }
+  List.filled_by(@corners.size, i => Polygon([center, @corner(i), @corner(i + 1)]))
+}

@@ -1,0 +1,102 @@
+import solids { Face, Invalid, Vec3 }
+import vectors { vec3 }
+import ./checks
+import ./shapes { at, box_faces, moved, numbered, tetrahedron, turned }
+
+fn cube() -> List<Face<Int>> { box_faces(at(0, 0, 0), at(2, 2, 2)) }
+
+// The cube's top, which is its last face, is replaced by other faces.
+fn cube_with_top(outlines: [List<Vec3>]) -> List<Face<Int>> { cube()[..5] + numbered(outlines) }
+
+test "a tetrahedron keeps its faces and their tags" {
+  faces = tetrahedron(at(0, 0, 0), at(3, 0, 0), at(0, 3, 0), at(0, 0, 3))
+  solid = solids.from_faces(faces)
+  expect solid.faces() == faces and solid.volume() == 4.5
+  expect solid.locate_all([vec3(1.0, 1.0, 0.9), at(1, 1, 1), at(1, 1, 2)])
+    == [:inside, :boundary, :outside]
+}
+
+test "no faces make the empty solid" { expect solids.from_faces<Int>([]).is_empty() }
+
+test "an edge may be met by two shorter ones" {
+  faces = cube_with_top([
+    [at(0, 0, 2), at(1, 0, 2), at(1, 2, 2), at(0, 2, 2)],
+    [at(1, 0, 2), at(2, 0, 2), at(2, 2, 2), at(1, 2, 2)],
+  ])
+
+  expect solids.from_faces(faces).volume() == 8.0
+}
+
+test "corners may be repeated or in line, and a face may be just a line" {
+  faces = cube_with_top([
+    [
+      at(1, 0, 2),
+      at(1, 0, 2),
+      at(2, 0, 2),
+      at(2, 1, 2),
+      at(2, 2, 2),
+      at(0, 2, 2),
+      at(0, 0, 2),
+      at(1, 0, 2),
+    ],
+    [at(0, 0, 2), at(1, 0, 2), at(2, 0, 2)],
+  ])
+
+  expect solids.from_faces(faces).face_count() == 6 and solids.from_faces(faces).volume() == 8.0
+}
+
+test "turned solids that share a face are glued, though rounding has bent it" (degrees: u8) {
+  angle = F64(degrees).to_radians()
+  a = solids.from_faces(moved(cube(), corner => turned(corner, angle)))
+  b = solids.from_faces(moved(box_faces(at(2, 0, 0), at(3, 2, 2)), corner => turned(corner, angle)))
+  expect a.union(b).volume().is_near(12.0, 1e-7) and a.union(b).area().is_near(32.0, 1e-7)
+  expect a.intersection(b).is_empty()
+}
+
+test "a result can be turned and made into a solid again" (degrees: u8) {
+  pocket = solids.box(at(1, 1, 2), at(2, 2, 3), 9)
+  faces = solids.box(at(0, 0, 0), at(3, 3, 3), 1).difference(pocket).faces()
+  solid = solids.from_faces(moved(faces, corner => turned(corner, F64(degrees).to_radians())))
+  expect solid.volume().is_near(26.0, 1e-7) and solid.area_where(tag => tag == 9).is_near(5.0, 1e-7)
+  expect checks.is_watertight(solid.faces())
+}
+
+test "any finite size will do" {
+  size = each(1e-6, 1e12, 1e200, 1e307)
+  solid = solids.from_faces(moved(cube(), corner => turned(corner, 0.3) * size))
+  half = solid.difference(solids.box(at(0, -4, -4) * size, at(4, 4, 4) * size, 9))
+  expect checks.is_watertight(half.faces())
+  points = [vec3(0.1, 1.8, 1.0), vec3(1.8, 0.1, 1.0)].map(point => turned(point, 0.3) * size)
+  expect half.locate_all(points) == [:inside, :outside]
+}
+
+test "a missing, reversed or doubled face is refused" {
+  expect solids.from_faces(cube()[..5]) fails :not_closed(_)
+  expect solids.from_faces(cube()[..5] + shapes.reversed(cube()[5..])) fails :not_closed(_)
+  expect solids.from_faces(cube() + cube()[5..]) fails :not_closed(_)
+}
+
+test "faces that look inward or enclose nothing are refused" {
+  expect solids.from_faces(shapes.reversed(cube())) fails :inside_out
+  expect solids.from_faces(cube()[..1] + shapes.reversed(cube()[..1])) fails :no_volume
+  expect solids.from_faces(numbered([[at(0, 0, 0), at(1, 0, 0), at(2, 0, 0)]])) fails :no_volume
+}
+
+test "a bad face is named" {
+  bent = [at(0, 0, 2), at(2, 0, 2), vec3(2.0, 2.0, 2.01), at(0, 2, 2)]
+  dented = [at(0, 0, 2), at(2, 0, 2), vec3(1.99, 1.0, 2.0), at(2, 2, 2), at(0, 2, 2)]
+  bow_tie = [at(0, 0, 2), at(2, 2, 2), at(2, 0, 2), at(0, 2, 2)]
+  star = [at(0, 3, 2), at(-2, -3, 2), at(3, 1, 2), at(-3, 1, 2), at(2, -3, 2)]
+  expect solids.from_faces(cube_with_top([bent])) fails :not_flat(5)
+  expect solids.from_faces(cube_with_top([dented])) fails :not_convex(5)
+  expect solids.from_faces(cube_with_top([bow_tie])) fails :not_convex(5)
+  expect solids.from_faces(cube_with_top([star])) fails :not_convex(5)
+  expect solids.from_faces(cube_with_top([[at(0, 0, 2), at(2, 0, 2)]])) fails :too_few_corners(5)
+  expect solids.from_faces(moved(cube(), corner => corner / 0.0)) fails :not_finite
+}
+
+test "a refusal says where to look" {
+  expect "{Invalid.not_convex(5)}" == "face 5 isn't convex"
+  expect "{Invalid.not_closed(vec3(0.5, 0.0, 2.0))}"
+    == "a face is missing or reversed at (0.5, 0, 2)"
+}

@@ -1,0 +1,36 @@
+// Faces for other tests to build from.
+
+import solids { Face, Vec3 }
+import vectors { vec3 }
+
+pub fn at(x: Int, y: Int, z: Int) -> Vec3 { vec3(F64(x), F64(y), F64(z)) }
+
+// Each face is tagged with its position in the list.
+pub fn numbered(outlines: [List<Vec3>]) -> List<Face<Int>> {
+  List.filled_by(outlines.size, i => Face { corners: outlines[i], tag: i })
+}
+
+pub fn box_faces(low: Vec3, high: Vec3) -> List<Face<Int>> {
+  solids.box_tagged_by(low, high, face => Int(face)).faces()
+}
+
+// The corners can be in any order.
+pub fn tetrahedron(a: Vec3, b: Vec3, c: Vec3, d: Vec3) -> List<Face<Int>> {
+  faces = numbered([[a, c, b], [a, b, d], [b, c, d], [c, a, d]])
+  if (b - a).cross(c - a).dot(d - a) < 0.0 { reversed(faces) } else { faces }
+}
+
+pub fn reversed(faces: [Face<Int>]) -> List<Face<Int>> {
+  faces.map(face => Face { corners: face.corners.reversed(), tag: face.tag })
+}
+
+pub fn moved(faces: [Face<Int>], move: fn(Vec3) -> Vec3) -> List<Face<Int>> {
+  faces.map(face => Face { corners: face.corners.map(move), tag: face.tag })
+}
+
+// Turns a position about the z axis and then the x axis.
+pub fn turned(position: Vec3, angle: F64) -> Vec3 {
+  (sin, cos) = (angle.sin(), angle.cos())
+  y = position.x * sin + position.y * cos
+  vec3(position.x * cos - position.y * sin, y * cos - position.z * sin, y * sin + position.z * cos)
+}
