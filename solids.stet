@@ -6,6 +6,7 @@
 
 pub module
 
+import math { tau }
 import vectors { Axis, vec3 }
 import ./geometry/clip
 import ./geometry/extent { Extent }
@@ -55,6 +56,9 @@ pub table BoxFace | axis: Axis | is_high: Bool {
   high_z          | 2          | true
 }
 
+// A face of a prism. Side i runs along the outline's edge from corner i to the next.
+pub type PrismFace = base | top | side(Int)
+
 // The solid that has no faces and holds nothing.
 pub fn Solid.empty() -> Solid<Tag> {
   Solid { patches: [], extent: Extent.around([Vector(0, 0, 0)]) }
@@ -81,6 +85,51 @@ pub fn box_tagged_by<Tag: Owned + Copy>(
   })
 
   Solid { patches, extent }
+}
+
+// Makes the solid that a flat, convex outline sweeps out as it moves by `offset`, with the same tag
+// on each face. The outline may run either way. A refusal calls it face 0.
+pub fn prism<Tag: Owned + Copy>(base: [Vec3], offset: Vec3, tag: Tag) -> Solid<Tag> fails Invalid {
+  prism_tagged_by(base, offset, _ => tag)
+}
+
+// Like `prism`, but asks for each face's tag.
+pub fn prism_tagged_by<Tag: Owned + Copy>(
+  base: [Vec3],
+  offset: Vec3,
+  tag_for: fn(PrismFace) -> Tag,
+) -> Solid<Tag> fails Invalid {
+  top = base.map(corner => corner + offset)
+  var faces: List<Face<Tag>> = [
+    Face { corners: base.reversed(), tag: tag_for(:base) },
+    Face { corners: top, tag: tag_for(:top) },
+  ]
+
+  for i in 0..base.size {
+    next = (i + 1) % base.size
+    faces.push(Face { corners: [base[i], base[next], top[next], top[i]], tag: tag_for(:side(i)) })
+  }
+
+  // Those faces look inward if the offset leads out of the back of the outline.
+  if grid.doubled_area(base.map(corner => snapped(corner))).dot(snapped(offset)).sign() < 0 {
+    for edit face in faces { face.corners.reverse() }
+  }
+
+  from_faces(faces)
+}
+
+// Returns the corners of a regular polygon at right angles to `axis`, as the base of a round prism.
+// They're on the circle of that radius, and run counterclockwise as seen from the tip of the axis.
+pub fn regular_polygon(center: Vec3, axis: Vec3, radius: F64, sides: Size) -> List<Vec3>
+    fails Invalid {
+  if not (center.is_finite() and axis.is_finite() and radius.is_finite()) { fail :not_finite }
+  forward = axis.normalize() else fail :no_volume
+  first = forward.unit_perpendicular() else panic("a unit vector has a perpendicular")
+  second = forward.cross(first)
+  List.filled_by(sides, i => {
+    angle = tau * F64(i) / F64(sides)
+    center + (first * angle.cos() + second * angle.sin()) * radius
+  })
 }
 
 // Makes a solid from a closed set of faces. An edge may be met by several shorter ones. A face that

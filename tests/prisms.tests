@@ -1,0 +1,67 @@
+import math { tau }
+import solids { PrismFace, Solid, Vec3 }
+import vectors { vec3 }
+import ./checks
+import ./shapes { at }
+
+fn triangle() -> List<Vec3> { [at(0, 0, 0), at(4, 0, 0), at(0, 3, 0)] }
+
+fn rod(center: Vec3, offset: Vec3, radius: F64, sides: Size) -> Solid<Text> {
+  solids.prism<Text>(solids.regular_polygon(center, offset, radius, sides), offset, "rod")
+}
+
+fn polygon_area(radius: F64, sides: Int) -> F64 {
+  F64(sides) * radius * radius * (tau / F64(sides)).sin() / 2.0
+}
+
+test "a prism's outline may run either way, and its offset may lean" {
+  outline = if each(true, false) { triangle() } else { triangle().reversed() }
+  prism = solids.prism(outline, at(each(0, 5), 0, each(2, -2)), 1)
+  expect prism.face_count() == 5 and prism.volume() == 12.0
+}
+
+test "each face of a prism has its own tag" {
+  prism = solids.prism_tagged_by(triangle(), at(0, 0, each(2, -2)), face => face)
+  tags: List<PrismFace> = [:base, :top, :side(0), :side(1), :side(2)]
+  expect tags.map(tag => prism.area_where(face => face == tag)) == [6.0, 6.0, 8.0, 10.0, 6.0]
+  expect prism.faces()
+    .all(face => (face.tag == :base) == face.corners.all(corner => corner.z == 0.0))
+}
+
+test "a prism that's flat, dented or endless is refused" {
+  expect solids.prism(triangle(), at(each(0, 1), 0, 0), 1) fails :no_volume
+  expect solids.prism(triangle()[..each(0, 1, 2)], at(0, 0, 1), 1) fails :too_few_corners(0)
+  expect solids.prism(
+    triangle().first_items(2) + [at(1, 1, 0), at(0, 3, 0)],
+    at(0, 0, 1),
+    1,
+  ) fails :not_convex(0)
+  expect solids.prism(triangle(), vec3(0.0, 0.0, F64.nan()), 1) fails :not_finite
+  expect solids.regular_polygon(at(0, 0, 0), at(0, 0, 0), 1.0, 6) fails :no_volume
+  expect solids.regular_polygon(at(0, 0, 0), at(0, 0, 1), F64.nan(), 6) fails :not_finite
+}
+
+test "a round prism can point any way" (x: i8, y: i8, z: i8) {
+  offset = at(x, y, z) / 7
+  if offset.length() == 0.0 { return }
+  volume = rod(at(1, 2, 3), offset, 2.0, 12).volume()
+  expect volume.is_near(polygon_area(2.0, 12) * offset.length(), 1e-6)
+}
+
+test "prisms stacked by thirds keep no walls" {
+  step = vec3(0.0, 0.0, 1.0 / 3.0)
+  var stack = Solid<Text>.empty()
+  for i in 0..3 { stack = stack.union(rod(step * F64(i), step, 1.0, 7)) }
+  expect stack.face_count() == 2 + 3 * 7
+}
+
+test "a hole is drilled right through a plate, even by a drill that's flush with it" {
+  plate = solids.box<Text>(at(0, 0, 0), at(10, 10, 2), "plate")
+  overhang = each(0, 1)
+  drilled = plate.difference(rod(at(5, 5, -overhang), at(0, 0, 2 + 2 * overhang), 3.0, 32))
+  expect drilled.volume().is_near(200.0 - 2.0 * polygon_area(3.0, 32), 1e-7)
+  expect drilled.faces().count(face => face.tag == "rod") == 32
+  expect drilled.locate_all([at(5, 5, 0), at(5, 5, 1), at(8, 5, 1), at(9, 5, 1)])
+    == [:outside, :outside, :boundary, :inside]
+  expect checks.is_watertight(drilled.faces())
+}
