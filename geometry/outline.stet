@@ -142,5 +142,5 @@ fn Ring.halves(self) -> List<Polygon> {
 // a sliver can tilt any way. Returns none if the ring is so thin that the center has missed it.
 fn Ring.fan(self, center: Vector) -> List<Polygon>? {
   if not @circles_once(@corners.map(corner => corner.sub(center))) { return none }
-  List.filled_by(@corners.size, i => Polygon([center, @corner(i), @corner(i + 1)]))
+  List.filled_by(@corners.size, i => Polygon([copy center, @corner(i), @corner(i + 1)]))
 }

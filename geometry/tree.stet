@@ -4,6 +4,7 @@
 // A cell is only divided when something first looks into it. So drilling a small hole in a large
 // solid sorts just the faces that are near the hole.
 
+import ./dividers
 import ./extent { Extent }
 import ./plane { Plane, Point }
 import ./polygon { Polygon }
@@ -59,7 +60,7 @@ pub fn Tree.open(edit self, id: CellId) -> Cell {
 }
 
 fn Tree.divide(edit self, take faces: List<Frozen<Polygon>>) -> Branch {
-  plane = copy faces[0].plane
+  plane = dividers.choose(faces)
   var front = List<Frozen<Polygon>>(), back = List<Frozen<Polygon>>()
   var coplanar = List<Frozen<Polygon>>()
   for face in take faces {

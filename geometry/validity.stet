@@ -15,7 +15,7 @@ pub fn open_corner(outlines: [List<Vector>]) -> Vector? {
       if start == end { continue }
       line = simplest_direction(end.sub(start))
       balances.get_or_insert((start, line), 0) -= 1
-      balances.get_or_insert((end, line), 0) += 1
+      balances.get_or_insert((copy end, line), 0) += 1
     }
   }
 
