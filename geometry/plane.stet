@@ -14,26 +14,43 @@ pub data Fraction { scaled: Vector, weight: Integer } where weight.sign() > 0
 // The positions p, in grid steps, for which `normal · p + offset` is 0. It's positive in front.
 pub data Equation { normal: Vector, offset: Integer }
 
-// `near` is the nearest float to each coordinate, in the caller's units.
-pub type Point { pub readonly near: Vec3<F64>, pub readonly exact: Frozen<Fraction> }
+// A set of axes, with one bit for each.
+type Axes = u8
+
+const all_axes: Axes = 0b111
+
+// Within this distance of the origin, no two steps of the grid round to the same float.
+const float_reach = 1e6
+
+pub type Point {
+  pub readonly exact: Frozen<Fraction>,
+  pub readonly near: Vec3<F64>,  // The nearest floats, in the caller's units.
+  whole_axes: Axes,              // These coordinates are known to be whole numbers of steps.
+}
 
 // `normal` and `offset` are the equation in the caller's units, scaled so that the normal's largest
 // component is 1 or -1.
-pub type Plane { pub readonly normal: Vec3<F64>, offset: F64, pub readonly exact: Equation }
+pub type Plane {
+  pub readonly exact: Equation,
+  pub readonly normal: Vec3<F64>,
+  offset: F64,
+  whole_axes: Axes,  // This has an axis if the plane fixes that coordinate at a whole step.
+}
 
 pub type Side = front | on | back
 
-pub fn Point.new(take exact: Fraction) -> Point {
-  Point { near: exact.scaled.over(exact.weight.mul_int(steps_per_unit)), exact: Frozen.of(exact) }
+fn Point.new(take exact: Fraction, whole_axes: Axes = 0) -> Point {
+  near = exact.scaled.over(exact.weight.mul_int(steps_per_unit))
+  Point { exact: Frozen.of(exact), near, whole_axes }
 }
 
 pub fn Point.on_grid(position: Vector) -> Point {
-  Point(Fraction { scaled: position, weight: Integer.from_int(1) })
+  Point(Fraction { scaled: position, weight: Integer.from_int(1) }, all_axes)
 }
 
 // Returns the one point that three planes share. No line can be parallel to all three.
 pub fn Point.meeting(a: Plane, b: Plane, c: Plane) -> Point {
-  Point(solve(a.exact, b.exact, c.exact))
+  Point(solve(a.exact, b.exact, c.exact), a.whole_axes | b.whole_axes | c.whole_axes)
 }
 
 // Returns the direction of the line where two planes meet, and its moment about the origin.
@@ -61,7 +78,18 @@ pub fn Plane.through(position: Vector, take normal: Vector) -> Plane {
   Plane {
     normal: normal.over(reach),
     offset: ratio(offset, reach.mul_int(steps_per_unit)),
+    whole_axes: sole_axis(normal),
     exact: Equation { normal, offset },
+  }
+}
+
+// Returns the axis that a vector lies along, or no axes if it's slanted.
+fn sole_axis(vector: Vector) -> Axes {
+  match (vector.x.is_zero(), vector.y.is_zero(), vector.z.is_zero()) {
+    (false, true, true) => 0b001
+    (true, false, true) => 0b010
+    (true, true, false) => 0b100
+    else => 0
   }
 }
 
@@ -73,26 +101,25 @@ pub fn Plane.across(axis: Axis, position: Vector) -> Plane {
 // The same plane, with its front and back exchanged.
 pub fn Plane.flipped(self) -> Plane {
   exact = Equation { normal: @exact.normal.neg(), offset: @exact.offset.neg() }
-  Plane { normal: -@normal, offset: -@offset, exact }
+  Plane { normal: -@normal, offset: -@offset, whole_axes: @whole_axes, exact }
 }
 
 // Whether two parallel planes have their fronts on the same side.
 pub fn Plane.faces_same_way(self, other: Plane) -> Bool { @normal.dot(other.normal) > 0.0 }
 
 pub inline fn Plane.side(self, point: Point) -> Side {
-  match @rough_side(point.near) {
-    :on => @exact.side(point.exact.value)
-    side => side
-  }
-}
-
-// Like `side`, but says `on` for any point that's too close for floats to tell.
-pub inline fn Plane.rough_side(self, near: Vec3<F64>) -> Side {
   // Each term of the height is rounded at most six times, by 1.2e-16 of its size, and no part of
   // the normal is over 1. The last term covers underflow. An overflow makes both tests false.
+  near = point.near
   error = 1e-15 * (near.x.abs() + near.y.abs() + near.z.abs() + @offset.abs()) + 1e-300
   height = @normal.dot(near) + @offset
-  if height > error { :front } else if height < -error { :back } else { :on }
+  if height > error { return :front }
+  if height < -error { return :back }
+
+  // Machined parts have many corners in planes across an axis, where floats can show that too.
+  is_whole = (@whole_axes & point.whole_axes) != 0
+  if is_whole and height == 0.0 and @offset.abs() < float_reach { return :on }
+  @exact.side(point.exact.value)
 }
 
 fn Equation.side(self, point: Fraction) -> Side {

@@ -42,3 +42,15 @@ test "floats never change the side of a point that's on a plane or next to it" (
     }
   }
 }
+
+test "a plane across an axis tells apart points that round to the same float" {
+  x = each(steps_per_unit, 999_999_999_999_999, 1 << 62)
+  plane = Plane.across(0, Vector(x, 0, 0))
+  expect [x - 1, x, x + 1].map(at => plane.side(Point.on_grid(Vector(at, 5, 7))))
+    == [:back, :on, :front]
+
+  // This point's y and z are whole, but its x is a tiny part of a step past the plane.
+  slope = Plane.through(Vector(x, 1, 0), Vector(1 << 60, 1, 0))
+  point = Point.meeting(slope, Plane.across(1, Vector(0, 0, 0)), Plane.across(2, Vector(0, 0, 0)))
+  expect plane.side(point) == :front and plane.flipped().side(point) == :back
+}
