@@ -151,6 +151,7 @@ pub fn from_faces<Tag: Owned + Copy>(faces: [Face<Tag>]) -> Solid<Tag> fails Inv
   volume = solid.volume()
   if volume == 0.0 { fail :no_volume }
   if volume < 0.0 { fail :inside_out }
+  if not validity.is_surface(solid.polygons(), solid.extent) { fail :self_intersecting }
   solid
 }
 

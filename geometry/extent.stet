@@ -20,6 +20,11 @@ pub fn Extent.joined(self, other: Extent) -> Extent {
   Extent { low: lowest(@low, other.low), high: highest(@high, other.high) }
 }
 
+// This box with a step added on every side.
+pub fn Extent.padded(self) -> Extent {
+  Extent { low: @low.sub(Vector(1, 1, 1)), high: @high.add(Vector(1, 1, 1)) }
+}
+
 pub fn Extent.has_volume(self) -> Bool {
   size = @high.sub(@low)
   size.x.sign() > 0 and size.y.sign() > 0 and size.z.sign() > 0
@@ -34,6 +39,21 @@ pub fn Extent.planes(self) -> List<Frozen<Plane>> {
   }
 
   planes
+}
+
+// A polygon that covers all of a plane that's in this box, and maybe more.
+pub fn Extent.section(self, plane: Frozen<Plane>) -> Polygon {
+  axis = plane.normal.dominant_axis()
+  (first, second) = ((axis + 1) % 3, (axis + 2) % 3)
+  var fences = [
+    Plane.across(second, @low),
+    Plane.across(first, @high),
+    Plane.across(second, @high),
+    Plane.across(first, @low),
+  ].map(fence => Frozen.of(fence))
+
+  if plane.normal.component(axis) < 0.0 { fences.reverse() }
+  Polygon.fenced(plane, fences)
 }
 
 // One of the six sides, facing outward. The box has to have some volume.

@@ -11,6 +11,7 @@ pub type Invalid =
   | not_convex(Int)
   | not_closed(Vec3<F64>)
   | inside_out
+  | self_intersecting
 
 pub Invalid is Shown {
   fn text(self) -> Text {
@@ -22,6 +23,7 @@ pub Invalid is Shown {
       :not_convex(face) => "face {face} isn't convex"
       :not_closed(at) => "a face is missing or reversed at ({at.x}, {at.y}, {at.z})"
       :inside_out => "the faces look inward, so reverse the order of their corners"
+      :self_intersecting => "some faces cross or overlap, or one shell faces the wrong way"
     }
   }
 }

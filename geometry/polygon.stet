@@ -29,6 +29,16 @@ pub fn Polygon.new(corners: [Vector]) -> Polygon {
   }
 }
 
+// The part of a plane that's fenced in by some others, which are given counterclockwise.
+pub fn Polygon.fenced(plane: Frozen<Plane>, fences: [Frozen<Plane>]) -> Polygon {
+  corners = List.filled_by(fences.size, i => {
+    before = fences[(i + fences.size - 1) % fences.size]
+    Corner { point: Point.meeting(plane.value, before.value, fences[i].value), edge: fences[i] }
+  })
+
+  Polygon { plane, corners }
+}
+
 // The same polygon, facing the other way.
 pub fn Polygon.flipped(self) -> Polygon {
   count = @corners.size
@@ -53,6 +63,20 @@ pub fn Polygon.lie(self, plane: Plane) -> Lie {
   }
 
   if has_front { :front } else if has_back { :back } else { :coplanar }
+}
+
+// Whether two polygons in one plane have some area in common.
+pub fn Polygon.overlaps(self, other: Polygon) -> Bool {
+  not @has_edge_that_excludes(other) and not other.has_edge_that_excludes(self)
+}
+
+fn Polygon.has_edge_that_excludes(self, other: Polygon) -> Bool {
+  for i, corner in @corners {
+    inward = corner.edge.side(@corners[(i + 2) % @corners.size].point)
+    if other.corners.all(each => corner.edge.side(each.point) != inward) { return true }
+  }
+
+  false
 }
 
 // Returns the parts in front of a plane and behind it. The polygon has to lie across that plane.

@@ -57,3 +57,10 @@ test "parts stay sound and on their own side, however often they're cut" (cuts: 
 
   expect parts.all(part => part.is_sound())
 }
+
+test "polygons overlap only if they share some area" {
+  expect square().overlaps(square().flipped())
+  expect square().overlaps(Polygon([at(1, 1), at(2, 1), at(1, 2)]))
+  expect not square().overlaps(Polygon([at(4, 0), at(6, 0), at(4, 9)]))
+  expect not square().overlaps(Polygon([at(3, 5), at(5, 3), at(5, 5)]))
+}

@@ -18,7 +18,12 @@ type Slot = sorted(Cell) | unsorted(List<Frozen<Polygon>>)
 
 pub type Cell = inside | outside | divided(Frozen<Branch>)
 
-pub data Branch { plane: Frozen<Plane>, front: CellId, back: CellId }
+pub data Branch {
+  plane: Frozen<Plane>,
+  front: CellId,
+  back: CellId,
+  faces: List<Frozen<Polygon>> = [],  // The parts of faces in this cell that lie in the plane.
+}
 
 // Where a point is, in relation to a solid.
 pub type Location = inside | boundary | outside
@@ -80,6 +85,7 @@ fn Tree.divide(edit self, take faces: List<Frozen<Polygon>>) -> Branch {
     front: @add(slot_for(front, coplanar, plane.value, is_front: true)),
     back: @add(slot_for(back, coplanar, plane.value, is_front: false)),
     plane,
+    faces: coplanar,
   }
 }
 

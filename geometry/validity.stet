@@ -1,6 +1,11 @@
 // Checks that a caller's faces enclose a solid.
 
+import ./clip
+import ./extent { Extent }
 import ./grid { Vector }
+import ./plane { Plane }
+import ./polygon { Polygon }
+import ./tree { CellId, Tree }
 
 // Returns a corner where the outlines fail to close up, if there is one.
 //
@@ -30,4 +35,57 @@ pub fn open_corner(outlines: [List<Vector>]) -> Vector? {
 fn simplest_direction(vector: Vector) -> Vector {
   divisor = vector.x.magnitude.gcd(vector.y.magnitude).gcd(vector.z.magnitude).to_integer()
   vector.map(part => grid.quotient(part.mul_int(vector.leading_sign()), divisor))
+}
+
+// Whether closed faces are the surface of a solid. They aren't if they cross or overlap, or if one
+// shell is in a place that doesn't suit the way it faces.
+//
+// Closed faces wind around each cell of their tree some number of times, which should be 1 for a
+// cell that's marked as inside, and 0 for the rest. That's so beyond the extent. It carries from
+// one side of a dividing plane to the other if the marks change as the winding does at any one spot
+// on the plane, so one polygon is tried in each.
+pub fn is_surface(faces: [Frozen<Polygon>], extent: Extent) -> Bool {
+  padded = extent.padded()  // No face lies in a side of this.
+  var audit = Audit { tree: Tree(faces, padded), extent: padded, walls: [] }
+  faces.all(
+    face => clip.fragments(edit audit.tree, face, contact => contact != :aligned).is_empty()
+  ) and audit.is_consistent(audit.tree.root())
+}
+
+// A walk through a tree. `walls` are the planes around the current cell, from the root down.
+type Audit { tree: Tree, extent: Extent, walls: List<Wall> }
+
+data Wall { plane: Frozen<Plane>, has_cell_in_front: Bool }
+
+fn Audit.is_consistent(edit self, id: CellId) -> Bool {
+  :divided(branch) = @tree.open(id) else return true
+  if branch.faces.first() is some(face) {
+    // The marks are known to change across this face, so the winding has to change by just 1.
+    if branch.faces[1..].any(other => face.overlaps(other.value)) { return false }
+  } else if @marks_change_across(branch.plane) {
+    return false
+  }
+
+  for (child, has_cell_in_front) in [(branch.front, true), (branch.back, false)] {
+    @walls.push(Wall { plane: branch.plane, has_cell_in_front })
+    is_consistent = @is_consistent(child)
+    _ = @walls.pop()
+    if not is_consistent { return false }
+  }
+
+  true
+}
+
+// Whether inside meets outside anywhere on the part of a plane that's in the current cell.
+fn Audit.marks_change_across(edit self, plane: Frozen<Plane>) -> Bool {
+  var section = @extent.section(plane)
+  for wall in reverse @walls {
+    if section.lie(wall.plane.value) != :across { continue }
+    (front, back) = section.split(wall.plane)
+    section = if wall.has_cell_in_front { front } else { back }
+  }
+
+  not clip
+    .fragments(edit @tree, Frozen.of(section), contact => contact is :aligned | :opposed)
+    .is_empty()
 }

@@ -82,6 +82,26 @@ test "faces that look inward or enclose nothing are refused" {
   expect solids.from_faces(numbered([[at(0, 0, 0), at(1, 0, 0), at(2, 0, 0)]])) fails :no_volume
 }
 
+test "a solid may have separate parts, parts that share an edge, and hollows" {
+  expect solids.from_faces(cube() + box_faces(at(5, 5, 5), at(6, 6, 6))).volume() == 9.0
+  expect solids.from_faces(cube() + box_faces(at(2, 2, 0), at(3, 3, 1))).volume() == 9.0
+  hollow = box_faces(at(-1, -1, -1), at(3, 3, 3)) + shapes.reversed(cube())
+  expect solids.from_faces(hollow).volume() == 56.0
+}
+
+test "shells that cross, overlap, nest or face the wrong way are refused" {
+  others = [
+    cube(),
+    box_faces(at(1, 1, 1), at(3, 3, 3)),
+    box_faces(at(2, 0, 0), at(3, 2, 2)),
+    box_faces(at(-1, -1, -1), at(3, 3, 3)),
+    shapes.reversed(box_faces(at(5, 5, 5), at(6, 6, 6))),
+    tetrahedron(vec3(1.0, 1.0, 1.999999999), at(0, 0, 5), at(3, 0, 5), at(0, 3, 5)),
+  ]
+
+  expect solids.from_faces(cube() + others[each(0..6)]) fails :self_intersecting
+}
+
 test "a bad face is named" {
   bent = [at(0, 0, 2), at(2, 0, 2), vec3(2.0, 2.0, 2.01), at(0, 2, 2)]
   dented = [at(0, 0, 2), at(2, 0, 2), vec3(1.99, 1.0, 2.0), at(2, 2, 2), at(0, 2, 2)]

@@ -6,6 +6,7 @@ import random
 import solids { Location, Solid }
 import vectors { vec3 }
 import ./checks
+import ./shapes
 
 const world = 4
 
@@ -125,5 +126,31 @@ test "boxes combine as sets of cubes do, with each face there once and rightly t
     expect solid.locate_all(all_cubes().map(position))
       == all_cubes().map(cube => model.locate(cube))
     made.push((solid, model))
+  }
+}
+
+test "a heap of boxes' faces is accepted just when it's the surface of a solid" (seed: Int) {
+  var rng = random.new(seed)
+  var faces = List<solids.Face<Int>>(), windings = Map<Cube, Int>(), covers = Map<Square, Int>()
+
+  // A shell that's refused is left out, so that the next is tried among several good ones.
+  for number in 0..12 {
+    (box, model) = random_box(edit rng, number)
+    is_reversed = rng.chance(0.3)
+    shell = shapes.numbered(box.faces().map(face => face.corners))
+    new_faces = faces + if is_reversed { shapes.reversed(shell) } else { shell }
+    var new_windings = copy windings, new_covers = copy covers
+    for cube in model.cubes {
+      new_windings.get_or_insert(cube, 0) += if is_reversed { -1 } else { 1 }
+    }
+
+    for square, _ in model.surface { new_covers.increment(square) }
+
+    if new_windings.all((_, count) => count is 0 | 1) and new_covers.all((_, count) => count == 1) {
+      expect solids.from_faces(new_faces).volume() == F64(new_windings.values().sum())
+      (faces, windings, covers) = (new_faces, new_windings, new_covers)
+    } else {
+      expect solids.from_faces(new_faces) fails :self_intersecting | :inside_out | :no_volume
+    }
   }
 }
