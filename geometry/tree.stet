@@ -54,7 +54,6 @@ fn Tree.add(edit self, take slot: Slot) -> CellId {
 
 // Returns a cell, after dividing it if that hasn't been done.
 pub fn Tree.open(edit self, id: CellId) -> Cell {
-  if @slots[id] is :sorted(cell) { return cell }
   cell: Cell = match replace(edit @slots[id], :sorted(:outside)) {
     :sorted(cell) => cell
     :unsorted(faces) => :divided(Frozen.of(@divide(faces)))

@@ -102,6 +102,14 @@ test "shells that cross, overlap, nest or face the wrong way are refused" {
   expect solids.from_faces(cube() + others[each(0..6)]) fails :self_intersecting
 }
 
+// An edge's plane parts these shells in the tree, and then each of them looks right by itself.
+test "a reversed shell is refused when no face's plane parts it from the others" {
+  large = tetrahedron(at(2, 3, 3), at(2, 0, 0), at(1, 1, 4), at(3, 0, 1))
+  small = tetrahedron(at(3, 1, 0), at(5, 3, 3), at(4, 1, 3), at(5, 2, 1))
+  expect solids.from_faces(large + small) succeeds
+  expect solids.from_faces(large + shapes.reversed(small)) fails :self_intersecting
+}
+
 test "a bad face is named" {
   bent = [at(0, 0, 2), at(2, 0, 2), vec3(2.0, 2.0, 2.01), at(0, 2, 2)]
   dented = [at(0, 0, 2), at(2, 0, 2), vec3(1.99, 1.0, 2.0), at(2, 2, 2), at(0, 2, 2)]
