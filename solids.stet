@@ -158,21 +158,29 @@ pub fn from_faces<Tag: Owned + Copy>(faces: [Face<Tag>]) -> Solid<Tag> fails Inv
 fn snapped(position: Vec3) -> Vector fails Invalid { grid.snap(position) else fail :not_finite }
 
 // Returns all that's in either solid. Where their faces coincide, this one's tag is kept.
-pub fn Solid.union(self, other: Solid<Tag>) -> Solid<Tag> { @combine(:union, other) }
+pub fn Solid.union(self, other: Solid<Tag>) -> Solid<Tag> {
+  claim result.is_traced_to(self, other, is_reversed: false)
+
+  Solid { patches: @combine(:union, other), extent: @extent.joined(other.extent) }
+}
 
 // Returns what's in both solids. Where their faces coincide, this one's tag is kept.
-pub fn Solid.intersection(self, other: Solid<Tag>) -> Solid<Tag> { @combine(:intersection, other) }
+pub fn Solid.intersection(self, other: Solid<Tag>) -> Solid<Tag> {
+  claim result.is_traced_to(self, other, is_reversed: false)
+
+  Solid { patches: @combine(:intersection, other), extent: copy @extent }
+}
 
 // Returns what's in this solid and not in the other. The faces that the cut exposes have the
 // other's tags.
-pub fn Solid.difference(self, other: Solid<Tag>) -> Solid<Tag> { @combine(:difference, other) }
+pub fn Solid.difference(self, other: Solid<Tag>) -> Solid<Tag> {
+  claim result.is_traced_to(self, other, is_reversed: true)
 
-fn Solid.combine(self, operation: Operation, other: Solid<Tag>) -> Solid<Tag> {
-  patches = @survivors(operation, :first, other) + other.survivors(operation, :second, self)
-  Solid {
-    patches,
-    extent: if operation == :union { @extent.joined(other.extent) } else { @extent },
-  }
+  Solid { patches: @combine(:difference, other), extent: copy @extent }
+}
+
+fn Solid.combine(self, operation: Operation, other: Solid<Tag>) -> List<Patch<Tag>> {
+  @survivors(operation, :first, other) + other.survivors(operation, :second, self)
 }
 
 // Returns the fragments of this solid's faces that an operation keeps.
@@ -182,25 +190,45 @@ fn Solid.survivors(
   operand: Operand,
   other: Solid<Tag>,
 ) -> List<Patch<Tag>> {
+  claim every survivor in result { @is_source_of(survivor, rules.flips(operation, operand)) }
+
+  is_reversed = rules.flips(operation, operand)
   var partition = other.partition(), survivors = List<Patch<Tag>>()
   for patch in @patches {
-    kept = clip.fragments(
-      edit partition,
-      patch.polygon,
-      contact => rules.keeps(operation, operand, contact),
-    )
-    for fragment in kept {
-      polygon = if rules.flips(operation, operand) {
-        Frozen.of(fragment.flipped())
-      } else {
-        fragment
-      }
+    invariant every survivor in survivors { @is_source_of(survivor, is_reversed) }
 
+    kept = clip.fragments(edit partition, patch.polygon, contact => {
+      rules.keeps(operation, operand, contact)
+    })
+
+    for fragment in kept {
+      invariant every survivor in survivors { @is_source_of(survivor, is_reversed) }
+
+      polygon = if is_reversed { Frozen.of(fragment.flipped()) } else { fragment }
       survivors.push(Patch { polygon, tag: patch.tag })
     }
   }
 
   survivors
+}
+
+// Whether each face comes from one of two solids. `is_reversed` applies to those from the second.
+spec fn Solid.is_traced_to(self, first: Solid<Tag>, second: Solid<Tag>, is_reversed: Bool) -> Bool {
+  every patch in @patches {
+    first.is_source_of(patch, false) or second.is_source_of(patch, is_reversed)
+  }
+}
+
+// Whether one of this solid's faces has both the tag and the plane of a fragment.
+spec fn Solid.is_source_of(self, fragment: Patch<Tag>, is_reversed: Bool) -> Bool {
+  any source in @patches {
+    identical(fragment.tag, source.tag)
+      and if is_reversed {
+        fragment.polygon.plane.is_reverse_of(source.polygon.plane.value)
+      } else {
+        identical(fragment.polygon.plane, source.polygon.plane)
+      }
+  }
 }
 
 // Returns the faces, with each corner rounded to the nearest float. They're watertight: a face has

@@ -17,6 +17,8 @@ pub fn fragments(
   polygon: Frozen<Polygon>,
   is_wanted: fn(Contact) -> Bool,
 ) -> List<Frozen<Polygon>> {
+  claim all_in_plane_of(result, polygon.value)
+
   var kept = List<Frozen<Polygon>>()
   _ = descend(edit tree, tree.root(), polygon, :both_sides, is_wanted, edit kept)
   kept
@@ -31,12 +33,15 @@ fn descend(
   is_wanted: fn(Contact) -> Bool,
   edit kept: List<Frozen<Polygon>>,
 ) -> Bool {
+  claim if all_in_plane_of(old kept, piece.value) { all_in_plane_of(kept, piece.value) }
+
   cell = tree.open(id)
   :divided(branch) = cell else {
     is_filled = cell is :inside
     contact = match probe {
       :both_sides => rules.contact(is_filled, is_filled)
       :front(behind) =>
+        // allow(may-not-terminate): Each call is further down the tree, or on to a later probe.
         return descend(edit tree, behind, piece, :back(is_filled), is_wanted, edit kept)
       :back(fills_front) => rules.contact(fills_front, is_filled)
     }
@@ -76,4 +81,8 @@ fn descend(
       true
     }
   }
+}
+
+pub spec fn all_in_plane_of(parts: [Frozen<Polygon>], whole: Polygon) -> Bool {
+  every part in parts { identical(part.plane, whole.plane) }
 }

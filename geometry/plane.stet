@@ -100,8 +100,17 @@ pub fn Plane.across(axis: Axis, position: Vector) -> Plane {
 
 // The same plane, with its front and back exchanged.
 pub fn Plane.flipped(self) -> Plane {
+  claim result.is_reverse_of(self)
+
   exact = Equation { normal: @exact.normal.neg(), offset: @exact.offset.neg() }
   Plane { normal: -@normal, offset: -@offset, whole_axes: @whole_axes, exact }
+}
+
+pub spec fn Plane.is_reverse_of(self, other: Plane) -> Bool {
+  @exact.normal.x.value() == -other.exact.normal.x.value()
+    and @exact.normal.y.value() == -other.exact.normal.y.value()
+    and @exact.normal.z.value() == -other.exact.normal.z.value()
+    and @exact.offset.value() == -other.exact.offset.value()
 }
 
 // Whether two parallel planes have their fronts on the same side.

@@ -41,6 +41,8 @@ pub fn Polygon.fenced(plane: Frozen<Plane>, fences: [Frozen<Plane>]) -> Polygon 
 
 // The same polygon, facing the other way.
 pub fn Polygon.flipped(self) -> Polygon {
+  claim result.plane.is_reverse_of(@plane.value)
+
   count = @corners.size
   Polygon {
     plane: Frozen.of(@plane.flipped()),
@@ -81,6 +83,8 @@ fn Polygon.has_edge_that_excludes(self, other: Polygon) -> Bool {
 
 // Returns the parts in front of a plane and behind it. The polygon has to lie across that plane.
 pub fn Polygon.split(self, cutter: Frozen<Plane>) -> (Polygon, Polygon) {
+  claim identical(result.0.plane, @plane) and identical(result.1.plane, @plane)
+
   sides = @corners.map(corner => cutter.side(corner.point))
   var front = List<Corner>(), back = List<Corner>()
   for i, corner in @corners {

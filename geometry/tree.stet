@@ -106,6 +106,7 @@ fn Tree.locate_in(edit self, id: CellId, point: Point) -> Location {
     :inside => :inside
     :outside => :outside
     :divided(branch) => match branch.plane.side(point) {
+      // allow(may-not-terminate): Each cell has fewer faces than the one that it's part of.
       :front => @locate_in(branch.front, point)
       :back => @locate_in(branch.back, point)
       :on => {

@@ -68,6 +68,8 @@ fn Audit.is_consistent(edit self, id: CellId) -> Bool {
 
   for (child, has_cell_in_front) in [(branch.front, true), (branch.back, false)] {
     @walls.push(Wall { plane: branch.plane, has_cell_in_front })
+
+    // allow(may-not-terminate): Each cell has fewer faces than the one that it's part of.
     is_consistent = @is_consistent(child)
     _ = @walls.pop()
     if not is_consistent { return false }
