@@ -25,6 +25,7 @@ pub fn fragments(
 }
 
 // Adds the wanted parts of a piece to `kept`, and returns whether that was all of it.
+// allow(may-not-terminate): Each call is further down the tree, or on to a later probe.
 fn descend(
   edit tree: Tree,
   id: CellId,
@@ -41,7 +42,6 @@ fn descend(
     contact = match probe {
       :both_sides => rules.contact(is_filled, is_filled)
       :front(behind) =>
-        // allow(may-not-terminate): Each call is further down the tree, or on to a later probe.
         return descend(edit tree, behind, piece, :back(is_filled), is_wanted, edit kept)
       :back(fills_front) => rules.contact(fills_front, is_filled)
     }

@@ -9,6 +9,13 @@ pub const steps_per_unit = 1_000_000_000
 
 pub data Vector { x: Integer, y: Integer, z: Integer }
 
+// A vector's value, for claims.
+pub spec data Triple { x: Int, y: Int, z: Int }
+
+pub spec fn Vector.value(self) -> Triple { Triple { x: @x.value(), y: @y.value(), z: @z.value() } }
+
+pub spec fn Triple.dot(self, other: Triple) -> Int { @x * other.x + @y * other.y + @z * other.z }
+
 pub fn Vector.new(x: Int, y: Int, z: Int) -> Vector {
   Vector { x: Integer.from_int(x), y: Integer.from_int(y), z: Integer.from_int(z) }
 }
@@ -86,10 +93,16 @@ pub fn Vector.scale(self, factor: Integer) -> Vector {
 }
 
 pub fn Vector.dot(self, other: Vector) -> Integer {
+  claim result.value() == @value().dot(other.value())
+
   @x.mul(other.x).add(@y.mul(other.y)).add(@z.mul(other.z))
 }
 
 pub fn Vector.cross(self, other: Vector) -> Vector {
+  claim result.x.value() == @y.value() * other.z.value() - @z.value() * other.y.value()
+  claim result.y.value() == @z.value() * other.x.value() - @x.value() * other.z.value()
+  claim result.z.value() == @x.value() * other.y.value() - @y.value() * other.x.value()
+
   Vector {
     x: @y.mul(other.z).sub(@z.mul(other.y)),
     y: @z.mul(other.x).sub(@x.mul(other.z)),

@@ -60,9 +60,15 @@ pub fn Equation.line_with(self, other: Equation) -> (Vector, Vector) {
 
 // This is Cramer's rule.
 fn solve(a: Equation, b: Equation, c: Equation) -> Fraction {
+  claim a.height(result) == 0 and b.height(result) == 0 and c.height(result) == 0
+
   (along, moment) = a.line_with(b)
   scaled = moment.cross(c.normal).sub(along.scale(c.offset))
   weight = along.dot(c.normal)
+  prove a.normal.value().dot(scaled.value()) + a.offset.value() * weight.value() == 0
+  prove b.normal.value().dot(scaled.value()) + b.offset.value() * weight.value() == 0
+  prove c.normal.value().dot(scaled.value()) + c.offset.value() * weight.value() == 0
+  if weight.is_zero() { panic("an edge is only cut by a plane that crosses it") }
   if weight.sign() < 0 {
     return Fraction { scaled: scaled.neg(), weight: weight.neg() }
   }
@@ -132,6 +138,13 @@ pub inline fn Plane.side(self, point: Point) -> Side {
 }
 
 fn Equation.side(self, point: Fraction) -> Side {
+  claim (result == :front) == (@height(point) > 0) and (result == :back) == (@height(point) < 0)
+
   sign = @normal.dot(point.scaled).add(@offset.mul(point.weight)).sign()
   if sign > 0 { :front } else if sign < 0 { :back } else { :on }
+}
+
+// How far a point is in front of a plane, times some positive number.
+spec fn Equation.height(self, point: Fraction) -> Int {
+  @normal.value().dot(point.scaled.value()) + @offset.value() * point.weight.value()
 }
