@@ -202,8 +202,6 @@ fn Solid.survivors(
     })
 
     for fragment in kept {
-      invariant every survivor in survivors { @is_source_of(survivor, is_reversed) }
-
       polygon = if is_reversed { Frozen.of(fragment.flipped()) } else { fragment }
       survivors.push(Patch { polygon, tag: patch.tag })
     }

@@ -140,7 +140,12 @@ pub inline fn Plane.side(self, point: Point) -> Side {
 fn Equation.side(self, point: Fraction) -> Side {
   claim (result == :front) == (@height(point) > 0) and (result == :back) == (@height(point) < 0)
 
-  sign = @normal.dot(point.scaled).add(@offset.mul(point.weight)).sign()
+  height = @normal.dot(point.scaled).add(@offset.mul(point.weight))
+
+  // Without this step, the proof takes a long search.
+  prove height.value() == @height(point)
+
+  sign = height.sign()
   if sign > 0 { :front } else if sign < 0 { :back } else { :on }
 }
 
