@@ -123,7 +123,9 @@ pub fn prism_tagged_by<Tag: Owned + Copy>(
 pub fn regular_polygon(center: Vec3, axis: Vec3, radius: F64, sides: Size) -> List<Vec3>
     fails Invalid {
   if not (center.is_finite() and axis.is_finite() and radius.is_finite()) { fail :not_finite }
-  forward = axis.normalize() else fail :no_volume
+
+  // The axis is scaled first, since its length could overflow or underflow.
+  forward = (axis / axis.max_abs_component()).normalize() else fail :no_volume
   first = forward.unit_perpendicular() else panic("a unit vector has a perpendicular")
   second = forward.cross(first)
   List.filled_by(sides, i => {

@@ -65,3 +65,9 @@ test "a hole is drilled right through a plate, even by a drill that's flush with
     == [:outside, :outside, :boundary, :inside]
   expect checks.is_watertight(drilled.faces())
 }
+
+test "only the direction of a regular polygon's axis matters" {
+  axis = at(1, 2, 2)
+  expected = solids.regular_polygon(at(0, 0, 0), axis, 1.0, 5)
+  expect solids.regular_polygon(at(0, 0, 0), axis * each(1e-200, 1e200), 1.0, 5) == expected
+}
