@@ -1,4 +1,5 @@
 import math { tau }
+import random
 import solids { PrismFace, Solid, Vec3 }
 import vectors { vec3 }
 import ./checks
@@ -70,4 +71,38 @@ test "only the direction of a regular polygon's axis matters" {
   axis = at(1, 2, 2)
   expected = solids.regular_polygon(at(0, 0, 0), axis, 1.0, 5)
   expect solids.regular_polygon(at(0, 0, 0), axis * each(1e-200, 1e200), 1.0, 5) == expected
+}
+
+test "a block is glued to part of a slope, when its corners are on the slope in decimals" {
+  wedge = solids.prism(triangle(), at(0, 0, 3), "wedge")
+  pad = [vec3(0.4, 2.7, 1.0), vec3(2.8, 0.9, 1.0), vec3(2.8, 2.7, 1.0)]
+  glued = wedge.union(solids.prism(pad, at(0, 0, 1), "pad"))
+  expect glued.area_where(tag => tag == "wedge").is_near(wedge.area() - 3.0, 1e-12)
+  expect glued.locate(vec3(1.6, 1.8, 1.5)) == :inside
+}
+
+test "a block stays sound while many slanted holes are drilled through each other" {
+  set_time_limit(120s)
+  var rng = random.new(7), block = solids.box<Text>(at(-5, -5, -5), at(5, 5, 5), "block")
+  points = List.filled_by(500, _ => random_point(edit rng))
+  var is_left = List.filled(points.size, true), removed = 0.0
+  for _ in 0..12 {
+    along = random_point(edit rng) * 4
+    drill = rod(random_point(edit rng) / 3 - along, along * 2, 1.0, 12)
+    for i, location in drill.locate_all(points) {
+      if location != :outside { is_left[i] = false }
+    }
+
+    removed += block.intersection(drill).volume()
+    block = block.difference(drill)
+  }
+
+  expect block.face_count() > 1000 and checks.is_watertight(block.faces())
+  expect block.volume().is_near(1000.0 - removed, 1e-10)
+  expect block.locate_all(points).map(location => location == :inside) == is_left
+  expect block.difference(block).is_empty()
+}
+
+fn random_point(edit rng: random.Rng) -> Vec3 {
+  (vec3(rng.float(), rng.float(), rng.float()) - 0.5) * 10
 }
