@@ -18,3 +18,15 @@
 5. Solids glued face to face keep no wall between them.
 6. A solid minus itself has no faces.
 7. Faces that don't enclose a solid are refused, and never give me a wrong answer later.
+
+## Other rules
+- A caller's face may be bent or dented by about a ten-thousandth of its width, or by a few
+  billionths. It then becomes triangles, which keep its corners and its tag. More is refused.
+- A caller's face whose corners are all in line is left out. Repeated corners are ignored.
+- One list of faces may hold several shells, which may touch along an edge or at a point. Shells that
+  share part of a face are refused: make a solid of each, and take their union.
+- An empty list of faces makes the empty solid, but a box or a prism with no volume is refused.
+- Solids that only touch have an empty intersection.
+- A face that's cut comes back as several convex fragments, and neighbors in one plane aren't merged.
+  A face that loses nothing comes back whole.
+- A point that's tested is rounded like a corner. One that isn't finite is outside.
