@@ -1,7 +1,6 @@
 // Compares solids made of boxes with a model that's a set of unit cubes. The world is so small that
 // faces, edges and corners coincide all the time.
 
-import arrays
 import random
 import solids { Location, Solid }
 import vectors { vec3 }
@@ -59,7 +58,8 @@ fn position(cube: Cube) -> solids.Vec3 { vec3(F64(cube[0]), F64(cube[1]), F64(cu
 
 fn random_box(edit rng: random.Rng, number: Int) -> (Solid<Tag>, Model) {
   low: Cube = [rng.below(world), rng.below(world), rng.below(world)]
-  high = arrays.map(low, start => rng.between(start + 1, world))
+  ends = low.map(start => rng.between(start + 1, world))
+  high: Cube = [ends[0], ends[1], ends[2]]
   solid = solids.box_tagged_by(position(low), position(high), face => (number, Int(face)))
   model = model_of(
     cube => [0, 1, 2].all(axis => low[axis] <= cube[axis] < high[axis]),
