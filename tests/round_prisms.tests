@@ -1,0 +1,81 @@
+// Round prisms whose ends are flush with other faces, at a slant.
+
+import solids { PrismFace, Solid, Vec3 }
+import vectors { vec3 }
+import ./checks
+import ./shapes { at }
+
+// A solid's name, and which of its faces.
+type Tag = (Text, PrismFace)
+
+// Makes a round prism in the way that README.md shows.
+fn round(name: Text, start: Vec3, travel: Vec3, radius: F64, sides: Size = 32) -> Solid<Tag> {
+  outline = solids.regular_polygon(start, travel, radius, sides)
+  solids.prism_tagged_by(outline, travel, face => (name, face))
+}
+
+fn rod() -> Solid<Tag> { round("rod", at(0, 0, 0), at(1, 2, 3), 5.0) }
+
+fn wedge() -> Solid<Tag> {
+  triangle = [at(0, 0, 0), at(4, 0, 0), at(0, 3, 0)]
+  solids.prism_tagged_by<Tag>(triangle, at(0, 0, 3), face => ("wedge", face))
+}
+
+fn has_face(solid: Solid<Tag>, name: Text, face: PrismFace) -> Bool {
+  solid.faces().any(each => each.tag == (name, face))
+}
+
+fn expect_closed(solid: Solid<Tag>, area: F64, volume: F64) {
+  expect solid.area().is_near(area, 1e-5)
+  expect solid.volume().is_near(volume, 1e-5)
+  expect checks.is_watertight(solid.faces())
+}
+
+test "a slanted tube is open at both ends" {
+  tube = rod().difference(round("bore", at(0, 0, 0), at(1, 2, 3), 4.0))
+  expect_closed(tube, area: 267.432030, volume: 105.114405)
+  expect tube.locate_all([at(0, 0, 0), at(1, 2, 3)]) == [:outside, :outside]
+  expect not has_face(tube, "bore", :base) and not has_face(tube, "bore", :top)
+}
+
+test "a tube at 30 degrees is open at both ends" {
+  angle = (30.0).to_radians()
+  (start, travel) = (at(0, 0, 0), vec3(10.0 * angle.cos(), 0.0, 10.0 * angle.sin()))
+  tube = round("rod", start, travel, 5.0).difference(round("bore", start, travel, 4.0))
+  expect_closed(tube, area: 620.764741, volume: 280.930064)
+  expect tube.locate_all([start, start + travel]) == [:outside, :outside]
+}
+
+test "a stepped shaft has no wall at its step" {
+  step = round("step", at(1, 2, 3), at(1, 2, 3), 4.0)
+  shaft = rod().union(step)
+  expect_closed(shaft, area: 367.318275, volume: 478.854511)
+  expect shaft.locate(at(1, 2, 3)) == :inside
+  expect rod().intersection(step).face_count() == 0
+}
+
+test "a pocket in a slope has no lid" {
+  start = vec3(2.0, 1.5, 1.5)
+  drilled = wedge().difference(round("pocket", start, vec3(-0.3, -0.4, 0.0), 0.5))
+  expect_closed(drilled, area: 49.568274, volume: 17.609819)
+  expect drilled.locate(start) == :outside
+}
+
+test "a boss is glued to a slope" {
+  start = vec3(2.0, 1.5, 1.5)
+  glued = wedge().union(round("boss", start, vec3(0.3, 0.4, 0.0), 0.5))
+  expect_closed(glued, area: 49.568274, volume: 18.390181)
+  expect glued.locate(start) == :inside
+}
+
+test "a blind hole that's off center is open at its mouth" {
+  drilled = rod().difference(round("hole", at(2, -1, 0), vec3(0.5, 1.0, 1.5), 1.0))
+  expect_closed(drilled, area: 285.167046, volume: 286.144769)
+  expect drilled.locate_all([at(2, -1, 0), vec3(2.5, 0.0, 1.5)]) == [:outside, :boundary]
+}
+
+test "a thin floor stays" {
+  cup = rod().difference(round("bore", at(0, 0, 0), vec3(0.999999, 1.999998, 2.999997), 4.0))
+  expect_closed(cup, area: 367.318181, volume: 105.114592)
+  expect cup.locate_all([at(0, 0, 0), vec3(0.9999995, 1.999999, 2.9999985)]) == [:outside, :inside]
+}
