@@ -1,0 +1,199 @@
+// Draws round prisms of any slant, radius and number of sides, whose ends are flush with other
+// faces. A skin or a wall has next to no volume, so these look at the area that each tag has.
+
+import math { pi, tau }
+import random
+import solids { PrismFace, Solid, Vec3 }
+import vectors { vec3 }
+import ./checks
+import ./shapes { at }
+
+// A solid's name, and which of its faces.
+type Tag = (Text, PrismFace)
+
+// What a round prism is made from. The methods give what it should be, in plain floats.
+data Round { name: Text, start: Vec3, travel: Vec3, radius: F64, sides: Size }
+
+// Makes it in the way that README.md shows.
+fn Round.solid(self) -> Solid<Tag> {
+  outline = solids.regular_polygon(@start, @travel, @radius, @sides)
+  solids.prism_tagged_by(outline, @travel, face => (copy @name, face))
+}
+
+fn Round.end(self) -> Vec3 { @start + @travel }
+
+fn Round.end_area(self) -> F64 {
+  F64(@sides) * @radius * @radius * (tau / F64(@sides)).sin() / 2.0
+}
+
+fn Round.side_area(self) -> F64 {
+  2.0 * F64(@sides) * @radius * (pi / F64(@sides)).sin() * @travel.length()
+}
+
+fn Round.is_on(self, face: PrismFace, point: Vec3) -> Bool {
+  corners = solids.regular_polygon(@start, @travel, @radius, @sides)
+  (origin, normal) = match face {
+    :base => (@start, @travel)
+    :top => (@end(), @travel)
+    :side(i) => (corners[i], (corners[(i + 1) % @sides] - corners[i]).cross(@travel))
+  }
+
+  ((point - origin).dot(normal) / normal.length()).abs() < 1e-7
+}
+
+// Expects a result to be closed, and to have all of a round prism's sides and just the given ends.
+fn Round.expect_in(self, solid: Solid<Tag>, ends: [PrismFace]) {
+  faces = solid.faces()
+  expect checks.is_watertight(faces)
+
+  own = faces.filter(face => face.tag.0 == @name)
+  expect own.all(face => face.corners.all(corner => @is_on(face.tag.1, corner)))
+  expect own.all(face => face.tag.1 is :side(_) or ends.has(face.tag.1))
+  expect area_of(solid, @name).is_near(@side_area() + F64(ends.size) * @end_area(), 1e-6)
+}
+
+fn area_of(solid: Solid<Tag>, name: Text) -> F64 { solid.area_where(tag => tag.0 == name) }
+
+fn random_sides(edit rng: random.Rng) -> Size { rng.between(3, 12) }
+
+// Returns a vector of up to 3 each way, that has from none to nine decimals and isn't zero.
+fn random_decimals(edit rng: random.Rng) -> Vec3 {
+  scale = (10).pow(rng.below(10))
+  loop {
+    parts = List.filled_by(3, _ => rng.between(-3 * scale, 3 * scale))
+    vector = at(parts[0], parts[1], parts[2]) / F64(scale)
+    if vector.length() > 0.5 { return vector }
+  }
+}
+
+// Returns a vector that nine decimals can't hold.
+fn random_computed(edit rng: random.Rng) -> Vec3 {
+  shapes.turned(random_decimals(edit rng), rng.float() * tau)
+}
+
+// Returns two vectors at right angles to a third, which need no more decimals than it does. They're
+// at least 60 degrees apart, and over half as long as it is.
+fn across(normal: Vec3) -> (Vec3, Vec3) {
+  axis = normal.dominant_axis()
+  units = [at(1, 0, 0), at(0, 1, 0), at(0, 0, 1)]
+  (normal.cross(units[(axis + 1) % 3]), normal.cross(units[(axis + 2) % 3]))
+}
+
+// A slanted slab, which is twice as thick as `step` is long. `start` is on its base, and is at
+// least `room` from the edges.
+data Slab { solid: Solid<Tag>, start: Vec3, step: Vec3, room: F64 }
+
+fn random_slab(edit rng: random.Rng) -> Slab {
+  (center, step) = (random_decimals(edit rng), random_decimals(edit rng))
+  (u, v) = across(step)
+  outline = [u + v, v - u, -u - v, u - v].map(spoke => center + spoke * 2)
+  Slab {
+    solid: solids.prism_tagged_by<Tag>(outline, step * 2, face => ("slab", face)),
+    start: center + u * F64(rng.between(-1, 1)) + v * F64(rng.between(-1, 1)),
+    step,
+    room: step.length() / 2.0,
+  }
+}
+
+// Returns a round prism that runs between two levels of the slab, which are counted in its steps.
+fn Slab.random_round(self, edit rng: random.Rng, from: Int, to: Int) -> Round {
+  Round {
+    name: "round",
+    start: @start + @step * F64(from),
+    travel: @step * F64(to - from),
+    radius: @room * (0.2 + 0.7 * rng.float()),
+    sides: random_sides(edit rng),
+  }
+}
+
+test "a round hole is open wherever it starts or ends flush with a face" (seed: Int) {
+  var rng = random.new(seed)
+  slab = random_slab(edit rng)
+  (from, to) = [(0, 2), (2, 0), (0, 1), (1, 0), (2, 1), (1, 2)][rng.below(6)]
+  hole = slab.random_round(edit rng, from, to)
+  drilled = slab.solid.difference(hole.solid())
+
+  floors: List<PrismFace> = if from == 1 { [:base] } else if to == 1 { [:top] } else { [] }
+  hole.expect_in(drilled, floors)
+  mouths = F64(2 - floors.size) * hole.end_area()
+  expect area_of(drilled, "slab").is_near(slab.solid.area() - mouths, 1e-6)
+  expect drilled.locate_all([hole.start, hole.end()])
+    == [from, to].map(level => if level == 1 { solids.Location.boundary } else { :outside })
+}
+
+test "a round prism that stands on a face is glued to it, by either end" (seed: Int) {
+  var rng = random.new(seed)
+  slab = random_slab(edit rng)
+  (from, to) = [(0, -1), (-1, 0), (2, 3), (3, 2)][rng.below(4)]
+  boss = slab.random_round(edit rng, from, to)
+  glued = slab.solid.union(boss.solid())
+
+  (foot, free_end) = if from is 0 | 2 {
+    (boss.start, PrismFace.top)
+  } else {
+    (boss.end(), PrismFace.base)
+  }
+
+  boss.expect_in(glued, [free_end])
+  expect area_of(glued, "slab").is_near(slab.solid.area() - boss.end_area(), 1e-6)
+  expect glued.locate(foot) == :inside
+  expect slab.solid.intersection(boss.solid()).is_empty()
+}
+
+test "a round prism that's a billionth away from a face keeps its gap or its lid" (seed: Int) {
+  var rng = random.new(seed)
+  slab = random_slab(edit rng)
+  inward = slab.step.map(part => if part == 0.0 { 0.0 } else { 1e-9 * part / part.abs() })
+
+  boss = Round { ..slab.random_round(edit rng, 0, -1), start: slab.start - inward }
+  boss.expect_in(slab.solid.union(boss.solid()), [:base, :top])
+
+  cavity = Round { ..slab.random_round(edit rng, 0, 1), start: slab.start + inward }
+  cavity.expect_in(slab.solid.difference(cavity.solid()), [:base, :top])
+}
+
+fn random_computed_rod(edit rng: random.Rng) -> Round {
+  Round {
+    name: "rod",
+    start: random_computed(edit rng),
+    travel: random_computed(edit rng),
+    radius: 1.0 + rng.float(),
+    sides: random_sides(edit rng),
+  }
+}
+
+// Returns one with the same start and travel that fits inside this one, even if that's a triangle.
+fn Round.random_core(self, edit rng: random.Rng) -> Round {
+  radius = @radius * (0.1 + 0.3 * rng.float())
+  Round { ..self, name: "core", radius, sides: random_sides(edit rng) }
+}
+
+test "round prisms with the same computed start and travel share both ends" (seed: Int) {
+  var rng = random.new(seed)
+  rod = random_computed_rod(edit rng)
+  core = rod.random_core(edit rng)
+
+  tube = rod.solid().difference(core.solid())
+  core.expect_in(tube, [])
+  expect tube.locate_all([rod.start, rod.end()]) == [:outside, :outside]
+
+  // Where the ends coincide, the first solid's tags survive.
+  expect area_of(rod.solid().union(core.solid()), "core") == 0.0
+  core.expect_in(core.solid().intersection(rod.solid()), [:base, :top])
+}
+
+test "a round prism is glued to one that starts at its computed end" (seed: Int) {
+  var rng = random.new(seed)
+  rod = random_computed_rod(edit rng)
+  step = Round { ..rod.random_core(edit rng), start: rod.end() }
+  shaft = rod.solid().union(step.solid())
+  step.expect_in(shaft, [:top])
+  expect shaft.locate(rod.end()) == :inside
+  expect rod.solid().intersection(step.solid()).is_empty()
+
+  // One that's just as wide leaves no ledge.
+  extension = Round { ..rod, name: "extension", start: rod.end() }
+  longer = rod.solid().union(extension.solid())
+  rod.expect_in(longer, [:base])
+  extension.expect_in(longer, [:top])
+}
