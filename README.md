@@ -9,9 +9,9 @@ import vectors { vec3 }
 
 fn main() {
   plate = solids.box(vec3(0.0, 0.0, 0.0), vec3(40.0, 30.0, 5.0), "plate")
-  travel = vec3(0.0, 0.0, 5.0)
-  circle = solids.regular_polygon(vec3(20.0, 15.0, 0.0), travel, radius: 4.0, sides: 32)
-  drilled = plate.difference(solids.prism(circle, travel, "bore"))
+  (start, travel) = (vec3(20.0, 15.0, 0.0), vec3(0.0, 0.0, 5.0))
+  drill = solids.round_prism(start, travel, radius: 4.0, sides: 32, tag: "bore")
+  drilled = plate.difference(drill)
 
   Console.print(drilled.volume().to_fixed(1))  // 5750.3
   Console.print(drilled.area_where(tag => tag == "bore").to_fixed(1))  // 125.5
@@ -24,6 +24,7 @@ A tag can be of any type that can be copied. demo/main.stet makes a bracket, and
 | Call | What it does |
 |-|-|
 | `box(corner, opposite, tag)` | Makes a box. `box_tagged_by` gives each face its own tag. |
+| `round_prism(start, travel, radius, sides, tag)` | Makes a rod or a drill that points any way. Its ends are exactly flat and square to `travel`, and pass through `start` and `start + travel`. `round_prism_tagged_by` gives each end and side its own tag. |
 | `prism(base, offset, tag)` | Sweeps a convex outline, such as a `regular_polygon`, in any direction. `prism_tagged_by` gives each face its own tag. |
 | `from_faces(faces)` | Makes a solid from your own convex faces, whose corners run counterclockwise as seen from outside. |
 | `Solid<Tag>.empty()` | The solid with no faces. |
@@ -37,7 +38,10 @@ Making a solid fails with an `Invalid` if it's flat or not finite, or if its fac
 ## Precision
 Coordinates of any size are rounded to nine decimal places as they come in, and every cut after that is exact. There's no tolerance to choose, and no error builds up as results are combined.
 
-- `0.1 + 0.2` meets `0.3`, and solids that share a face's corners always meet. But a corner that was only computed to lie on a slanted face, as by a sine, can miss it by a billionth. To join solids there, let them overlap.
+- `0.1 + 0.2` meets `0.3`, and solids that are given the same corners for a face always meet. A real gap stays, even if it's only a billionth.
+- The end of a `round_prism` coincides with any face that its start and travel, in nine decimals or fewer, put it in the plane of. That holds at any slant, radius and number of sides, within a million of the origin. Much further out, a float can't hold nine decimals.
+- Round prisms with the very same travel also meet if it was computed, so long as they have the same start, or one starts at the other's `start + travel`.
+- Any other corner that was only computed to lie on a slanted face, as by a sine, can miss it by a billionth, and leave a skin or a wall. That includes the corners of a slanted `regular_polygon` that you give to `prism`, and those that `faces()` returns for a slanted `round_prism`. To join solids there, let them overlap.
 - `faces()` rounds corners to floats. A result that was cut at a slant often has slivers that are too thin to survive that, and then `from_faces` refuses them. So keep the `Solid` if you'll combine it again.
 
 ## Speed

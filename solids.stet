@@ -6,8 +6,7 @@
 
 pub module
 
-import math { tau }
-import vectors { Axis, vec3 }
+import vectors { Axis }
 import ./geometry/clip
 import ./geometry/extent { Extent }
 import ./geometry/grid { Vector }
@@ -16,6 +15,7 @@ import ./geometry/measure
 import ./geometry/outline
 import ./geometry/plane { Point }
 import ./geometry/polygon { Polygon }
+import ./geometry/rim { Rim }
 import ./geometry/rules { Operand, Operation }
 import ./geometry/seams
 import ./geometry/tree { Tree }
@@ -100,15 +100,8 @@ pub fn prism_tagged_by<Tag: Owned + Copy>(
   tag_for: fn(PrismFace) -> Tag,
 ) -> Solid<Tag> fails Invalid {
   top = base.map(corner => corner + offset)
-  var faces: List<Face<Tag>> = [
-    Face { corners: base.reversed(), tag: tag_for(:base) },
-    Face { corners: top, tag: tag_for(:top) },
-  ]
-
-  for i in 0..base.size {
-    next = (i + 1) % base.size
-    faces.push(Face { corners: [base[i], base[next], top[next], top[i]], tag: tag_for(:side(i)) })
-  }
+  var faces =
+    prism_outlines(base, top).map(((face, corners)) => Face { corners, tag: tag_for(face) })
 
   // Those faces look inward if the offset leads out of the back of the outline.
   if grid.doubled_area(base.map(corner => snapped(corner))).dot(snapped(offset)).sign() < 0 {
@@ -118,20 +111,65 @@ pub fn prism_tagged_by<Tag: Owned + Copy>(
   from_faces(faces)
 }
 
-// Returns the corners of a regular polygon at right angles to `axis`, as the base of a round prism.
-// They're on the circle of that radius, and run counterclockwise as seen from the tip of the axis.
+// Makes the prism that a `regular_polygon` sweeps out as it travels along its own axis, with the
+// same tag on each face. Its ends are exactly flat and at right angles to `travel`, and pass
+// through `start` and `start + travel`. So they're flush with any face in those planes, at any
+// slant.
+pub fn round_prism<Tag: Owned + Copy>(
+  start: Vec3,
+  travel: Vec3,
+  radius: F64,
+  sides: Size,
+  tag: Tag,
+) -> Solid<Tag> fails Invalid {
+  round_prism_tagged_by(start, travel, radius, sides, _ => tag)
+}
+
+// Like `round_prism`, but asks for each face's tag.
+pub fn round_prism_tagged_by<Tag: Owned + Copy>(
+  start: Vec3,
+  travel: Vec3,
+  radius: F64,
+  sides: Size,
+  tag_for: fn(PrismFace) -> Tag,
+) -> Solid<Tag> fails Invalid {
+  // The sum is rounded after it's added up, as it will be if another prism starts there. It can
+  // then be a step off the axis, which leans the sides by that much, but doesn't tilt the ends.
+  (from, to, axis) = (snapped(start), snapped(start + travel), snapped(travel))
+  if to.sub(from).dot(axis).sign() <= 0 { fail :no_volume }
+
+  ends = Rim(axis, radius, sides)
+  (base, top) = (ends.around(from), ends.around(to))
+  extent = Extent.around(base + top).divided_by(ends.weight)
+  if not [extent.low, extent.high].all(corner => Point.on_grid(corner).near.is_finite()) {
+    fail :not_finite
+  }
+
+  patches = prism_outlines(base, top).map(((face, corners)) => {
+    Patch { polygon: Frozen.of(Polygon(corners, ends.weight)), tag: Frozen.of(tag_for(face)) }
+  })
+
+  Solid { patches, extent }
+}
+
+// The faces look outward if the base runs counterclockwise as seen from the top.
+fn prism_outlines<T: Owned + Copy>(base: [T], top: [T]) -> List<(PrismFace, List<T>)> {
+  var outlines: List<(PrismFace, List<T>)> = [(:base, base.reversed()), (:top, copy top)]
+  for i in 0..base.size {
+    next = (i + 1) % base.size
+    outlines.push((:side(i), [base[i], base[next], top[next], top[i]]))
+  }
+
+  outlines
+}
+
+// Returns the corners of a regular polygon at right angles to `axis`. They're on the circle of that
+// radius, and run counterclockwise as seen from the tip of the axis. To sweep it along that axis,
+// use `round_prism`, since `prism` rounds each corner by itself, which bends a slanted end.
 pub fn regular_polygon(center: Vec3, axis: Vec3, radius: F64, sides: Size) -> List<Vec3>
     fails Invalid {
   if not (center.is_finite() and axis.is_finite() and radius.is_finite()) { fail :not_finite }
-
-  // The axis is scaled first, since its length could overflow or underflow.
-  forward = (axis / axis.max_abs_component()).normalize() else fail :no_volume
-  first = forward.unit_perpendicular() else panic("a unit vector has a perpendicular")
-  second = forward.cross(first)
-  List.filled_by(sides, i => {
-    angle = tau * F64(i) / F64(sides)
-    center + (first * angle.cos() + second * angle.sin()) * radius
-  })
+  rim.regular_spokes(axis, radius, sides).map(spoke => center + spoke)
 }
 
 // Makes a solid from a closed set of faces. An edge may be met by several shorter ones. A face that

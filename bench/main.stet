@@ -24,7 +24,7 @@ fn ball(center: Vec3, rings: Int) -> Solid<Int> {
 }
 
 fn rod(center: Vec3, offset: Vec3, radius: F64, sides: Size) -> Solid<Int> {
-  solids.prism(solids.regular_polygon(center, offset, radius, sides), offset, 1)
+  solids.round_prism(center, offset, radius, sides, 1)
 }
 
 fn perforated_plate(rows: Int) -> Solid<Int> {

@@ -7,7 +7,7 @@ import vectors { vec3 }
 type Surface = plate | rib | bore
 
 fn drill(start: Vec3, travel: Vec3) -> Solid<Surface> {
-  solids.prism(solids.regular_polygon(start, travel, radius: 4.0, sides: 32), travel, Surface.bore)
+  solids.round_prism(start, travel, radius: 4.0, sides: 32, tag: Surface.bore)
 }
 
 fn bracket() -> Solid<Surface> {

@@ -25,6 +25,14 @@ pub fn Extent.padded(self) -> Extent {
   Extent { low: @low.sub(Vector(1, 1, 1)), high: @high.add(Vector(1, 1, 1)) }
 }
 
+// The smallest box that holds this one once its coordinates are divided by a weight.
+pub fn Extent.divided_by(self, weight: Integer) -> Extent {
+  Extent {
+    low: @low.map(part => grid.quotient(part, weight)),
+    high: @high.map(part => grid.quotient(part.neg(), weight).neg()),
+  }
+}
+
 pub fn Extent.has_volume(self) -> Bool {
   size = @high.sub(@low)
   size.x.sign() > 0 and size.y.sign() > 0 and size.z.sign() > 0

@@ -29,7 +29,7 @@ pub fn snap(position: Vec3<F64>) -> Vector? {
 }
 
 // The whole part is scaled as an Integer, since a float could overflow or lose digits there.
-fn to_steps(coordinate: F64) -> Integer? {
+pub fn to_steps(coordinate: F64) -> Integer? {
   whole = try Integer.from_float(coordinate)
   fraction = try ((coordinate - coordinate.trunc()) * F64(steps_per_unit)).round().to_int()
   whole.mul_int(steps_per_unit).add_int(fraction)
@@ -70,6 +70,12 @@ pub fn Vector.reach(self) -> Integer { @component(@dominant_axis()).abs() }
 // The sign of the first component that isn't 0.
 pub fn Vector.leading_sign(self) -> Int {
   if not @x.is_zero() { @x.sign() } else if not @y.is_zero() { @y.sign() } else { @z.sign() }
+}
+
+// Gives the same answer for all vectors that are parallel.
+pub fn Vector.simplest_direction(self) -> Vector {
+  divisor = @x.magnitude.gcd(@y.magnitude).gcd(@z.magnitude).to_integer()
+  @map(part => quotient(part.mul_int(@leading_sign()), divisor))
 }
 
 pub fn Vector.is_zero(self) -> Bool { @x.is_zero() and @y.is_zero() and @z.is_zero() }

@@ -39,6 +39,8 @@ pub type Plane {
 
 pub type Side = front | on | back
 
+fn Fraction.is_in_steps(self) -> Bool { @weight.to_int() == 1 }
+
 fn Point.new(take exact: Fraction, whole_axes: Axes = 0) -> Point {
   near = exact.scaled.over(exact.weight.mul_int(steps_per_unit))
   Point { exact: Frozen.of(exact), near, whole_axes }
@@ -46,6 +48,11 @@ fn Point.new(take exact: Fraction, whole_axes: Axes = 0) -> Point {
 
 pub fn Point.on_grid(position: Vector) -> Point {
   Point(Fraction { scaled: position, weight: Integer.from_int(1) }, all_axes)
+}
+
+pub fn Point.at(take position: Fraction) -> Point {
+  whole_axes = if position.is_in_steps() { all_axes } else { 0 }
+  Point(position, whole_axes)
 }
 
 // Returns the one point that three planes share. No line can be parallel to all three.
@@ -79,13 +86,26 @@ fn solve(a: Equation, b: Equation, c: Equation) -> Fraction {
 pub fn Plane.through(position: Vector, take normal: Vector) -> Plane {
   require not normal.is_zero()
 
-  reach = normal.reach()
-  offset = normal.dot(position).neg()
+  whole_axes = sole_axis(normal)
+  Plane(Equation { offset: normal.dot(position).neg(), normal }, whole_axes)
+}
+
+// Like `through`, for a position that may be between the points of the grid.
+pub fn Plane.through_fraction(position: Fraction, take normal: Vector) -> Plane {
+  require not normal.is_zero()
+
+  if position.is_in_steps() { return Plane.through(position.scaled, normal) }
+  offset = normal.dot(position.scaled).neg()
+  Plane(Equation { normal: normal.scale(position.weight), offset })
+}
+
+fn Plane.new(take exact: Equation, whole_axes: Axes = 0) -> Plane {
+  reach = exact.normal.reach()
   Plane {
-    normal: normal.over(reach),
-    offset: ratio(offset, reach.mul_int(steps_per_unit)),
-    whole_axes: sole_axis(normal),
-    exact: Equation { normal, offset },
+    normal: exact.normal.over(reach),
+    offset: ratio(exact.offset, reach.mul_int(steps_per_unit)),
+    whole_axes,
+    exact,
   }
 }
 

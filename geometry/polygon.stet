@@ -1,7 +1,8 @@
 // Convex polygons, and cutting one in two with a plane.
 
+import big { Integer }
 import ./grid { Vector }
-import ./plane { Plane, Point }
+import ./plane { Fraction, Plane, Point }
 
 // `edge` is a plane that meets the polygon's own along the edge from this corner to the next. It
 // may face either way.
@@ -13,18 +14,21 @@ pub type Polygon { pub readonly plane: Frozen<Plane>, pub readonly corners: List
 // Where a polygon is, in relation to a plane. One that only touches it is in front or at the back.
 pub type Lie = front | back | coplanar | across
 
-// The corners have to be in one plane, and turn the same way at each.
-pub fn Polygon.new(corners: [Vector]) -> Polygon {
-  require corners.size >= 3
+// The corners have to be in one plane, and turn the same way at each. They're in grid steps times
+// `weight`.
+pub fn Polygon.new(corners: [Vector], weight: Integer = Integer.from_int(1)) -> Polygon {
+  require corners.size >= 3, weight.sign() > 0
 
-  plane = Plane.through(corners[0], grid.doubled_area(corners[..3]))
+  first = Fraction { scaled: corners[0], weight }
+  plane = Plane.through_fraction(first, grid.doubled_area(corners[..3]))
   upward = Vector.unit(plane.exact.normal.dominant_axis())
   Polygon {
     plane: Frozen.of(plane),
     corners: List.filled_by(corners.size, i => {
       along = corners[(i + 1) % corners.size].sub(corners[i])
-      edge = Plane.through(corners[i], along.cross(upward))
-      Corner { point: Point.on_grid(corners[i]), edge: Frozen.of(edge) }
+      position = Fraction { scaled: corners[i], weight }
+      edge = Plane.through_fraction(position, along.cross(upward))
+      Corner { point: Point.at(position), edge: Frozen.of(edge) }
     }),
   }
 }

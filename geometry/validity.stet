@@ -18,7 +18,7 @@ pub fn open_corner(outlines: [List<Vector>]) -> Vector? {
     for i, start in outline {
       end = outline[(i + 1) % outline.size]
       if start == end { continue }
-      line = simplest_direction(end.sub(start))
+      line = end.sub(start).simplest_direction()
       balances.get_or_insert((start, line), 0) -= 1
       balances.get_or_insert((copy end, line), 0) += 1
     }
@@ -29,12 +29,6 @@ pub fn open_corner(outlines: [List<Vector>]) -> Vector? {
   }
 
   none
-}
-
-// Gives the same answer for all vectors that are parallel.
-fn simplest_direction(vector: Vector) -> Vector {
-  divisor = vector.x.magnitude.gcd(vector.y.magnitude).gcd(vector.z.magnitude).to_integer()
-  vector.map(part => grid.quotient(part.mul_int(vector.leading_sign()), divisor))
 }
 
 // Whether closed faces are the surface of a solid. They aren't if they cross or overlap, or if one

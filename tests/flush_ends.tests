@@ -4,7 +4,6 @@
 import math { pi, tau }
 import random
 import solids { PrismFace, Solid, Vec3 }
-import vectors { vec3 }
 import ./checks
 import ./shapes { at }
 
@@ -14,10 +13,8 @@ type Tag = (Text, PrismFace)
 // What a round prism is made from. The methods give what it should be, in plain floats.
 data Round { name: Text, start: Vec3, travel: Vec3, radius: F64, sides: Size }
 
-// Makes it in the way that README.md shows.
 fn Round.solid(self) -> Solid<Tag> {
-  outline = solids.regular_polygon(@start, @travel, @radius, @sides)
-  solids.prism_tagged_by(outline, @travel, face => (copy @name, face))
+  solids.round_prism_tagged_by(@start, @travel, @radius, @sides, face => (copy @name, face))
 }
 
 fn Round.end(self) -> Vec3 { @start + @travel }

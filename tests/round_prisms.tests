@@ -8,10 +8,8 @@ import ./shapes { at }
 // A solid's name, and which of its faces.
 type Tag = (Text, PrismFace)
 
-// Makes a round prism in the way that README.md shows.
 fn round(name: Text, start: Vec3, travel: Vec3, radius: F64, sides: Size = 32) -> Solid<Tag> {
-  outline = solids.regular_polygon(start, travel, radius, sides)
-  solids.prism_tagged_by(outline, travel, face => (name, face))
+  solids.round_prism_tagged_by(start, travel, radius, sides, face => (name, face))
 }
 
 fn rod() -> Solid<Tag> { round("rod", at(0, 0, 0), at(1, 2, 3), 5.0) }
@@ -78,4 +76,35 @@ test "a thin floor stays" {
   cup = rod().difference(round("bore", at(0, 0, 0), vec3(0.999999, 1.999998, 2.999997), 4.0))
   expect_closed(cup, area: 367.318181, volume: 105.114592)
   expect cup.locate_all([at(0, 0, 0), vec3(0.9999995, 1.999999, 2.9999985)]) == [:outside, :inside]
+}
+
+test "each end and side is one face with its own tag, on a regular polygon's corners" {
+  (start, travel) = (at(1, 2, 3) / 7, at(each(0, 4), each(0, -2), each(1, -1)) / 3)
+  base = solids.regular_polygon(start, travel, 2.0, 5)
+  top = base.map(corner => corner + travel)
+  var expected: List<(PrismFace, List<Vec3>)> = [(:base, base.reversed()), (:top, top)]
+  for i in 0..5 {
+    expected.push((:side(i), [base[i], base[(i + 1) % 5], top[(i + 1) % 5], top[i]]))
+  }
+
+  faces = solids.round_prism_tagged_by(start, travel, 2.0, 5, face => face).faces()
+  expect faces.size == expected.size
+  for i, (tag, corners) in expected {
+    expect faces[i].tag == tag and faces[i].corners.size == corners.size
+    for j, corner in corners { expect (faces[i].corners[j] - corner).length() < 1e-8 }
+  }
+}
+
+test "a round prism that's flat or endless is refused" {
+  (start, travel, huge) = (at(0, 0, 0), at(1, 2, 3), vec3(1e308, 0.0, 0.0))
+  bad = each(F64.nan(), F64.infinity())
+  expect solids.round_prism(start, travel * each(0.0, 1e-10), 1.0, 6, 1) fails :no_volume
+  expect solids.round_prism(at(1, 1, 1) * 1e20, travel, 1.0, 6, 1) fails :no_volume
+  expect solids.round_prism(start, travel, each(0.0, 4e-10), 6, 1) fails :no_volume
+  expect solids.round_prism(start, travel, 1.0, each(0, 1, 2), 1) fails :too_few_corners(0)
+  expect solids.round_prism(travel * bad, travel, 1.0, 6, 1) fails :not_finite
+  expect solids.round_prism(start, travel * bad, 1.0, 6, 1) fails :not_finite
+  expect solids.round_prism(start, travel, bad, 6, 1) fails :not_finite
+  expect solids.round_prism(huge, huge, 1.0, 6, 1) fails :not_finite
+  expect solids.round_prism(huge, at(0, 0, 1), 1e308, 6, 1) fails :not_finite
 }

@@ -1,0 +1,72 @@
+// The outline of a round prism's ends.
+//
+// A slanted plane holds few points of the grid, so rounding each corner to one would bend an end,
+// and it would miss a face that it should be flush with. A rim's corners are fractions of a step
+// instead, and are exactly in the plane.
+
+import big { Integer }
+import math { pi, tau }
+import vectors { Vec3 }
+import ./grid { Vector }
+import ./invalid { Invalid }
+
+// Each spoke leads from the center to a corner, in grid steps times `weight`. They're all at right
+// angles to the axis, and run counterclockwise as seen from its tip.
+pub type Rim { spokes: List<Vector>, pub readonly weight: Integer }
+
+// Rounding can take 2.5 steps off how far a corner stands out from the line between its neighbors.
+const least_bulge = 4.0 / F64(grid.steps_per_unit)
+
+// Only the axis's direction matters, so prisms of one radius on one line have the same sides.
+pub fn Rim.new(axis: Vector, radius: F64, sides: Size) -> Rim fails Invalid {
+  require not axis.is_zero()
+
+  if sides < 3 { fail :too_few_corners(0) }
+  if (grid.to_steps(radius) else fail :not_finite).is_zero() { fail :no_volume }
+
+  bits = extra_bits(radius, sides)
+  outline = regular_spokes(axis.over(axis.reach()), radius * (2.0).powi(bits), sides)
+  normal = axis.simplest_direction()
+  steepest = normal.dominant_axis()
+  upward = Vector.unit(steepest).map(part => part.mul_int(normal.component(steepest).sign()))
+  Rim {
+    spokes: outline.map(
+      spoke => leveled(grid.snap(spoke) else fail Invalid.not_finite, normal, upward)
+    ),
+    weight: normal.dot(upward).shl(bits),
+  }
+}
+
+// Returns the corners of an end, in grid steps times `weight`.
+pub fn Rim.around(self, center: Vector) -> List<Vector> {
+  hub = center.scale(@weight)
+  @spokes.map(spoke => hub.add(spoke))
+}
+
+// Returns the offsets from a regular polygon's center to its corners. The axis has to be finite.
+pub fn regular_spokes(axis: Vec3<F64>, radius: F64, sides: Size) -> List<Vec3<F64>> fails Invalid {
+  // The axis is scaled first, since its length could overflow or underflow.
+  forward = (axis / axis.max_abs_component()).normalize() else fail :no_volume
+  first = forward.unit_perpendicular() else panic("a unit vector has a perpendicular")
+  second = forward.cross(first)
+  List.filled_by(sides, i => {
+    angle = tau * F64(i) / F64(sides)
+    (first * angle.cos() + second * angle.sin()) * radius
+  })
+}
+
+// Returns how many times to halve the grid's step, so that rounding to it can't dent the outline.
+// That's 0 unless the sides are very short.
+fn extra_bits(radius: F64, sides: Size) -> Size {
+  var bits = 0, bulge = radius.abs() * 2.0 * (pi / F64(sides)).sin().powi(2)
+  while bulge < least_bulge { (bits, bulge) = (bits + 1, bulge * 2.0) }
+  bits
+}
+
+// Slides a spoke along `upward` until it's at right angles to the normal. The result is multiplied
+// by `normal.dot(upward)`, which keeps it whole.
+fn leveled(spoke: Vector, normal: Vector, upward: Vector) -> Vector {
+  claim normal.value().dot(result.value()) == 0
+
+  spoke.scale(normal.dot(upward)).sub(upward.scale(normal.dot(spoke)))
+}
