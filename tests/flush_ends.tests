@@ -194,3 +194,15 @@ test "a round prism is glued to one that starts at its computed end" (seed: Int)
   rod.expect_in(longer, [:base])
   extension.expect_in(longer, [:top])
 }
+
+// Half of a computed travel rounds to a slightly different axis, so the two cross in slivers.
+test "results stay closed when round prisms only nearly coincide" (seed: Int) {
+  var rng = random.new(seed)
+  rod = random_computed_rod(edit rng)
+  half = Round { ..rod, name: "half", travel: rod.travel / 2 }
+  (a, b) = (rod.solid(), half.solid())
+  (either, both, only_a) = (a.union(b), a.intersection(b), a.difference(b))
+  expect [either, both, only_a].all(solid => checks.is_watertight(solid.faces()))
+  expect (either.volume() + both.volume()).is_near(a.volume() + b.volume(), 1e-12)
+  expect (only_a.volume() + both.volume()).is_near(a.volume(), 1e-12)
+}

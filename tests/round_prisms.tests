@@ -1,5 +1,6 @@
 // Round prisms whose ends are flush with other faces, at a slant.
 
+import random
 import solids { PrismFace, Solid, Vec3 }
 import vectors { vec3 }
 import ./checks
@@ -107,4 +108,54 @@ test "a round prism that's flat or endless is refused" {
   expect solids.round_prism(start, travel, bad, 6, 1) fails :not_finite
   expect solids.round_prism(huge, huge, 1.0, 6, 1) fails :not_finite
   expect solids.round_prism(huge, at(0, 0, 1), 1e308, 6, 1) fails :not_finite
+}
+
+test "along an axis, a round prism has the faces of a regular polygon's prism" {
+  (start, travel) = (vec3(0.1, -20.0, 3.5), each(at(3, 0, 0), at(0, -1, 0), at(0, 0, 7)) / 10)
+  sides = each(3, 4, 32)
+  outline = solids.regular_polygon(start, travel, 1.5, sides)
+  expect solids.round_prism_tagged_by(start, travel, 1.5, sides, face => face).faces()
+    == solids.prism_tagged_by(outline, travel, face => face).faces()
+}
+
+test "a slanted round prism is cut short by one as wide, from either end" {
+  half = vec3(0.5, 1.0, 1.5)
+  (start, travel) = each((at(0, 0, 0), half), (half, half * 3), (at(1, 2, 3), -half))
+  stub = rod().difference(round("cutter", start, travel, 5.0))
+  expect stub.area_where(tag => tag.0 == "cutter" and tag.1 is :side(_)) == 0.0
+  expect has_face(stub, "rod", :base) != has_face(stub, "rod", :top)
+  expect stub.volume().is_near(rod().volume() / 2.0, 1e-12)
+}
+
+test "a slanted tube is open far from the origin too" {
+  (start, travel) = (vec3(999_990.123456789, -999_990.7, 0.000000001), vec3(0.1, -0.7, 2.000000003))
+  tube = round("rod", start, travel * 2, 5.0).difference(round("bore", start + travel, travel, 4.0))
+  expect has_face(tube, "bore", :base) and not has_face(tube, "bore", :top)
+}
+
+test "a round prism is still convex when its sides are too narrow for the grid" (seed: Int) {
+  var rng = random.new(seed)
+  travel = vec3(rng.float() - 0.5, rng.float() - 0.5, rng.float() - 0.5)
+  (radius, sides) = (1e-9 * (1000.0).pow(rng.float()), rng.between(3, 100))
+  needle = round("needle", at(1, 2, 3), travel, radius, sides)
+  expect needle.face_count() == sides + 2 and checks.is_watertight(needle.faces())
+  expect needle.locate_all([at(1, 2, 3), at(1, 2, 3) + travel]) == [:boundary, :boundary]
+
+  // A dented face would be cut by its neighbors' planes, and lose a part.
+  expect needle.difference(needle).is_empty()
+  expect needle.intersection(needle).face_count() == sides + 2
+}
+
+test "the faces of a slanted round prism make a solid again" {
+  expect_closed(solids.from_faces(rod().faces()), area: rod().area(), volume: rod().volume())
+}
+
+test "slanted prisms that are given the same corners still meet" {
+  travel = at(1, 2, 3) / 7
+  base = solids.regular_polygon(at(0, 0, 0), travel, 5.0, 12)
+  top = base.map(corner => corner + travel)
+  stack = solids
+    .prism_tagged_by(base, travel, face => (1, face))
+    .union(solids.prism_tagged_by(top, travel, face => (2, face)))
+  expect stack.area_where(tag => tag is (1, :top) | (2, :base)) == 0.0
 }
