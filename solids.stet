@@ -141,7 +141,7 @@ pub fn round_prism_tagged_by<Tag: Owned + Copy>(
   ends = Rim(axis, radius, sides)
   (base, top) = (ends.around(from), ends.around(to))
   extent = Extent.around(base + top).divided_by(ends.weight)
-  if not [extent.low, extent.high].all(corner => Point.on_grid(corner).near.is_finite()) {
+  if not [extent.low, extent.high].all(corner => Point.on_grid(corner).near().is_finite()) {
     fail :not_finite
   }
 
@@ -186,7 +186,10 @@ pub fn from_faces<Tag: Owned + Copy>(faces: [Face<Tag>]) -> Solid<Tag> fails Inv
     }
   }
 
-  if validity.open_corner(outlines) is some(corner) { fail :not_closed(Point.on_grid(corner).near) }
+  if validity.open_corner(outlines) is some(corner) {
+    fail :not_closed(Point.on_grid(corner).near())
+  }
+
   solid = Solid { patches, extent: Extent.around(outlines.join([])) }
   volume = solid.volume()
   if volume == 0.0 { fail :no_volume }
@@ -305,12 +308,12 @@ pub fn Solid.area_where(self, is_wanted: fn(Tag) -> Bool) -> F64 {
 
 // Returns the smallest box that holds the solid, or none if it's empty.
 pub fn Solid.bounds(self) -> Bounds? {
-  start = (try @patches.first()).polygon.corners[0].point.near
+  start = (try @patches.first()).polygon.corners[0].point.near()
   var low = start, high = start
   for patch in @patches {
     for corner in patch.polygon.corners {
-      low = low.min(corner.point.near)
-      high = high.max(corner.point.near)
+      low = low.min(corner.point.near())
+      high = high.max(corner.point.near())
     }
   }
 

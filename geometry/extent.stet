@@ -51,7 +51,7 @@ pub fn Extent.planes(self) -> List<Frozen<Plane>> {
 
 // A polygon that covers all of a plane that's in this box, and maybe more.
 pub fn Extent.section(self, plane: Frozen<Plane>) -> Polygon {
-  axis = plane.normal.dominant_axis()
+  axis = plane.exact.normal.dominant_axis()
   (first, second) = ((axis + 1) % 3, (axis + 2) % 3)
   var fences = [
     Plane.across(second, @low),
@@ -60,7 +60,7 @@ pub fn Extent.section(self, plane: Frozen<Plane>) -> Polygon {
     Plane.across(first, @low),
   ].map(fence => Frozen.of(fence))
 
-  if plane.normal.component(axis) < 0.0 { fences.reverse() }
+  if plane.exact.normal.component(axis).negative { fences.reverse() }
   Polygon.fenced(plane, fences)
 }
 

@@ -3,6 +3,7 @@
 
 import big { Integer }
 import vectors { Axis, Vec3, vec3 }
+import ./space { Triple }
 
 // The grid is decimal, so that lengths which add up on paper, as 0.1 + 0.2 = 0.3, do so here too.
 pub const steps_per_unit = 1_000_000_000
@@ -10,11 +11,7 @@ pub const steps_per_unit = 1_000_000_000
 pub data Vector { x: Integer, y: Integer, z: Integer }
 
 // A vector's value, for claims.
-pub spec data Triple { x: Int, y: Int, z: Int }
-
 pub spec fn Vector.value(self) -> Triple { Triple { x: @x.value(), y: @y.value(), z: @z.value() } }
-
-pub spec fn Triple.dot(self, other: Triple) -> Int { @x * other.x + @y * other.y + @z * other.z }
 
 pub fn Vector.new(x: Int, y: Int, z: Int) -> Vector {
   Vector { x: Integer.from_int(x), y: Integer.from_int(y), z: Integer.from_int(z) }

@@ -1,4 +1,4 @@
-// Exact points and planes. Each keeps a float copy of itself, which settles nearly every question
+// Exact points and planes. Each keeps a rough copy of itself, which settles nearly every question
 // without any big arithmetic.
 //
 // A cut makes new points but never a new plane, and each point is worked out afresh from three
@@ -6,7 +6,9 @@
 
 import big { Integer }
 import vectors { Axis, Vec3 }
-import ./grid { Vector, ratio, steps_per_unit }
+import ./grid { Vector, steps_per_unit }
+import ./rough { RoughPlane, RoughPoint }
+import ./space { Form, Place }
 
 // The position `scaled / weight`, in grid steps.
 pub data Fraction { scaled: Vector, weight: Integer } where weight.sign() > 0
@@ -14,50 +16,42 @@ pub data Fraction { scaled: Vector, weight: Integer } where weight.sign() > 0
 // The positions p, in grid steps, for which `normal · p + offset` is 0. It's positive in front.
 pub data Equation { normal: Vector, offset: Integer }
 
-// A set of axes, with one bit for each.
-type Axes = u8
+// Sorting faces reads the rough copies of very many corners, so the rest is kept out of their way.
+pub type Point { rough: RoughPoint, detail: Frozen<Detail> }
+  claim @rough.place == @detail.exact.place()
 
-const all_axes: Axes = 0b111
+data Detail { exact: Fraction, near: Vec3<F64> }
 
-// Within this distance of the origin, no two steps of the grid round to the same float.
-const float_reach = 1e6
-
-pub type Point {
-  pub readonly exact: Frozen<Fraction>,
-  pub readonly near: Vec3<F64>,  // The nearest floats, in the caller's units.
-  whole_axes: Axes,              // These coordinates are known to be whole numbers of steps.
-}
-
-// `normal` and `offset` are the equation in the caller's units, scaled so that the normal's largest
-// component is 1 or -1.
-pub type Plane {
-  pub readonly exact: Equation,
-  pub readonly normal: Vec3<F64>,
-  offset: F64,
-  whole_axes: Axes,  // This has an axis if the plane fixes that coordinate at a whole step.
-}
+pub type Plane { pub readonly exact: Equation, rough: RoughPlane }
+  claim @rough.form == @exact.form()
 
 pub type Side = front | on | back
 
-fn Fraction.is_in_steps(self) -> Bool { @weight.to_int() == 1 }
+spec fn Fraction.place(self) -> Place { Place { scaled: @scaled.value(), weight: @weight.value() } }
 
-fn Point.new(take exact: Fraction, whole_axes: Axes = 0) -> Point {
+spec fn Equation.form(self) -> Form { Form { normal: @normal.value(), offset: @offset.value() } }
+
+pub spec fn Point.place(self) -> Place { @detail.exact.place() }
+
+pub spec fn Plane.form(self) -> Form { @exact.form() }
+
+pub fn Point.new(take exact: Fraction) -> Point {
   near = exact.scaled.over(exact.weight.mul_int(steps_per_unit))
-  Point { exact: Frozen.of(exact), near, whole_axes }
+  Point { rough: RoughPoint(exact.scaled, exact.weight), detail: Frozen.of(Detail { exact, near }) }
 }
+
+pub fn Point.exact(self) -> read Fraction { @detail.exact }
+
+// The nearest floats, in the caller's units.
+pub fn Point.near(self) -> Vec3<F64> { @detail.near }
 
 pub fn Point.on_grid(position: Vector) -> Point {
-  Point(Fraction { scaled: position, weight: Integer.from_int(1) }, all_axes)
-}
-
-pub fn Point.at(take position: Fraction) -> Point {
-  whole_axes = if position.is_in_steps() { all_axes } else { 0 }
-  Point(position, whole_axes)
+  Point(Fraction { scaled: position, weight: Integer.from_int(1) })
 }
 
 // Returns the one point that three planes share. No line can be parallel to all three.
 pub fn Point.meeting(a: Plane, b: Plane, c: Plane) -> Point {
-  Point(solve(a.exact, b.exact, c.exact), a.whole_axes | b.whole_axes | c.whole_axes)
+  Point(solve(a.exact, b.exact, c.exact))
 }
 
 // Returns the direction of the line where two planes meet, and its moment about the origin.
@@ -67,7 +61,7 @@ pub fn Equation.line_with(self, other: Equation) -> (Vector, Vector) {
 
 // This is Cramer's rule.
 fn solve(a: Equation, b: Equation, c: Equation) -> Fraction {
-  claim a.height(result) == 0 and b.height(result) == 0 and c.height(result) == 0
+  claim every equation in [a, b, c] { equation.form().height(result.place()) == 0 }
 
   (along, moment) = a.line_with(b)
   scaled = moment.cross(c.normal).sub(along.scale(c.offset))
@@ -86,37 +80,20 @@ fn solve(a: Equation, b: Equation, c: Equation) -> Fraction {
 pub fn Plane.through(position: Vector, take normal: Vector) -> Plane {
   require not normal.is_zero()
 
-  whole_axes = sole_axis(normal)
-  Plane(Equation { offset: normal.dot(position).neg(), normal }, whole_axes)
+  Plane(Equation { offset: normal.dot(position).neg(), normal })
 }
 
 // Like `through`, for a position that may be between the points of the grid.
 pub fn Plane.through_fraction(position: Fraction, take normal: Vector) -> Plane {
   require not normal.is_zero()
 
-  if position.is_in_steps() { return Plane.through(position.scaled, normal) }
+  if position.weight.to_int() == 1 { return Plane.through(position.scaled, normal) }
   offset = normal.dot(position.scaled).neg()
   Plane(Equation { normal: normal.scale(position.weight), offset })
 }
 
-fn Plane.new(take exact: Equation, whole_axes: Axes = 0) -> Plane {
-  reach = exact.normal.reach()
-  Plane {
-    normal: exact.normal.over(reach),
-    offset: ratio(exact.offset, reach.mul_int(steps_per_unit)),
-    whole_axes,
-    exact,
-  }
-}
-
-// Returns the axis that a vector lies along, or no axes if it's slanted.
-fn sole_axis(vector: Vector) -> Axes {
-  match (vector.x.is_zero(), vector.y.is_zero(), vector.z.is_zero()) {
-    (false, true, true) => 0b001
-    (true, false, true) => 0b010
-    (true, true, false) => 0b100
-    else => 0
-  }
+fn Plane.new(take exact: Equation) -> Plane {
+  Plane { rough: RoughPlane(exact.normal, exact.offset), exact }
 }
 
 // The plane at right angles to an axis, whose front is toward higher coordinates.
@@ -129,47 +106,47 @@ pub fn Plane.flipped(self) -> Plane {
   claim result.is_reverse_of(self)
 
   exact = Equation { normal: @exact.normal.neg(), offset: @exact.offset.neg() }
-  Plane { normal: -@normal, offset: -@offset, whole_axes: @whole_axes, exact }
+  Plane { exact, rough: @rough.flipped() }
 }
 
-pub spec fn Plane.is_reverse_of(self, other: Plane) -> Bool {
-  @exact.normal.x.value() == -other.exact.normal.x.value()
-    and @exact.normal.y.value() == -other.exact.normal.y.value()
-    and @exact.normal.z.value() == -other.exact.normal.z.value()
-    and @exact.offset.value() == -other.exact.offset.value()
-}
+pub spec fn Plane.is_reverse_of(self, other: Plane) -> Bool { @form() == other.form().reversed() }
 
 // Whether two parallel planes have their fronts on the same side.
-pub fn Plane.faces_same_way(self, other: Plane) -> Bool { @normal.dot(other.normal) > 0.0 }
-
-pub inline fn Plane.side(self, point: Point) -> Side {
-  // Each term of the height is rounded at most six times, by 1.2e-16 of its size, and no part of
-  // the normal is over 1. The last term covers underflow. An overflow makes both tests false.
-  near = point.near
-  error = 1e-15 * (near.x.abs() + near.y.abs() + near.z.abs() + @offset.abs()) + 1e-300
-  height = @normal.dot(near) + @offset
-  if height > error { return :front }
-  if height < -error { return :back }
-
-  // Machined parts have many corners in planes across an axis, where floats can show that too.
-  is_whole = (@whole_axes & point.whole_axes) != 0
-  if is_whole and height == 0.0 and @offset.abs() < float_reach { return :on }
-  @exact.side(point.exact.value)
+pub fn Plane.faces_same_way(self, other: Plane) -> Bool {
+  @exact.normal.leading_sign() == other.exact.normal.leading_sign()
 }
 
-fn Equation.side(self, point: Fraction) -> Side {
-  claim (result == :front) == (@height(point) > 0) and (result == :back) == (@height(point) < 0)
+pub inline fn Plane.side(self, point: Point) -> Side {
+  claim result == side_at(@form().height(point.place()))
 
-  height = @normal.dot(point.scaled).add(@offset.mul(point.weight))
-
-  // Without this step, the proof takes a long search.
-  prove height.value() == @height(point)
-
-  sign = height.sign()
+  sign = @rough.sign_at(point.rough) else @exact.sign_at(point.exact())
   if sign > 0 { :front } else if sign < 0 { :back } else { :on }
 }
 
-// How far a point is in front of a plane, times some positive number.
-spec fn Equation.height(self, point: Fraction) -> Int {
-  @normal.value().dot(point.scaled.value()) + @offset.value() * point.weight.value()
+pub spec fn side_at(height: Int) -> Side {
+  if height > 0 { :front } else if height < 0 { :back } else { :on }
+}
+
+fn Equation.sign_at(self, point: Fraction) -> Int {
+  claim result == space.sign_of(@form().height(point.place()))
+
+  if @small_height(point) is some(height) { return Int(height.sign()) }
+  @normal.dot(point.scaled).add(@offset.mul(point.weight)).sign()
+}
+
+// Returns none unless all of the arithmetic fits in machine integers, which need no allocation.
+fn Equation.small_height(self, point: Fraction) -> i128? {
+  claim if result is some(height) { height == @form().height(point.place()) }
+
+  offset = try small_product(@offset, point.weight)
+  x = try small_product(@normal.x, point.scaled.x)
+  y = try small_product(@normal.y, point.scaled.y)
+  z = try small_product(@normal.z, point.scaled.z)
+  (try x.checked_add(y)).checked_add(try z.checked_add(offset))
+}
+
+fn small_product(a: Integer, b: Integer) -> i128? {
+  claim if result is some(product) { product == a.value() * b.value() }
+
+  (try a.to_i128()).checked_mul(try b.to_i128())
 }

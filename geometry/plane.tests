@@ -14,7 +14,7 @@ test "planes can meet between the points of the grid" {
   origin = Vector(0, 0, 0)
   slope = Plane.through(Vector(0, steps_per_unit, 0), Vector(3, 1, 0))
   point = Point.meeting(slope, Plane.across(1, origin), Plane.across(2, origin))
-  expect point.near == vec3(1.0 / 3.0, 0.0, 0.0)
+  expect point.near() == vec3(1.0 / 3.0, 0.0, 0.0)
 }
 
 fn random_vector(edit rng: random.Rng, bits: Size) -> Vector {
@@ -22,7 +22,7 @@ fn random_vector(edit rng: random.Rng, bits: Size) -> Vector {
 }
 
 // The largest size is beyond the range of a float.
-test "floats never change the side of a point that's on a plane or next to it" (seed: Int) {
+test "rough copies never change the side of a point that's on a plane or next to it" (seed: Int) {
   var rng = random.new(seed)
   for bits in [20, 50, 55, 60, 200, 1100] {
     planes = List.filled_by(3, _ => {
@@ -33,9 +33,9 @@ test "floats never change the side of a point that's on a plane or next to it" (
     for plane in planes {
       expect plane.side(point) == :on
       step = Vector.unit(plane.exact.normal.dominant_axis())
-      for nudge in [step, step.neg(), step.scale(point.exact.weight)] {
+      for nudge in [step, step.neg(), step.scale(point.exact().weight)] {
         moved =
-          Point(Fraction { scaled: point.exact.scaled.add(nudge), weight: point.exact.weight })
+          Point(Fraction { scaled: point.exact().scaled.add(nudge), weight: point.exact().weight })
         expect plane.side(moved)
           == if plane.exact.normal.dot(nudge).sign() > 0 { :front } else { :back }
       }

@@ -28,7 +28,7 @@ pub fn Polygon.new(corners: [Vector], weight: Integer = Integer.from_int(1)) -> 
       along = corners[(i + 1) % corners.size].sub(corners[i])
       position = Fraction { scaled: corners[i], weight }
       edge = Plane.through_fraction(position, along.cross(upward))
-      Corner { point: Point.at(position), edge: Frozen.of(edge) }
+      Corner { point: Point(position), edge: Frozen.of(edge) }
     }),
   }
 }

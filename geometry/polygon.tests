@@ -1,11 +1,9 @@
-import vectors { Vec3, vec3 }
-
 fn at(x: Int, y: Int) -> Vector { Vector(x * grid.steps_per_unit, y * grid.steps_per_unit, 0) }
 
 fn square() -> Polygon { Polygon([at(0, 0), at(4, 0), at(4, 4), at(0, 4)]) }
 
 fn Polygon.outline(self) -> List<(F64, F64)> {
-  @corners.map(corner => (corner.point.near.x, corner.point.near.y))
+  @corners.map(corner => (corner.point.near().x, corner.point.near().y))
 }
 
 // Whether each edge's plane holds both of its ends, and no other corner.
@@ -37,7 +35,7 @@ test "a cut can pass through a corner and an edge" {
 test "a flipped polygon runs the other way" {
   flipped = square().flipped()
   expect flipped.outline() == [(0.0, 0.0), (0.0, 4.0), (4.0, 4.0), (4.0, 0.0)]
-  expect flipped.plane.normal == vec3(0.0, 0.0, -1.0) and flipped.is_sound()
+  expect flipped.plane.exact.normal == square().plane.exact.normal.neg() and flipped.is_sound()
 }
 
 type Small = Int where -4 <= it <= 4

@@ -22,7 +22,7 @@ pub fn stitched_outlines(polygons: [Frozen<Polygon>]) -> List<List<Vec3<F64>>> {
       (key, axis) = line_between(polygon.plane.value, corner.edge.value)
       number = numbers.get_or_insert(key, seams.size)
       if number == seams.size { seams.push(Seam { axis, stops: [] }) }
-      seams[number].stops.extend([corner.point.near, end_of_edge(polygon.value, i)])
+      seams[number].stops.extend([corner.point.near(), end_of_edge(polygon.value, i)])
       seam_of_edge.push(number)
     }
   }
@@ -37,9 +37,9 @@ pub fn stitched_outlines(polygons: [Frozen<Polygon>]) -> List<List<Vec3<F64>>> {
   polygons.map(polygon => {
     var outline = List<Vec3<F64>>()
     for i, corner in polygon.corners {
-      outline.push(corner.point.near)
+      outline.push(corner.point.near())
       seams[seam_of_edge[edge]].add_between(
-        corner.point.near,
+        corner.point.near(),
         end_of_edge(polygon.value, i),
         edit outline,
       )
@@ -51,7 +51,7 @@ pub fn stitched_outlines(polygons: [Frozen<Polygon>]) -> List<List<Vec3<F64>>> {
 }
 
 fn end_of_edge(polygon: Polygon, i: Int) -> Vec3<F64> {
-  polygon.corners[(i + 1) % polygon.corners.size].point.near
+  polygon.corners[(i + 1) % polygon.corners.size].point.near()
 }
 
 fn line_between(a: Plane, b: Plane) -> (LineKey, Axis) {
