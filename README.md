@@ -48,13 +48,13 @@ Coordinates of any size are rounded to nine decimal places as they come in, and 
 The union of two balls of 10,000 faces each takes about 0.3 s, and drilling 400 holes in a plate, one by one, about 2 s. Each operation and each `contains` goes through all of a solid's faces, so give many points to `locate_all`, which does 100,000 in those two balls in 0.3 s. To time your own machine, run `stet build bench/main.stet -o tmp/bench && tmp/bench`.
 
 ## What's proved
-- Each face of a union, an intersection or a difference has both the tag and the plane of one input face. It looks the same way as that face, except that the faces exposed by a difference are reversed. The proof is checked for tags of Int.
+- Each face of a union, an intersection or a difference lies within one input face, and has that face's tag and plane. It looks the same way as that face, except that the faces exposed by a difference are reversed. The proof is checked for tags of Int.
 - Given which sides of a fragment the other solid fills, the rules for keeping it leave exactly one outward face wherever the result's inside meets its outside, and none elsewhere. So they keep at most one of two coinciding faces, no wall between glued solids, and nothing of a solid minus itself. Finding which sides are filled, and applying the rules to the fragments, is only tested.
 - The point that's worked out from three planes is exactly on all three, and the test of a point against a plane gives the right side, shortcuts included.
 - The step that levels a round prism's corner leaves it exactly in the plane that it's given. Working that plane out from the travel, and making faces from the corners, is only tested.
 
 ## What's only tested
-- That a result holds the right space, is watertight and has each face within the one that it's tagged with. Random boxes are compared with a model made of unit cubes, and random tetrahedra with one that tests points against each input. Solids that nearly coincide are tried against the laws of sets.
+- That a result holds the right space and is watertight. Random boxes are compared with a model made of unit cubes, and random tetrahedra with one that tests points against each input. Solids that nearly coincide are tried against the laws of sets.
 - That a flush round hole is open, that a round prism is glued to the face that it stands on, and that a gap of a billionth stays. Slants, radii and numbers of sides are drawn at random.
 - Measuring, locating points, and which sets of faces are refused.
 

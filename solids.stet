@@ -260,10 +260,11 @@ spec fn Solid.is_traced_to(self, first: Solid<Tag>, second: Solid<Tag>, is_rever
   }
 }
 
-// Whether one of this solid's faces has both the tag and the plane of a fragment.
+// Whether one of this solid's faces has the tag and the plane of a fragment, and holds all of it.
 spec fn Solid.is_source_of(self, fragment: Patch<Tag>, is_reversed: Bool) -> Bool {
   any source in @patches {
     identical(fragment.tag, source.tag)
+      and fragment.polygon.is_within(source.polygon.value)
       and if is_reversed {
         fragment.polygon.plane.is_reverse_of(source.polygon.plane.value)
       } else {

@@ -17,7 +17,7 @@ pub fn fragments(
   polygon: Frozen<Polygon>,
   is_wanted: fn(Contact) -> Bool,
 ) -> List<Frozen<Polygon>> {
-  claim all_in_plane_of(result, polygon.value)
+  claim are_parts_of(result, polygon.value)
 
   var kept = List<Frozen<Polygon>>()
   _ = descend(edit tree, tree.root(), polygon, :both_sides, is_wanted, edit kept)
@@ -34,7 +34,9 @@ fn descend(
   is_wanted: fn(Contact) -> Bool,
   edit kept: List<Frozen<Polygon>>,
 ) -> Bool {
-  claim if all_in_plane_of(old kept, piece.value) { all_in_plane_of(kept, piece.value) }
+  spec start = (old kept).size
+  claim kept.size >= start and identical(kept[..start], (old kept)[..])
+  claim are_parts_of(kept[start..], piece.value)
 
   cell = tree.open(id)
   :divided(branch) = cell else {
@@ -69,20 +71,20 @@ fn descend(
       }
     }
     :across => {
-      start = kept.size
+      count = kept.size
       (front, back) = piece.split(branch.plane)
       has_front = descend(edit tree, branch.front, Frozen.of(front), probe, is_wanted, edit kept)
       has_back = descend(edit tree, branch.back, Frozen.of(back), probe, is_wanted, edit kept)
       if not (has_front and has_back) { return false }
 
       // The cut removed nothing, so it's undone.
-      kept.truncate(start)
+      kept.truncate(count)
       kept.push(piece)
       true
     }
   }
 }
 
-pub spec fn all_in_plane_of(parts: [Frozen<Polygon>], whole: Polygon) -> Bool {
-  every part in parts { identical(part.plane, whole.plane) }
+pub spec fn are_parts_of(parts: [Frozen<Polygon>], whole: Polygon) -> Bool {
+  every part in parts { identical(part.plane, whole.plane) and part.is_within(whole) }
 }

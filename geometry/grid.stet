@@ -3,7 +3,7 @@
 
 import big { Integer }
 import vectors { Axis, Vec3, vec3 }
-import ./space { Triple }
+import ./space { Place, Triple }
 
 // The grid is decimal, so that lengths which add up on paper, as 0.1 + 0.2 = 0.3, do so here too.
 pub const steps_per_unit = 1_000_000_000
@@ -12,6 +12,10 @@ pub data Vector { x: Integer, y: Integer, z: Integer }
 
 // A vector's value, for claims.
 pub spec fn Vector.value(self) -> Triple { Triple { x: @x.value(), y: @y.value(), z: @z.value() } }
+
+pub spec fn Vector.at(self, weight: Integer) -> Place {
+  Place { scaled: @value(), weight: weight.value() }
+}
 
 pub fn Vector.new(x: Int, y: Int, z: Int) -> Vector {
   Vector { x: Integer.from_int(x), y: Integer.from_int(y), z: Integer.from_int(z) }
@@ -84,14 +88,20 @@ pub fn Vector.map(self, change: fn(Integer) -> Integer) -> Vector {
 pub fn Vector.neg(self) -> Vector { Vector { x: @x.neg(), y: @y.neg(), z: @z.neg() } }
 
 pub fn Vector.add(self, other: Vector) -> Vector {
+  claim result.value() == @value().add(other.value())
+
   Vector { x: @x.add(other.x), y: @y.add(other.y), z: @z.add(other.z) }
 }
 
 pub fn Vector.sub(self, other: Vector) -> Vector {
+  claim result.value() == @value().sub(other.value())
+
   Vector { x: @x.sub(other.x), y: @y.sub(other.y), z: @z.sub(other.z) }
 }
 
 pub fn Vector.scale(self, factor: Integer) -> Vector {
+  claim result.value() == @value().scale(factor.value())
+
   Vector { x: @x.mul(factor), y: @y.mul(factor), z: @z.mul(factor) }
 }
 
@@ -102,9 +112,7 @@ pub fn Vector.dot(self, other: Vector) -> Integer {
 }
 
 pub fn Vector.cross(self, other: Vector) -> Vector {
-  claim result.x.value() == @y.value() * other.z.value() - @z.value() * other.y.value()
-  claim result.y.value() == @z.value() * other.x.value() - @x.value() * other.z.value()
-  claim result.z.value() == @x.value() * other.y.value() - @y.value() * other.x.value()
+  claim result.value() == @value().cross(other.value())
 
   Vector {
     x: @y.mul(other.z).sub(@z.mul(other.y)),

@@ -27,15 +27,29 @@ pub type Plane { pub readonly exact: Equation, rough: RoughPlane }
 
 pub type Side = front | on | back
 
-spec fn Fraction.place(self) -> Place { Place { scaled: @scaled.value(), weight: @weight.value() } }
+pub spec fn Fraction.place(self) -> Place {
+  Place { scaled: @scaled.value(), weight: @weight.value() }
+}
 
 spec fn Equation.form(self) -> Form { Form { normal: @normal.value(), offset: @offset.value() } }
 
-pub spec fn Point.place(self) -> Place { @detail.exact.place() }
+pub spec fn Point.place(self) -> Place {
+  opaque
 
-pub spec fn Plane.form(self) -> Form { @exact.form() }
+  claim result.weight > 0
+
+  @detail.exact.place()
+}
+
+pub spec fn Plane.form(self) -> Form {
+  opaque
+
+  @exact.form()
+}
 
 pub fn Point.new(take exact: Fraction) -> Point {
+  claim result.place() == exact.place()
+
   near = exact.scaled.over(exact.weight.mul_int(steps_per_unit))
   Point { rough: RoughPoint(exact.scaled, exact.weight), detail: Frozen.of(Detail { exact, near }) }
 }
@@ -51,6 +65,8 @@ pub fn Point.on_grid(position: Vector) -> Point {
 
 // Returns the one point that three planes share. No line can be parallel to all three.
 pub fn Point.meeting(a: Plane, b: Plane, c: Plane) -> Point {
+  claim result.place().is_meeting_of(a.form(), b.form(), c.form())
+
   Point(solve(a.exact, b.exact, c.exact))
 }
 
@@ -61,14 +77,16 @@ pub fn Equation.line_with(self, other: Equation) -> (Vector, Vector) {
 
 // This is Cramer's rule.
 fn solve(a: Equation, b: Equation, c: Equation) -> Fraction {
-  claim every equation in [a, b, c] { equation.form().height(result.place()) == 0 }
+  claim result.place().is_meeting_of(a.form(), b.form(), c.form())
 
   (along, moment) = a.line_with(b)
   scaled = moment.cross(c.normal).sub(along.scale(c.offset))
   weight = along.dot(c.normal)
-  prove a.normal.value().dot(scaled.value()) + a.offset.value() * weight.value() == 0
-  prove b.normal.value().dot(scaled.value()) + b.offset.value() * weight.value() == 0
-  prove c.normal.value().dot(scaled.value()) + c.offset.value() * weight.value() == 0
+  proof space.cramer_solves(a.form(), b.form(), c.form(), Place {
+    scaled: scaled.value(),
+    weight: weight.value(),
+  })
+
   if weight.is_zero() { panic("an edge is only cut by a plane that crosses it") }
   if weight.sign() < 0 {
     return Fraction { scaled: scaled.neg(), weight: weight.neg() }
@@ -86,6 +104,7 @@ pub fn Plane.through(position: Vector, take normal: Vector) -> Plane {
 // Like `through`, for a position that may be between the points of the grid.
 pub fn Plane.through_fraction(position: Fraction, take normal: Vector) -> Plane {
   require not normal.is_zero()
+  claim result.form() == Form.through(position.place(), normal.value())
 
   if position.weight.to_int() == 1 { return Plane.through(position.scaled, normal) }
   offset = normal.dot(position.scaled).neg()

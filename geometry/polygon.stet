@@ -2,7 +2,8 @@
 
 import big { Integer }
 import ./grid { Vector }
-import ./plane { Fraction, Plane, Point }
+import ./plane { Fraction, Plane, Point, Side, side_at }
+import ./space { Form, Place }
 
 // `edge` is a plane that meets the polygon's own along the edge from this corner to the next. It
 // may face either way.
@@ -10,6 +11,37 @@ pub data Corner { point: Point, edge: Frozen<Plane> }
 
 // The corners run counterclockwise as seen from the front of the plane, and no three are in line.
 pub type Polygon { pub readonly plane: Frozen<Plane>, pub readonly corners: List<Corner> }
+  claim every i, corner in @corners {
+    @plane.form().height(corner.point.place()) == 0
+      and corner.edge.form().height(corner.point.place()) == 0
+      and corner.edge.form().height(@corners[after(i, @corners.size)].point.place()) == 0
+  }
+
+// The position that comes next, around a ring of some size.
+pub spec fn after(i: Int, size: Int) -> Int {
+  if i + 1 == size { 0 } else { i + 1 }
+}
+
+// Whether no corner is behind a plane.
+pub spec fn Polygon.is_ahead_of(self, form: Form) -> Bool {
+  every corner in @corners { form.height(corner.point.place()) >= 0 }
+}
+
+// Whether a place is in this polygon or on its edge, so that no plane parts it from the corners.
+pub spec fn Polygon.holds(self, place: Place) -> Bool {
+  opaque
+
+  every form: Form {
+    if @is_ahead_of(form) { form.height(place) >= 0 }
+  }
+}
+
+// Whether this is a part of another polygon, so that no plane parts any corner from that one.
+pub spec fn Polygon.is_within(self, other: Polygon) -> Bool {
+  every form: Form {
+    if other.is_ahead_of(form) { @is_ahead_of(form) }
+  }
+}
 
 // Where a polygon is, in relation to a plane. One that only touches it is in front or at the back.
 pub type Lie = front | back | coplanar | across
@@ -18,19 +50,43 @@ pub type Lie = front | back | coplanar | across
 // `weight`.
 pub fn Polygon.new(corners: [Vector], weight: Integer = Integer.from_int(1)) -> Polygon {
   require corners.size >= 3, weight.sign() > 0
+  claim result.corners.size == corners.size
+  claim every i, corner in result.corners { corner.point.place() == corners[i].at(weight) }
 
-  first = Fraction { scaled: corners[0], weight }
-  plane = Plane.through_fraction(first, grid.doubled_area(corners[..3]))
-  upward = Vector.unit(plane.exact.normal.dominant_axis())
-  Polygon {
-    plane: Frozen.of(plane),
-    corners: List.filled_by(corners.size, i => {
-      along = corners[(i + 1) % corners.size].sub(corners[i])
-      position = Fraction { scaled: corners[i], weight }
-      edge = Plane.through_fraction(position, along.cross(upward))
-      Corner { point: Point(position), edge: Frozen.of(edge) }
-    }),
+  normal = corners[1].sub(corners[0]).cross(corners[2].sub(corners[0]))
+  plane = Plane.through_fraction(Fraction { scaled: corners[0], weight }, normal)
+  upward = Vector.unit(normal.dominant_axis())
+  var made = List<Corner>()
+  for i, scaled in corners {
+    invariant made.size == i
+    invariant every j, corner in made {
+      corner.runs(corners[j].at(weight), corners[after(j, corners.size)].at(weight))
+    }
+
+    made.push(Corner.toward(Fraction { scaled, weight }, corners[(i + 1) % corners.size], upward))
   }
+
+  proof space.plane_holds_its_places(
+    corners[0].value(),
+    corners[1].value(),
+    corners[2].value(),
+    weight.value(),
+  )
+  if not made[3..].all(corner => plane.side(corner.point) == :on) { panic("a polygon is flat") }
+  Polygon { plane: Frozen.of(plane), corners: made }
+}
+
+// The next corner has the same weight as this one.
+fn Corner.toward(take position: Fraction, next: Vector, upward: Vector) -> Corner {
+  claim result.runs(position.place(), next.at(position.weight))
+
+  edge = Plane.through_fraction(position, next.sub(position.scaled).cross(upward))
+  Corner { point: Point(position), edge: Frozen.of(edge) }
+}
+
+// Whether this corner is at one place, and its edge leads on to another.
+spec fn Corner.runs(self, start: Place, end: Place) -> Bool {
+  @point.place() == start and @edge.form().height(start) == 0 and @edge.form().height(end) == 0
 }
 
 // The part of a plane that's fenced in by some others, which are given counterclockwise.
@@ -45,7 +101,7 @@ pub fn Polygon.fenced(plane: Frozen<Plane>, fences: [Frozen<Plane>]) -> Polygon 
 
 // The same polygon, facing the other way.
 pub fn Polygon.flipped(self) -> Polygon {
-  claim result.plane.is_reverse_of(@plane.value)
+  claim result.plane.is_reverse_of(@plane.value) and result.is_within(self)
 
   count = @corners.size
   Polygon {
@@ -87,40 +143,104 @@ fn Polygon.has_edge_that_excludes(self, other: Polygon) -> Bool {
 
 // Returns the parts in front of a plane and behind it. The polygon has to lie across that plane.
 pub fn Polygon.split(self, cutter: Frozen<Plane>) -> (Polygon, Polygon) {
-  claim identical(result.0.plane, @plane) and identical(result.1.plane, @plane)
+  claim identical(result.0.plane, @plane) and result.0.is_within(self)
+  claim identical(result.1.plane, @plane) and result.1.is_within(self)
 
   sides = @corners.map(corner => cutter.side(corner.point))
-  var front = List<Corner>(), back = List<Corner>()
+  cuts = List.filled_by(sides.size, i => @cut(i, cutter.value, sides))
+  (@part(cutter, sides, cuts, lost: :back), @part(cutter, sides, cuts, lost: :front))
+}
+
+// Returns the point where a cutter crosses an edge, if it parts that edge's ends.
+fn Polygon.cut(self, i: Int, cutter: Plane, sides: [Side]) -> Point? {
+  proved require 0 <= i < @corners.size and @has_sides(cutter, sides)
+  claim @is_cut_at(i, cutter, result)
+
+  next = (i + 1) % sides.size
+  if (sides[i], sides[next]) is not (:front, :back) | (:back, :front) { return none }
+  point = Point.meeting(@plane.value, @corners[i].edge.value, cutter)
+  proof space.crossing_is_between(
+    point.place(),
+    @corners[i].point.place(),
+    @corners[next].point.place(),
+    @plane.form(),
+    @corners[i].edge.form(),
+    cutter.form(),
+  )
+
+  point
+}
+
+spec fn Polygon.has_sides(self, cutter: Plane, sides: [Side]) -> Bool {
+  sides.size == @corners.size and every i, corner in @corners {
+    sides[i] == side_at(cutter.form().height(corner.point.place()))
+  }
+}
+
+spec fn Polygon.is_cut_at(self, i: Int, cutter: Plane, cut: Point?) -> Bool {
+  require 0 <= i < @corners.size
+
+  (start, end) = (@corners[i].point.place(), @corners[after(i, @corners.size)].point.place())
+  (from, to) = (cutter.form().height(start), cutter.form().height(end))
+  point = cut else return not (from > 0 > to or from < 0 < to)
+  (from > 0 > to or from < 0 < to)
+    and point.place().is_between(start, end)
+    and @plane.form().height(point.place()) == 0
+    and @corners[i].edge.form().height(point.place()) == 0
+    and cutter.form().height(point.place()) == 0
+}
+
+// Returns what's left when one side is cut off. Where the outline leaves, it follows the cutter.
+fn Polygon.part(self, cutter: Frozen<Plane>, sides: [Side], cuts: [Point?], lost: Side) -> Polygon {
+  proved require lost != :on and @has_sides(cutter.value, sides) and cuts.size == sides.size
+  proved require every i, cut in cuts { @is_cut_at(i, cutter.value, cut) }
+  claim identical(result.plane, @plane) and result.is_within(self)
+
+  var corners = List<Corner>()
   for i, corner in @corners {
-    next = sides[(i + 1) % sides.size]
-    match sides[i] {
-      :front => {
-        front.push(corner)
-        if next == :back { @cut_edge(corner.edge, cutter, edit front, edit back) }
+    spec here = if i == sides.size { 0 } else { i }
+
+    invariant every each in corners {
+      @plane.form().height(each.point.place()) == 0
+        and each.edge.form().height(each.point.place()) == 0
+        and @holds(each.point.place())
+    }
+
+    invariant every j in 1..corners.size {
+      corners[j - 1].edge.form().height(corners[j].point.place()) == 0
+    }
+
+    invariant if corners.last() is some(last) {
+      if sides[here] == lost {
+        last.edge.form() == cutter.form()
+      } else {
+        last.edge.form().height(@corners[here].point.place()) == 0
       }
-      :back => {
-        back.push(corner)
-        if next == :front { @cut_edge(corner.edge, cutter, edit back, edit front) }
+    }
+
+    invariant if corners.first() is some(first) {
+      if sides[0] == lost {
+        cutter.form().height(first.point.place()) == 0
+      } else {
+        first.point.place() == @corners[0].point.place()
       }
-      :on => {
-        front.push(if next == :back { Corner { ..corner, edge: cutter } } else { corner })
-        back.push(if next == :front { Corner { ..corner, edge: cutter } } else { corner })
-      }
+    }
+
+    invariant if corners.is_empty() and i > 0 {
+      sides[0] == lost and (sides[here] == lost or sides[here] == :on)
+    }
+
+    is_leaving = sides[(i + 1) % sides.size] == lost
+    if sides[i] != lost {
+      corners.push(
+        if is_leaving and sides[i] == :on { Corner { ..corner, edge: cutter } } else { corner }
+      )
+    }
+
+    if cuts[i] is some(point) {
+      corners.push(Corner { point, edge: if is_leaving { cutter } else { corner.edge } })
     }
   }
 
-  (Polygon { plane: @plane, corners: front }, Polygon { plane: @plane, corners: back })
-}
-
-// Adds the point where an edge leaves one part and enters the other to both of them.
-fn Polygon.cut_edge(
-  self,
-  edge: Frozen<Plane>,
-  cutter: Frozen<Plane>,
-  edit left: List<Corner>,
-  edit entered: List<Corner>,
-) {
-  point = Point.meeting(@plane.value, edge.value, cutter.value)
-  left.push(Corner { point, edge: cutter })
-  entered.push(Corner { point, edge })
+  Polygon { plane: @plane, corners }
 }

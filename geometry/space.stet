@@ -1,5 +1,7 @@
 // Space as the claims see it, in whole numbers of any size. None of this is ever run.
 
+part proofs/space
+
 pub spec data Triple { x: Int, y: Int, z: Int }
 
 pub spec fn Triple.component(self, axis: Int) -> Int {
@@ -7,6 +9,24 @@ pub spec fn Triple.component(self, axis: Int) -> Int {
 }
 
 pub spec fn Triple.neg(self) -> Triple { Triple { x: -@x, y: -@y, z: -@z } }
+
+pub spec fn Triple.add(self, other: Triple) -> Triple {
+  Triple { x: @x + other.x, y: @y + other.y, z: @z + other.z }
+}
+
+pub spec fn Triple.sub(self, other: Triple) -> Triple { @add(other.neg()) }
+
+pub spec fn Triple.scale(self, factor: Int) -> Triple {
+  Triple { x: @x * factor, y: @y * factor, z: @z * factor }
+}
+
+pub spec fn Triple.cross(self, other: Triple) -> Triple {
+  Triple {
+    x: @y * other.z - @z * other.y,
+    y: @z * other.x - @x * other.z,
+    z: @x * other.y - @y * other.x,
+  }
+}
 
 pub spec fn Triple.dot(self, other: Triple) -> Int { @x * other.x + @y * other.y + @z * other.z }
 
@@ -16,13 +36,44 @@ pub spec data Place { scaled: Triple, weight: Int }
 // The plane on which `normal · p + offset` is 0.
 pub spec data Form { normal: Triple, offset: Int }
 
+pub spec fn Form.through(place: Place, normal: Triple) -> Form {
+  Form { normal: normal.scale(place.weight), offset: -normal.dot(place.scaled) }
+}
+
 // How far a place is in front of this plane, times some positive number.
 pub spec fn Form.height(self, place: Place) -> Int {
+  opaque
+
   @normal.dot(place.scaled) + @offset * place.weight
 }
 
-pub spec fn Form.reversed(self) -> Form { Form { normal: @normal.neg(), offset: -@offset } }
+pub spec fn Form.reversed(self) -> Form {
+  claim every place: Place { result.height(place) == -@height(place) }
+
+  Form { normal: @normal.neg(), offset: -@offset }
+}
 
 pub spec fn sign_of(number: Int) -> Int {
   if number > 0 { 1 } else if number < 0 { -1 } else { 0 }
+}
+
+// Whether three planes have just one place in common, which is this one.
+pub spec fn Place.is_meeting_of(self, a: Form, b: Form, c: Form) -> Bool {
+  @weight > 0
+    and a.height(self) == 0
+    and b.height(self) == 0
+    and c.height(self) == 0
+    and a.normal.cross(b.normal).dot(c.normal) != 0
+}
+
+// Whether this place is on the line from one place to another, and short of both ends. Every plane
+// then has it between the two.
+pub spec fn Place.is_between(self, start: Place, end: Place) -> Bool {
+  opaque
+
+  every form: Form {
+    (if form.height(start) >= 0 and form.height(end) >= 0 { form.height(self) >= 0 })
+      and (if form.height(start) > 0 and form.height(end) >= 0 { form.height(self) > 0 })
+      and (if form.height(start) >= 0 and form.height(end) > 0 { form.height(self) > 0 })
+  }
 }
