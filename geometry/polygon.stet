@@ -3,7 +3,9 @@
 import big { Integer }
 import ./grid { Vector }
 import ./plane { Fraction, Plane, Point, Side, side_at }
-import ./space { Form, Place }
+import ./space { Form, Place, Spot }
+
+part proofs/polygon
 
 // `edge` is a plane that meets the polygon's own along the edge from this corner to the next. It
 // may face either way.
@@ -34,6 +36,22 @@ pub spec fn Polygon.holds(self, place: Place) -> Bool {
   every form: Form {
     if @is_ahead_of(form) { form.height(place) >= 0 }
   }
+}
+
+// Whether this polygon faces the way that a spot does, and runs counterclockwise around it. For a
+// convex one, that's every spot in it that isn't on its edge.
+pub spec fn Polygon.surrounds(self, spot: Spot) -> Bool {
+  opaque
+
+  @plane.form().is_like(spot.form)
+    and @corners.size > 0
+    and every i in 0..@corners.size { spot.is_left_of(@place(i), @place(after(i, @corners.size))) }
+}
+
+spec fn Polygon.place(self, i: Int) -> Place {
+  require 0 <= i < @corners.size
+
+  @corners[i].point.place()
 }
 
 // Whether this is a part of another polygon, so that no plane parts any corner from that one.
@@ -102,17 +120,27 @@ pub fn Polygon.fenced(plane: Frozen<Plane>, fences: [Frozen<Plane>]) -> Polygon 
 // The same polygon, facing the other way.
 pub fn Polygon.flipped(self) -> Polygon {
   claim result.plane.is_reverse_of(@plane.value) and result.is_within(self)
+  claim @is_within(result)
+  claim every spot: Spot {
+    if @surrounds(spot) { result.surrounds(spot.reversed()) }
+  }
 
   count = @corners.size
-  Polygon {
+  flipped = Polygon {
     plane: Frozen.of(@plane.flipped()),
     corners: List.filled_by(count, i => {
       Corner { point: @corners[(count - i) % count].point, edge: @corners[count - 1 - i].edge }
     }),
   }
+
+  proof runs_the_other_way(self, flipped)
+  flipped
 }
 
 pub fn Polygon.lie(self, plane: Plane) -> Lie {
+  claim (result is :front | :coplanar) == @is_ahead_of(plane.form())
+  claim (result is :back | :coplanar) == @is_ahead_of(plane.form().reversed())
+
   var has_front = false, has_back = false
   for corner in @corners {
     match plane.side(corner.point) {
@@ -143,18 +171,25 @@ fn Polygon.has_edge_that_excludes(self, other: Polygon) -> Bool {
 
 // Returns the parts in front of a plane and behind it. The polygon has to lie across that plane.
 pub fn Polygon.split(self, cutter: Frozen<Plane>) -> (Polygon, Polygon) {
-  claim identical(result.0.plane, @plane) and result.0.is_within(self)
-  claim identical(result.1.plane, @plane) and result.1.is_within(self)
+  claim result.0.is_part_of(self, cutter.form())
+    and result.1.is_part_of(self, cutter.form().reversed())
 
   sides = @corners.map(corner => cutter.side(corner.point))
   cuts = List.filled_by(sides.size, i => @cut(i, cutter.value, sides))
   (@part(cutter, sides, cuts, lost: :back), @part(cutter, sides, cuts, lost: :front))
 }
 
+// Whether this is just the part of a polygon that's in front of a wall: no more, and no less.
+pub spec fn Polygon.is_part_of(self, whole: Polygon, wall: Form) -> Bool {
+  identical(@plane, whole.plane) and @is_within(whole) and @is_ahead_of(wall) and every spot: Spot {
+    if whole.surrounds(spot) and wall.height(spot.place) > 0 { @surrounds(spot) }
+  }
+}
+
 // Returns the point where a cutter crosses an edge, if it parts that edge's ends.
 fn Polygon.cut(self, i: Int, cutter: Plane, sides: [Side]) -> Point? {
   proved require 0 <= i < @corners.size and @has_sides(cutter, sides)
-  claim @is_cut_at(i, cutter, result)
+  claim @is_cut_at(i, cutter.form(), result)
 
   next = (i + 1) % sides.size
   if (sides[i], sides[next]) is not (:front, :back) | (:back, :front) { return none }
@@ -171,65 +206,18 @@ fn Polygon.cut(self, i: Int, cutter: Plane, sides: [Side]) -> Point? {
   point
 }
 
-spec fn Polygon.has_sides(self, cutter: Plane, sides: [Side]) -> Bool {
-  sides.size == @corners.size and every i, corner in @corners {
-    sides[i] == side_at(cutter.form().height(corner.point.place()))
-  }
-}
-
-spec fn Polygon.is_cut_at(self, i: Int, cutter: Plane, cut: Point?) -> Bool {
-  require 0 <= i < @corners.size
-
-  (start, end) = (@corners[i].point.place(), @corners[after(i, @corners.size)].point.place())
-  (from, to) = (cutter.form().height(start), cutter.form().height(end))
-  point = cut else return not (from > 0 > to or from < 0 < to)
-  (from > 0 > to or from < 0 < to)
-    and point.place().is_between(start, end)
-    and @plane.form().height(point.place()) == 0
-    and @corners[i].edge.form().height(point.place()) == 0
-    and cutter.form().height(point.place()) == 0
-}
-
 // Returns what's left when one side is cut off. Where the outline leaves, it follows the cutter.
 fn Polygon.part(self, cutter: Frozen<Plane>, sides: [Side], cuts: [Point?], lost: Side) -> Polygon {
   proved require lost != :on and @has_sides(cutter.value, sides) and cuts.size == sides.size
-  proved require every i, cut in cuts { @is_cut_at(i, cutter.value, cut) }
-  claim identical(result.plane, @plane) and result.is_within(self)
+  proved require every i, cut in cuts { @is_cut_at(i, cutter.form(), cut) }
+  spec wall = if lost == :back { cutter.form() } else { cutter.form().reversed() }
+  claim result.is_part_of(self, wall)
 
   var corners = List<Corner>()
   for i, corner in @corners {
-    spec here = if i == sides.size { 0 } else { i }
+    invariant @is_traced_up_to(i, corners, wall) and @is_circled_up_to(i, corners, wall)
 
-    invariant every each in corners {
-      @plane.form().height(each.point.place()) == 0
-        and each.edge.form().height(each.point.place()) == 0
-        and @holds(each.point.place())
-    }
-
-    invariant every j in 1..corners.size {
-      corners[j - 1].edge.form().height(corners[j].point.place()) == 0
-    }
-
-    invariant if corners.last() is some(last) {
-      if sides[here] == lost {
-        last.edge.form() == cutter.form()
-      } else {
-        last.edge.form().height(@corners[here].point.place()) == 0
-      }
-    }
-
-    invariant if corners.first() is some(first) {
-      if sides[0] == lost {
-        cutter.form().height(first.point.place()) == 0
-      } else {
-        first.point.place() == @corners[0].point.place()
-      }
-    }
-
-    invariant if corners.is_empty() and i > 0 {
-      sides[0] == lost and (sides[here] == lost or sides[here] == :on)
-    }
-
+    spec before = corners
     is_leaving = sides[(i + 1) % sides.size] == lost
     if sides[i] != lost {
       corners.push(
@@ -240,7 +228,11 @@ fn Polygon.part(self, cutter: Frozen<Plane>, sides: [Side], cuts: [Point?], lost
     if cuts[i] is some(point) {
       corners.push(Corner { point, edge: if is_leaving { cutter } else { corner.edge } })
     }
+
+    proof step_keeps_outline(self, i, cuts[i], before, corners, wall)
   }
 
-  Polygon { plane: @plane, corners }
+  part = Polygon { plane: @plane, corners }
+  proof outline_closes(self, part, wall)
+  part
 }

@@ -77,3 +77,26 @@ pub spec fn Place.is_between(self, start: Place, end: Place) -> Bool {
       and (if form.height(start) >= 0 and form.height(end) > 0 { form.height(self) > 0 })
   }
 }
+
+// Whether two forms have the same plane, with their fronts on the same side.
+pub spec fn Form.is_like(self, other: Form) -> Bool {
+  every place: Place { sign_of(@height(place)) == sign_of(other.height(place)) }
+}
+
+// A place on a plane, as seen from that plane's front.
+pub spec data Spot { place: Place, form: Form } where place.weight > 0 and form.height(place) == 0
+
+// The same place, as seen from the other side.
+pub spec fn Spot.reversed(self) -> Spot { Spot { place: @place, form: @form.reversed() } }
+
+// The way from this spot to a place, times some positive number.
+spec fn Spot.toward(self, place: Place) -> Triple {
+  place.scaled.scale(@place.weight).sub(@place.scaled.scale(place.weight))
+}
+
+// Whether the way from one place to another runs counterclockwise around this spot.
+pub spec fn Spot.is_left_of(self, start: Place, end: Place) -> Bool {
+  opaque
+
+  @form.normal.dot(@toward(start).cross(@toward(end))) > 0
+}

@@ -99,3 +99,85 @@ proof fn sign_is_kept(number: Int, factor: Int) {
   require factor > 0
   claim sign_of(number * factor) == sign_of(number)
 }
+
+// The plane through a spot and a place that stands upright on the spot's own.
+spec fn Spot.sight_line(self, place: Place) -> Form {
+  claim result.height(place) == 0
+  claim every other: Place {
+    result.height(other) == @form.normal.dot(@toward(place).cross(@toward(other)))
+  }
+
+  Form.through(@place, @form.normal.cross(@toward(place)))
+}
+
+proof fn sight_lines_are_opposite(spot: Spot, start: Place, end: Place) {
+  claim spot.is_left_of(start, end) == (spot.sight_line(start).height(end) > 0)
+  claim spot.is_left_of(start, end) == (spot.sight_line(end).reversed().height(start) > 0)
+}
+
+pub proof fn standing_still_is_no_turn(spot: Spot, place: Place) {
+  claim not spot.is_left_of(place, place)
+}
+
+pub proof fn turn_is_reversed(spot: Spot, start: Place, end: Place) {
+  claim spot.reversed().is_left_of(end, start) == spot.is_left_of(start, end)
+}
+
+// Both parts of an edge run the way that it does.
+pub proof fn parts_turn_alike(spot: Spot, start: Place, middle: Place, end: Place) {
+  require middle.is_between(start, end), spot.is_left_of(start, end)
+  claim spot.is_left_of(start, middle), spot.is_left_of(middle, end)
+
+  sight_lines_are_opposite(spot, start, end)
+  sight_lines_are_opposite(spot, start, middle)
+  sight_lines_are_opposite(spot, middle, end)
+  unfold middle.is_between(start, end)
+}
+
+// Whether a place is in a spot's plane, and doesn't reach the side of a wall that the spot is on.
+pub spec fn Spot.is_parted_from(self, place: Place, wall: Form) -> Bool {
+  place.weight > 0 and @form.height(place) == 0 and wall.height(place) <= 0 < wall.height(@place)
+}
+
+// What's behind a wall takes up less than half of the view, so turns there can't go right around.
+pub proof fn turns_add_up(spot: Spot, wall: Form, a: Place, b: Place, c: Place) {
+  require spot.is_parted_from(a, wall), spot.is_parted_from(b, wall), spot.is_parted_from(c, wall)
+  require spot.is_left_of(a, b), spot.is_left_of(b, c)
+  claim spot.is_left_of(a, c)
+
+  way_leads_behind(spot, wall, a)
+  way_leads_behind(spot, wall, b)
+  way_leads_behind(spot, wall, c)
+  angles_add_up(spot.form.normal, wall.normal, spot.toward(a), spot.toward(b), spot.toward(c))
+}
+
+proof fn way_leads_behind(spot: Spot, wall: Form, place: Place) {
+  require spot.is_parted_from(place, wall)
+  claim spot.form.normal.dot(spot.toward(place)) == 0, wall.normal.dot(spot.toward(place)) < 0
+
+  prove every form: Form {
+    form.normal.dot(spot.toward(place))
+      == form.height(place) * spot.place.weight - form.height(spot.place) * place.weight
+  }
+
+  sign_is_kept(wall.height(place), spot.place.weight)
+  sign_is_kept(wall.height(spot.place), place.weight)
+}
+
+proof fn angles_add_up(normal: Triple, wall: Triple, a: Triple, b: Triple, c: Triple) {
+  require normal.dot(a) == 0, normal.dot(b) == 0, normal.dot(c) == 0
+  require wall.dot(a) < 0, wall.dot(b) < 0, wall.dot(c) < 0
+  require normal.dot(a.cross(b)) > 0, normal.dot(b.cross(c)) > 0
+  claim normal.dot(a.cross(c)) > 0
+
+  prove normal.dot(a.cross(c)) * wall.dot(b)
+      - normal.dot(a.cross(b)) * wall.dot(c)
+      - normal.dot(b.cross(c)) * wall.dot(a)
+    == wall.dot(a.cross(c)) * normal.dot(b)
+      - wall.dot(a.cross(b)) * normal.dot(c)
+      - wall.dot(b.cross(c)) * normal.dot(a)
+
+  sign_is_kept(normal.dot(a.cross(c)), -wall.dot(b))
+  sign_is_kept(normal.dot(a.cross(b)), -wall.dot(c))
+  sign_is_kept(normal.dot(b.cross(c)), -wall.dot(a))
+}
