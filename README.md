@@ -51,6 +51,7 @@ The union of two balls of 10,000 faces each takes about 0.3 s, and drilling 400 
 - Each face of a union, an intersection or a difference lies within one input face, and has that face's tag and plane. It looks the same way as that face, except that the faces exposed by a difference are reversed. The proof is checked for tags of Int.
 - Given which sides of a fragment the other solid fills, the rules for keeping it leave exactly one outward face wherever the result's inside meets its outside, and none elsewhere. So they keep at most one of two coinciding faces, no wall between glued solids, and nothing of a solid minus itself. Finding which sides are filled, and applying the rules to the fragments, is only tested.
 - The point that's worked out from three planes is exactly on all three, and the test of a point against a plane gives the right side, shortcuts included.
+- Every walk down a solid's tree comes to an end, since each cell has fewer faces than its parent.
 - The step that levels a round prism's corner leaves it exactly in the plane that it's given. Working that plane out from the travel, and making faces from the corners, is only tested.
 
 ## What's only tested
@@ -58,4 +59,4 @@ The union of two balls of 10,000 faces each takes about 0.3 s, and drilling 400 
 - That a flush round hole is open, that a round prism is glued to the face that it stands on, and that a gap of a billionth stays. Slants, radii and numbers of sides are drawn at random.
 - Measuring, locating points, and which sets of faces are refused.
 
-Indexes, and the need for three planes to meet in one point, are checked at run time. That the tree's recursion ends isn't proved.
+Indexes, and the need for three planes to meet in one point, are checked at run time.

@@ -11,12 +11,21 @@ type Probe =
   | front(CellId)  // This holds the cell that's behind the piece, which comes next.
   | back(Bool)     // This holds whether the solid fills the front.
 
+spec fn Probe.rank(self) -> Int {
+  match self {
+    :both_sides => 2
+    :front(_) => 1
+    :back(_) => 0
+  }
+}
+
 // Returns the fragments of a polygon whose contact with the tree's solid is wanted.
 pub fn fragments(
   edit tree: Tree,
   polygon: Frozen<Polygon>,
   is_wanted: fn(Contact) -> Bool,
 ) -> List<Frozen<Polygon>> {
+  claim tree.has_grown_from(old tree)
   claim are_parts_of(result, polygon.value)
 
   var kept = List<Frozen<Polygon>>()
@@ -25,7 +34,7 @@ pub fn fragments(
 }
 
 // Adds the wanted parts of a piece to `kept`, and returns whether that was all of it.
-// allow(may-not-terminate): Each call is further down the tree, or on to a later probe.
+// allow(deep-input): Each cell has fewer faces than its parent, and mostly about half as many.
 fn descend(
   edit tree: Tree,
   id: CellId,
@@ -35,6 +44,9 @@ fn descend(
   edit kept: List<Frozen<Polygon>>,
 ) -> Bool {
   spec start = (old kept).size
+  decreases (probe.rank(), tree.shape(id).depth())
+  claim terminates
+  claim tree.has_grown_from(old tree)
   claim kept.size >= start and identical(kept[..start], (old kept)[..])
   claim are_parts_of(kept[start..], piece.value)
 

@@ -5,6 +5,7 @@ import vectors { Axis }
 import ./grid { Vector }
 import ./plane { Plane }
 import ./polygon { Polygon }
+import ./space { Form }
 
 pub data Extent { low: Vector, high: Vector }
 
@@ -40,13 +41,29 @@ pub fn Extent.has_volume(self) -> Bool {
 
 // The planes of the six sides, facing outward.
 pub fn Extent.planes(self) -> List<Frozen<Plane>> {
+  claim result.map(plane => plane.form()) == @forms()
+
   var planes = List<Frozen<Plane>>()
   for axis in 0..3 {
+    invariant planes.size == 2 * axis and every i, plane in planes { plane.form() == @forms()[i] }
+
     planes.push(Frozen.of(Plane.across(axis, @low).flipped()))
     planes.push(Frozen.of(Plane.across(axis, @high)))
   }
 
   planes
+}
+
+pub spec fn Extent.forms(self) -> [Form] {
+  (low, high) = (@low.value(), @high.value())
+  [
+    Form.across(0, low).reversed(),
+    Form.across(0, high),
+    Form.across(1, low).reversed(),
+    Form.across(1, high),
+    Form.across(2, low).reversed(),
+    Form.across(2, high),
+  ]
 }
 
 // A polygon that covers all of a plane that's in this box, and maybe more.

@@ -117,6 +117,8 @@ fn Plane.new(take exact: Equation) -> Plane {
 
 // The plane at right angles to an axis, whose front is toward higher coordinates.
 pub fn Plane.across(axis: Axis, position: Vector) -> Plane {
+  claim result.form() == Form.across(axis, position.value())
+
   Plane.through(position, Vector.unit(axis))
 }
 

@@ -40,6 +40,11 @@ pub spec fn Form.through(place: Place, normal: Triple) -> Form {
   Form { normal: normal.scale(place.weight), offset: -normal.dot(place.scaled) }
 }
 
+pub spec fn Form.across(axis: Int, position: Triple) -> Form {
+  normal = Triple { x: Int(axis == 0), y: Int(axis == 1), z: Int(axis == 2) }
+  Form { normal, offset: -position.component(axis) }
+}
+
 // How far a place is in front of this plane, times some positive number.
 pub spec fn Form.height(self, place: Place) -> Int {
   opaque

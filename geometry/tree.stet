@@ -8,8 +8,11 @@ import ./dividers
 import ./extent { Extent }
 import ./plane { Plane, Point }
 import ./polygon { Polygon }
+import ./shape { Shape }
 
-pub type Tree { slots: List<Slot> }
+pub type Tree { slots: List<Slot>, top: Size, pub readonly shapes: ProofOnly<List<Shape>> }
+  claim @shapes.size == @slots.size
+    and every i, slot in @slots { slot.is_shaped(@shapes[i], @shapes) }
 
 pub type CellId = index of Tree.slots
 
@@ -28,85 +31,106 @@ pub data Branch {
 // Where a point is, in relation to a solid.
 pub type Location = inside | boundary | outside
 
+pub spec fn Tree.has(self, id: CellId) -> Bool { Int(id) < @shapes.size }
+
+pub spec fn Tree.shape(self, id: CellId) -> Shape { @shapes.get(Int(id)) else :filled(false) }
+
+// Whether this tree has all of another's cells, with the same shapes.
+pub spec fn Tree.has_grown_from(self, other: Tree) -> Bool {
+  @top == other.top and other.shapes.is_prefix_of(@shapes)
+}
+
+spec fn Slot.is_shaped(self, shape: Shape, shapes: [Shape]) -> Bool {
+  match self {
+    :sorted(cell) => cell.is_shaped(shape, shapes)
+    :unsorted(faces) => faces.size > 0 and shape == Shape.of_cell(faces, false)
+  }
+}
+
+pub spec fn Cell.is_shaped(self, shape: Shape, shapes: [Shape]) -> Bool {
+  :divided(branch) = self else return shape == :filled(self is :inside)
+  front = shapes.get(Int(branch.front)) else return false
+  back = shapes.get(Int(branch.back)) else return false
+  shape == :divided(branch.plane.form(), front, back)
+}
+
 // The faces have to enclose a solid, which the extent holds.
 pub fn Tree.new(take faces: List<Frozen<Polygon>>, extent: Extent) -> Tree {
-  var tree = Tree { slots: [:sorted(:outside)] }
-  if faces.is_empty() { return tree }
+  claim result.has(result.root()) and result.shape(result.root()) == Shape.of(faces, extent)
+
+  spec inner = Shape.of_cell(faces, false)
+  var tree = Tree { slots: [], top: 0, shapes: proof_only([]) }
+  outside = tree.add(:sorted(:outside), proof_only(:filled(false)))
+  var rest = tree.add(slot_for(faces, is_filled: false), proof_only(inner))
 
   // The extent's sides come first, so that a slanted plane doesn't cut things far from the solid.
-  var rest = tree.root()
-  for plane in extent.planes() {
-    branch = Branch { plane, front: tree.add(:sorted(:outside)), back: tree.add(:sorted(:outside)) }
-    tree.slots[rest] = :sorted(:divided(Frozen.of(branch)))
-    rest = branch.back
+  planes = extent.planes()
+  for i, plane in reverse planes {
+    invariant tree.has(outside) and tree.shape(outside) == :filled(false)
+    invariant tree.has(rest) and tree.shape(rest) == inner.fenced(extent.forms()[i..])
+
+    branch = Branch { plane, front: outside, back: rest }
+    rest =
+      tree.add(:sorted(:divided(Frozen.of(branch))), proof_only(inner.fenced(extent.forms()[i..])))
   }
 
-  tree.slots[rest] = :unsorted(faces)
+  tree.top = Int(rest)
   tree
 }
 
-pub fn Tree.root(self) -> CellId { CellId.at(@slots, 0) }
+pub fn Tree.root(self) -> CellId { CellId.at(@slots, @top) }
 
-fn Tree.add(edit self, take slot: Slot) -> CellId {
+fn Tree.add(edit self, take slot: Slot, shape: ProofOnly<Shape>) -> CellId {
+  proved require slot.is_shaped(shape, @shapes)
+  claim @has_grown_from(old self) and @has(result) and @shape(result) == shape
+
   @slots.push(slot)
+  @shapes = proof_only(@shapes + [shape])
   CellId.at(@slots, @slots.size - 1)
+}
+
+// `is_filled` is for a cell that has no faces in it.
+fn slot_for(take faces: List<Frozen<Polygon>>, is_filled: Bool) -> Slot {
+  if faces.is_empty() {
+    :sorted(if is_filled { :inside } else { :outside })
+  } else {
+    :unsorted(faces)
+  }
 }
 
 // Returns a cell, after dividing it if that hasn't been done.
 pub fn Tree.open(edit self, id: CellId) -> Cell {
-  cell: Cell = match replace(edit @slots[id], :sorted(:outside)) {
-    :sorted(cell) => cell
-    :unsorted(faces) => :divided(Frozen.of(@divide(faces)))
+  claim terminates
+  claim @has_grown_from(old self) and (old self).has(id) and result.is_shaped(@shape(id), @shapes)
+
+  division = match @slots[id] {
+    :sorted(cell) => return cell
+    :unsorted(faces) => dividers.divide(faces)
   }
 
+  front = @add(
+    slot_for(take division.front, not division.is_facing_front),
+    proof_only(@shape(id).front()),
+  )
+  back = @add(slot_for(take division.back, division.is_facing_front), proof_only(@shape(id).back()))
+  branch = Branch { plane: division.plane, front, back, faces: take division.coplanar }
+  cell = Cell.divided(Frozen.of(branch))
   @slots[id] = :sorted(cell)
   cell
 }
 
-fn Tree.divide(edit self, take faces: List<Frozen<Polygon>>) -> Branch {
-  plane = dividers.choose(faces)
-  var front = List<Frozen<Polygon>>(), back = List<Frozen<Polygon>>()
-  var coplanar = List<Frozen<Polygon>>()
-  for face in take faces {
-    match face.lie(plane.value) {
-      :front => front.push(face)
-      :back => back.push(face)
-      :coplanar => coplanar.push(face)
-      :across => {
-        (front_part, back_part) = face.split(plane)
-        front.push(Frozen.of(front_part))
-        back.push(Frozen.of(back_part))
-      }
-    }
-  }
-
-  Branch {
-    front: @add(slot_for(front, coplanar, plane.value, is_front: true)),
-    back: @add(slot_for(back, coplanar, plane.value, is_front: false)),
-    plane,
-    faces: coplanar,
-  }
-}
-
-// A side with no faces in it is all inside or all outside, and a face in the plane says which.
-fn slot_for(
-  take faces: List<Frozen<Polygon>>,
-  coplanar: [Frozen<Polygon>],
-  plane: Plane,
-  is_front: Bool,
-) -> Slot {
-  if not faces.is_empty() { return :unsorted(faces) }
-  :sorted(if coplanar[0].plane.faces_same_way(plane) == is_front { :outside } else { :inside })
-}
-
 pub fn Tree.locate(edit self, point: Point) -> Location { @locate_in(@root(), point) }
 
+// allow(deep-input): Each cell has fewer faces than its parent, and mostly about half as many.
 fn Tree.locate_in(edit self, id: CellId, point: Point) -> Location {
+  decreases @shape(id).depth()
+  claim terminates
+  claim @has_grown_from(old self)
+
   match @open(id) {
     :inside => :inside
     :outside => :outside
     :divided(branch) => match branch.plane.side(point) {
-      // allow(may-not-terminate): Each cell has fewer faces than the one that it's part of.
       :front => @locate_in(branch.front, point)
       :back => @locate_in(branch.back, point)
       :on => {

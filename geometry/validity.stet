@@ -51,7 +51,12 @@ type Audit { tree: Tree, extent: Extent, walls: List<Wall> }
 
 data Wall { plane: Frozen<Plane>, has_cell_in_front: Bool }
 
+// allow(deep-input): Each cell has fewer faces than its parent, and mostly about half as many.
 fn Audit.is_consistent(edit self, id: CellId) -> Bool {
+  decreases @tree.shape(id).depth()
+  claim terminates
+  claim @tree.has_grown_from(old @tree)
+
   :divided(branch) = @tree.open(id) else return true
   if branch.faces.first() is some(face) {
     // The marks are known to change across this face, so the winding has to change by just 1.
@@ -60,10 +65,12 @@ fn Audit.is_consistent(edit self, id: CellId) -> Bool {
     return false
   }
 
+  spec opened = @tree
   for (child, has_cell_in_front) in [(branch.front, true), (branch.back, false)] {
+    invariant @tree.has_grown_from(opened)
+
     @walls.push(Wall { plane: branch.plane, has_cell_in_front })
 
-    // allow(may-not-terminate): Each cell has fewer faces than the one that it's part of.
     is_consistent = @is_consistent(child)
     _ = @walls.pop()
     if not is_consistent { return false }
@@ -74,6 +81,8 @@ fn Audit.is_consistent(edit self, id: CellId) -> Bool {
 
 // Whether inside meets outside anywhere on the part of a plane that's in the current cell.
 fn Audit.marks_change_across(edit self, plane: Frozen<Plane>) -> Bool {
+  claim @tree.has_grown_from(old @tree)
+
   var section = @extent.section(plane)
   for wall in reverse @walls {
     if section.lie(wall.plane.value) != :across { continue }
