@@ -1,8 +1,13 @@
 // Cutting a polygon against a solid's tree.
 
+import ./plane { Plane }
 import ./polygon { Polygon }
 import ./rules { Contact }
+import ./shape { Shape }
+import ./space { Form, Spot }
 import ./tree { CellId, Tree }
+
+part proofs/clip
 
 // Which sides of a piece a descent is finding out about. A piece that lies in a dividing plane has
 // different cells on its two sides, so it goes down one subtree and then down the other.
@@ -10,14 +15,6 @@ type Probe =
   | both_sides
   | front(CellId)  // This holds the cell that's behind the piece, which comes next.
   | back(Bool)     // This holds whether the solid fills the front.
-
-spec fn Probe.rank(self) -> Int {
-  match self {
-    :both_sides => 2
-    :front(_) => 1
-    :back(_) => 0
-  }
-}
 
 // Returns the fragments of a polygon whose contact with the tree's solid is wanted.
 pub fn fragments(
@@ -27,6 +24,11 @@ pub fn fragments(
 ) -> List<Frozen<Polygon>> {
   claim tree.has_grown_from(old tree)
   claim are_parts_of(result, polygon.value)
+  claim every spot: Spot {
+    if polygon.surrounds(spot) and (old tree).whole().contact(spot) is some(contact) {
+      covers(result, spot, times: Int(is_wanted(contact)))
+    }
+  }
 
   var kept = List<Frozen<Polygon>>()
   _ = descend(edit tree, tree.root(), polygon, :both_sides, is_wanted, edit kept)
@@ -44,11 +46,18 @@ fn descend(
   edit kept: List<Frozen<Polygon>>,
 ) -> Bool {
   spec start = (old kept).size
+  proved require tree.has(id) and (if probe is :front(behind) { tree.has(behind) })
   decreases (probe.rank(), tree.shape(id).depth())
   claim terminates
   claim tree.has_grown_from(old tree)
   claim kept.size >= start and identical(kept[..start], (old kept)[..])
   claim are_parts_of(kept[start..], piece.value)
+  claim every spot: Spot {
+    if piece.surrounds(spot) and probe.finds(old tree, id, spot) is some(contact) {
+      covers(kept[start..], spot, times: Int(is_wanted(contact)))
+        and (if result { is_wanted(contact) })
+    }
+  }
 
   cell = tree.open(id)
   :divided(branch) = cell else {
@@ -62,9 +71,16 @@ fn descend(
 
     if not is_wanted(contact) { return false }
     kept.push(piece)
+    proof covers_itself(piece)
     return true
   }
 
+  proof spots_follow_their_piece(
+    piece.value,
+    branch.plane.value,
+    tree.shape(branch.front),
+    tree.shape(branch.back),
+  )
   match piece.lie(branch.plane.value) {
     :front => descend(edit tree, branch.front, piece, probe, is_wanted, edit kept)
     :back => descend(edit tree, branch.back, piece, probe, is_wanted, edit kept)
@@ -85,13 +101,24 @@ fn descend(
     :across => {
       count = kept.size
       (front, back) = piece.split(branch.plane)
+      spec halves = (front, back)
       has_front = descend(edit tree, branch.front, Frozen.of(front), probe, is_wanted, edit kept)
+      spec middle = kept.size
       has_back = descend(edit tree, branch.back, Frozen.of(back), probe, is_wanted, edit kept)
+      proof halves_cover(
+        kept[start..],
+        kept[start..middle],
+        kept[middle..],
+        halves.0,
+        halves.1,
+        branch.plane.form(),
+      )
       if not (has_front and has_back) { return false }
 
       // The cut removed nothing, so it's undone.
       kept.truncate(count)
       kept.push(piece)
+      proof covers_itself(piece)
       true
     }
   }
@@ -99,4 +126,13 @@ fn descend(
 
 pub spec fn are_parts_of(parts: [Frozen<Polygon>], whole: Polygon) -> Bool {
   every part in parts { identical(part.plane, whole.plane) and part.is_within(whole) }
+}
+
+// Whether just some number of polygons meet a spot, and it isn't on the edge of any of those.
+pub spec fn covers(polygons: [Frozen<Polygon>], spot: Spot, times: Int) -> Bool {
+  opaque
+
+  polygons.count(polygon => polygon.meets(spot)) == times and every polygon in polygons {
+    if polygon.meets(spot) { polygon.surrounds(spot) }
+  }
 }

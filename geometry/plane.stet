@@ -134,6 +134,8 @@ pub spec fn Plane.is_reverse_of(self, other: Plane) -> Bool { @form() == other.f
 
 // Whether two parallel planes have their fronts on the same side.
 pub fn Plane.faces_same_way(self, other: Plane) -> Bool {
+  claim result == (@form().normal.leading_sign() == other.form().normal.leading_sign())
+
   @exact.normal.leading_sign() == other.exact.normal.leading_sign()
 }
 

@@ -38,6 +38,11 @@ pub spec fn Polygon.holds(self, place: Place) -> Bool {
   }
 }
 
+// Whether a spot is in this polygon or on its edge, and the two face the same way.
+pub spec fn Polygon.meets(self, spot: Spot) -> Bool {
+  @plane.form().is_like(spot.form) and @holds(spot.place)
+}
+
 // Whether this polygon faces the way that a spot does, and runs counterclockwise around it. For a
 // convex one, that's every spot in it that isn't on its edge.
 pub spec fn Polygon.surrounds(self, spot: Spot) -> Bool {

@@ -4,7 +4,8 @@
 import ./dividers { Division }
 import ./extent { Extent }
 import ./polygon { Polygon }
-import ./space { Form }
+import ./rules { Contact, Filling }
+import ./space { Form, Spot }
 
 pub spec type Shape = filled(Bool) | divided(Form, Shape, Shape)
 
@@ -21,6 +22,28 @@ pub spec fn Shape.depth(self) -> Int {
 
   :divided(_, front, back) = self else return 0
   1 + max(front.depth(), back.depth())
+}
+
+// Whether the solid fills the space that's just in front of a spot. It's none if the spot is on a
+// line where a dividing plane crosses its own, and those lines have no area.
+pub spec fn Shape.fills(self, spot: Spot) -> Bool? {
+  match self {
+    :filled(is_filled) => is_filled
+    :divided(form, front, back) => {
+      height = form.height(spot.place)
+      if height > 0 or (height == 0 and form.is_like(spot.form)) { return front.fills(spot) }
+      if height < 0 or form.is_like(spot.form.reversed()) { back.fills(spot) } else { none }
+    }
+  }
+}
+
+pub spec fn Shape.filling(self, spot: Spot) -> Filling? {
+  Filling { above: try @fills(spot), below: try @fills(spot.reversed()) }
+}
+
+// How a face that's at a spot would meet the solid.
+pub spec fn Shape.contact(self, spot: Spot) -> Contact? {
+  rules.contact(try @fills(spot), try @fills(spot.reversed()))
 }
 
 // The shape of the solid that some faces enclose.

@@ -8,6 +8,10 @@ pub spec fn Triple.component(self, axis: Int) -> Int {
   if axis == 0 { @x } else if axis == 1 { @y } else { @z }
 }
 
+pub spec fn Triple.leading_sign(self) -> Int {
+  sign_of(if @x != 0 { @x } else if @y != 0 { @y } else { @z })
+}
+
 pub spec fn Triple.neg(self) -> Triple { Triple { x: -@x, y: -@y, z: -@z } }
 
 pub spec fn Triple.add(self, other: Triple) -> Triple {
@@ -85,11 +89,14 @@ pub spec fn Place.is_between(self, start: Place, end: Place) -> Bool {
 
 // Whether two forms have the same plane, with their fronts on the same side.
 pub spec fn Form.is_like(self, other: Form) -> Bool {
+  opaque
+
   every place: Place { sign_of(@height(place)) == sign_of(other.height(place)) }
 }
 
 // A place on a plane, as seen from that plane's front.
-pub spec data Spot { place: Place, form: Form } where place.weight > 0 and form.height(place) == 0
+pub spec data Spot { place: Place, form: Form }
+  where place.weight > 0 and form.height(place) == 0 and form.normal.dot(form.normal) > 0
 
 // The same place, as seen from the other side.
 pub spec fn Spot.reversed(self) -> Spot { Spot { place: @place, form: @form.reversed() } }

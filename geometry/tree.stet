@@ -35,6 +35,8 @@ pub spec fn Tree.has(self, id: CellId) -> Bool { Int(id) < @shapes.size }
 
 pub spec fn Tree.shape(self, id: CellId) -> Shape { @shapes.get(Int(id)) else :filled(false) }
 
+pub spec fn Tree.whole(self) -> Shape { @shapes.get(@top) else :filled(false) }
+
 // Whether this tree has all of another's cells, with the same shapes.
 pub spec fn Tree.has_grown_from(self, other: Tree) -> Bool {
   @top == other.top and other.shapes.is_prefix_of(@shapes)
@@ -56,7 +58,7 @@ pub spec fn Cell.is_shaped(self, shape: Shape, shapes: [Shape]) -> Bool {
 
 // The faces have to enclose a solid, which the extent holds.
 pub fn Tree.new(take faces: List<Frozen<Polygon>>, extent: Extent) -> Tree {
-  claim result.has(result.root()) and result.shape(result.root()) == Shape.of(faces, extent)
+  claim result.whole() == Shape.of(faces, extent)
 
   spec inner = Shape.of_cell(faces, false)
   var tree = Tree { slots: [], top: 0, shapes: proof_only([]) }
@@ -78,7 +80,11 @@ pub fn Tree.new(take faces: List<Frozen<Polygon>>, extent: Extent) -> Tree {
   tree
 }
 
-pub fn Tree.root(self) -> CellId { CellId.at(@slots, @top) }
+pub fn Tree.root(self) -> CellId {
+  claim @has(result) and @shape(result) == @whole()
+
+  CellId.at(@slots, @top)
+}
 
 fn Tree.add(edit self, take slot: Slot, shape: ProofOnly<Shape>) -> CellId {
   proved require slot.is_shaped(shape, @shapes)

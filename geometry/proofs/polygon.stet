@@ -242,7 +242,7 @@ proof fn runs_the_other_way(polygon: Polygon, flipped: Polygon) {
 // An outline can't run right around a spot while it stays behind a wall.
 pub proof fn holds_what_it_surrounds(polygon: Polygon, spot: Spot) {
   require polygon.surrounds(spot)
-  claim polygon.holds(spot.place)
+  claim polygon.meets(spot)
 
   unfold polygon.surrounds(spot)
   prove every form: Form {

@@ -181,3 +181,19 @@ proof fn angles_add_up(normal: Triple, wall: Triple, a: Triple, b: Triple, c: Tr
   sign_is_kept(normal.dot(a.cross(b)), -wall.dot(c))
   sign_is_kept(normal.dot(b.cross(c)), -wall.dot(a))
 }
+
+// Two forms of one plane have normals that point along the same line.
+pub proof fn like_forms_lean_alike(a: Form, b: Form) {
+  require a.is_like(b)
+  claim sign_of(a.normal.x) == sign_of(b.normal.x)
+  claim sign_of(a.normal.y) == sign_of(b.normal.y)
+  claim sign_of(a.normal.z) == sign_of(b.normal.z)
+
+  unfold a.is_like(b)
+  x = Place { scaled: Triple { x: 1, y: 0, z: 0 }, weight: 0 }
+  y = Place { scaled: Triple { x: 0, y: 1, z: 0 }, weight: 0 }
+  z = Place { scaled: Triple { x: 0, y: 0, z: 1 }, weight: 0 }
+  prove a.height(x) == a.normal.x and b.height(x) == b.normal.x
+  prove a.height(y) == a.normal.y and b.height(y) == b.normal.y
+  prove a.height(z) == a.normal.z and b.height(z) == b.normal.z
+}
