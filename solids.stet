@@ -16,10 +16,14 @@ import ./geometry/outline
 import ./geometry/plane { Point }
 import ./geometry/polygon { Polygon }
 import ./geometry/rim { Rim }
-import ./geometry/rules { Operand, Operation }
+import ./geometry/rules { Filling, Operand, Operation }
 import ./geometry/seams
+import ./geometry/shape { Shape }
+import ./geometry/space { Spot }
 import ./geometry/tree { Tree }
 import ./geometry/validity
+
+part meaning, proofs/solids
 
 // A position or a direction, which `vectors.vec3(x, y, z)` makes.
 pub type Vec3 = vectors.Vec3<F64>
@@ -202,14 +206,16 @@ fn snapped(position: Vec3) -> Vector fails Invalid { grid.snap(position) else fa
 
 // Returns all that's in either solid. Where their faces coincide, this one's tag is kept.
 pub fn Solid.union(self, other: Solid<Tag>) -> Solid<Tag> {
-  claim result.is_traced_to(self, other, is_reversed: false)
+  claim is_traced_to(result.patches, self, other, is_reversed: false)
+  claim bounds_the_result(result.patches, :union, self, other)
 
   Solid { patches: @combine(:union, other), extent: @extent.joined(other.extent) }
 }
 
 // Returns what's in both solids. Where their faces coincide, this one's tag is kept.
 pub fn Solid.intersection(self, other: Solid<Tag>) -> Solid<Tag> {
-  claim result.is_traced_to(self, other, is_reversed: false)
+  claim is_traced_to(result.patches, self, other, is_reversed: false)
+  claim bounds_the_result(result.patches, :intersection, self, other)
 
   Solid { patches: @combine(:intersection, other), extent: copy @extent }
 }
@@ -217,13 +223,20 @@ pub fn Solid.intersection(self, other: Solid<Tag>) -> Solid<Tag> {
 // Returns what's in this solid and not in the other. The faces that the cut exposes have the
 // other's tags.
 pub fn Solid.difference(self, other: Solid<Tag>) -> Solid<Tag> {
-  claim result.is_traced_to(self, other, is_reversed: true)
+  claim is_traced_to(result.patches, self, other, is_reversed: true)
+  claim bounds_the_result(result.patches, :difference, self, other)
 
   Solid { patches: @combine(:difference, other), extent: copy @extent }
 }
 
 fn Solid.combine(self, operation: Operation, other: Solid<Tag>) -> List<Patch<Tag>> {
-  @survivors(operation, :first, other) + other.survivors(operation, :second, self)
+  claim is_traced_to(result, self, other, is_reversed: operation == :difference)
+  claim bounds_the_result(result, operation, self, other)
+
+  firsts = @survivors(operation, :first, other)
+  seconds = other.survivors(operation, :second, self)
+  proof survivors_bound_the_result(firsts, seconds, operation, self, other)
+  firsts + seconds
 }
 
 // Returns the fragments of this solid's faces that an operation keeps.
@@ -234,43 +247,33 @@ fn Solid.survivors(
   other: Solid<Tag>,
 ) -> List<Patch<Tag>> {
   claim every survivor in result { @is_source_of(survivor, rules.flips(operation, operand)) }
+  claim follows_the_rules(@patches, result, operation, operand, other.shape())
 
   is_reversed = rules.flips(operation, operand)
   var partition = other.partition(), survivors = List<Patch<Tag>>()
-  for patch in @patches {
+  for i, patch in @patches {
+    invariant partition.whole() == other.shape()
     invariant every survivor in survivors { @is_source_of(survivor, is_reversed) }
+    invariant follows_the_rules(@patches[..i], survivors, operation, operand, other.shape())
 
     kept = clip.fragments(edit partition, patch.polygon, contact => {
       rules.keeps(operation, operand, contact)
     })
 
-    for fragment in kept {
+    spec before = survivors
+    for j, fragment in kept {
+      invariant survivors.size == before.size + j
+        and identical(survivors[..before.size], before[..])
+      invariant are_made_from(survivors[before.size..], kept[..j], patch, is_reversed)
+
       polygon = if is_reversed { Frozen.of(fragment.flipped()) } else { fragment }
       survivors.push(Patch { polygon, tag: patch.tag })
     }
+
+    proof one_more_face(self, i, kept, before, survivors, operation, operand, other.shape())
   }
 
   survivors
-}
-
-// Whether each face comes from one of two solids. `is_reversed` applies to those from the second.
-spec fn Solid.is_traced_to(self, first: Solid<Tag>, second: Solid<Tag>, is_reversed: Bool) -> Bool {
-  every patch in @patches {
-    first.is_source_of(patch, false) or second.is_source_of(patch, is_reversed)
-  }
-}
-
-// Whether one of this solid's faces has the tag and the plane of a fragment, and holds all of it.
-spec fn Solid.is_source_of(self, fragment: Patch<Tag>, is_reversed: Bool) -> Bool {
-  any source in @patches {
-    identical(fragment.tag, source.tag)
-      and fragment.polygon.is_within(source.polygon.value)
-      and if is_reversed {
-        fragment.polygon.plane.is_reverse_of(source.polygon.plane.value)
-      } else {
-        identical(fragment.polygon.plane, source.polygon.plane)
-      }
-  }
 }
 
 // Returns the faces, with each corner rounded to the nearest float. They're watertight: a face has
@@ -337,6 +340,10 @@ pub fn Solid.locate_all(self, points: [Vec3]) -> List<Location> {
   })
 }
 
-fn Solid.partition(self) -> Tree { Tree(@polygons(), @extent) }
+fn Solid.partition(self) -> Tree {
+  claim result.whole() == @shape()
+
+  Tree(@polygons(), @extent)
+}
 
 fn Solid.polygons(self) -> List<Frozen<Polygon>> { @patches.map(patch => patch.polygon) }

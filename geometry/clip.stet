@@ -130,9 +130,19 @@ pub spec fn are_parts_of(parts: [Frozen<Polygon>], whole: Polygon) -> Bool {
 
 // Whether just some number of polygons meet a spot, and it isn't on the edge of any of those.
 pub spec fn covers(polygons: [Frozen<Polygon>], spot: Spot, times: Int) -> Bool {
+  count_at(polygons, spot) == times and is_clear_of_edges(polygons, spot)
+}
+
+pub spec fn count_at(polygons: [Frozen<Polygon>], spot: Spot) -> Int {
   opaque
 
-  polygons.count(polygon => polygon.meets(spot)) == times and every polygon in polygons {
+  polygons.count(polygon => polygon.meets(spot))
+}
+
+spec fn is_clear_of_edges(polygons: [Frozen<Polygon>], spot: Spot) -> Bool {
+  opaque
+
+  every polygon in polygons {
     if polygon.meets(spot) { polygon.surrounds(spot) }
   }
 }

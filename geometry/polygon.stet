@@ -124,11 +124,7 @@ pub fn Polygon.fenced(plane: Frozen<Plane>, fences: [Frozen<Plane>]) -> Polygon 
 
 // The same polygon, facing the other way.
 pub fn Polygon.flipped(self) -> Polygon {
-  claim result.plane.is_reverse_of(@plane.value) and result.is_within(self)
-  claim @is_within(result)
-  claim every spot: Spot {
-    if @surrounds(spot) { result.surrounds(spot.reversed()) }
-  }
+  claim result.is_flip_of(self)
 
   count = @corners.size
   flipped = Polygon {
@@ -140,6 +136,15 @@ pub fn Polygon.flipped(self) -> Polygon {
 
   proof runs_the_other_way(self, flipped)
   flipped
+}
+
+pub spec fn Polygon.is_flip_of(self, other: Polygon) -> Bool {
+  @plane.is_reverse_of(other.plane.value)
+    and @is_within(other)
+    and other.is_within(self)
+    and every spot: Spot {
+      if other.surrounds(spot) { @surrounds(spot.reversed()) }
+    }
 }
 
 pub fn Polygon.lie(self, plane: Plane) -> Lie {

@@ -47,6 +47,17 @@ spec fn holds(operation: Operation, in_first: Bool, in_second: Bool) -> Bool {
 // just one, and that face looks toward the other.
 pub data Filling { above: Bool, below: Bool }
 
+pub spec fn Filling.has_face_up(self) -> Bool { @below and not @above }
+
+pub spec fn Filling.has_face_down(self) -> Bool { @above and not @below }
+
+pub spec fn Filling.combined(self, operation: Operation, second: Filling) -> Filling {
+  Filling {
+    above: holds(operation, @above, second.above),
+    below: holds(operation, @below, second.below),
+  }
+}
+
 // How many faces looking upward, or downward, the result gets at a spot from one of the solids.
 spec fn yielded(
   operation: Operation,

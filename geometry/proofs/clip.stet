@@ -115,3 +115,35 @@ proof fn halves_cover(
     }
   }
 }
+
+pub proof fn covers_add_up(a: [Frozen<Polygon>], b: [Frozen<Polygon>], spot: Spot) {
+  claim count_at(a + b, spot) == count_at(a, spot) + count_at(b, spot)
+  claim is_clear_of_edges(a + b, spot)
+    == (is_clear_of_edges(a, spot) and is_clear_of_edges(b, spot))
+}
+
+pub proof fn parts_cover_no_more(parts: [Frozen<Polygon>], whole: Frozen<Polygon>, spot: Spot) {
+  require are_parts_of(parts, whole.value)
+  claim count_at([whole], spot) == Int(whole.meets(spot))
+  claim if whole.meets(spot) {
+    is_clear_of_edges([whole], spot) == whole.surrounds(spot)
+  } else {
+    covers(parts, spot, times: 0)
+  }
+
+  prove every part in parts {
+    if part.holds(spot.place) { whole.holds(spot.place) }
+  }
+}
+
+pub proof fn flips_cover_alike(flips: [Frozen<Polygon>], polygons: [Frozen<Polygon>], spot: Spot) {
+  require flips.size == polygons.size, every i, flip in flips { flip.is_flip_of(polygons[i].value) }
+  claim count_at(flips, spot.reversed()) == count_at(polygons, spot)
+  claim if is_clear_of_edges(polygons, spot) { is_clear_of_edges(flips, spot.reversed()) }
+
+  prove every i, flip in flips { flip.meets(spot.reversed()) == polygons[i].meets(spot) } by {
+    prove flip.holds(spot.place) == polygons[i].holds(spot.place)
+    prove flip.plane.form().is_like(spot.form.reversed())
+      == polygons[i].plane.form().is_like(spot.form)
+  }
+}

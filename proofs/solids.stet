@@ -1,0 +1,185 @@
+// Why applying the rules to each face's fragments gives the surface of the result.
+
+part of solids
+
+// Whether the survivors cover each spot as often as their sources did if the rules keep it, and
+// otherwise not at all.
+spec fn follows_the_rules<Tag: Owned + Copy>(
+  sources: [Patch<Tag>],
+  survivors: [Patch<Tag>],
+  operation: Operation,
+  operand: Operand,
+  other: Shape,
+) -> Bool {
+  every spot: Spot {
+    follows_the_rules_at(
+      polygons_of(sources),
+      polygons_of(survivors),
+      operation,
+      operand,
+      other,
+      spot,
+    )
+  }
+}
+
+spec fn follows_the_rules_at(
+  sources: [Frozen<Polygon>],
+  survivors: [Frozen<Polygon>],
+  operation: Operation,
+  operand: Operand,
+  other: Shape,
+  spot: Spot,
+) -> Bool {
+  contact = other.contact(spot) else return true
+  times = clip.count_at(sources, spot)
+  facing = if rules.flips(operation, operand) { spot.reversed() } else { spot }
+  if clip.covers(sources, spot, times) {
+    clip.covers(survivors, facing, if rules.keeps(operation, operand, contact) { times } else { 0 })
+  }
+}
+
+spec fn are_made_from<Tag: Owned + Copy>(
+  made: [Patch<Tag>],
+  fragments: [Frozen<Polygon>],
+  source: Patch<Tag>,
+  is_reversed: Bool,
+) -> Bool {
+  made.size == fragments.size and every i, patch in made {
+    identical(patch.tag, source.tag)
+      and if is_reversed {
+        patch.polygon.is_flip_of(fragments[i].value)
+      } else {
+        identical(patch.polygon, fragments[i])
+      }
+  }
+}
+
+proof fn one_more_face<Tag: Owned + Copy>(
+  solid: Solid<Tag>,
+  i: Int,
+  kept: [Frozen<Polygon>],
+  before: [Patch<Tag>],
+  survivors: [Patch<Tag>],
+  operation: Operation,
+  operand: Operand,
+  other: Shape,
+) {
+  require 0 <= i < solid.patches.size, before.size <= survivors.size
+
+  (source, made) = (solid.patches[i], survivors[before.size..])
+  is_reversed = rules.flips(operation, operand)
+
+  require identical(survivors[..before.size], before),
+    are_made_from(made, kept, source, is_reversed)
+  require clip.are_parts_of(kept, source.polygon.value)
+  require every spot: Spot {
+    if source.polygon.surrounds(spot) and other.contact(spot) is some(contact) {
+      clip.covers(kept, spot, times: Int(rules.keeps(operation, operand, contact)))
+    }
+  }
+
+  require follows_the_rules(solid.patches[..i], before, operation, operand, other)
+  require every survivor in before { solid.is_source_of(survivor, is_reversed) }
+
+  claim follows_the_rules(solid.patches[..i + 1], survivors, operation, operand, other)
+  claim every survivor in survivors { solid.is_source_of(survivor, is_reversed) }
+
+  prove every survivor in made { solid.is_source_of(survivor, is_reversed) }
+  prove identical(survivors, before + made)
+  (done, earlier, added) = (polygons_of(solid.patches[..i]), polygons_of(before), polygons_of(made))
+  prove identical(polygons_of(solid.patches[..i + 1]), done + [source.polygon])
+  prove identical(polygons_of(survivors), earlier + added)
+  prove every spot: Spot {
+    follows_the_rules_at(done + [source.polygon], earlier + added, operation, operand, other, spot)
+  } by {
+    prove follows_the_rules_at(done, earlier, operation, operand, other, spot)
+    clip.covers_add_up(done, [source.polygon], spot)
+    clip.covers_add_up(earlier, added, if is_reversed { spot.reversed() } else { spot })
+    clip.parts_cover_no_more(kept, source.polygon, spot)
+    if is_reversed {
+      clip.flips_cover_alike(added, kept, spot)
+    } else {
+      prove identical(added, kept)
+    }
+  }
+}
+
+proof fn survivors_bound_the_result<Tag: Owned + Copy>(
+  firsts: [Patch<Tag>],
+  seconds: [Patch<Tag>],
+  operation: Operation,
+  first: Solid<Tag>,
+  second: Solid<Tag>,
+) {
+  require follows_the_rules(first.patches, firsts, operation, :first, second.shape())
+  require follows_the_rules(second.patches, seconds, operation, :second, first.shape())
+  require every patch in firsts { first.is_source_of(patch, false) }
+  claim bounds_the_result(firsts + seconds, operation, first, second)
+
+  (a, b) = (polygons_of(firsts), polygons_of(seconds))
+  prove identical(polygons_of(firsts + seconds), a + b)
+  prove every spot: Spot {
+    if first.filling(spot) is some(own) and second.filling(spot) is some(other) {
+      has_faces_for(firsts + seconds, spot, own.combined(operation, other))
+        and (if own.has_face_up() { has_tags_of(firsts + seconds, first, spot) })
+    }
+  } by {
+    prove spot.reversed().reversed() == spot
+    prove follows_the_rules_at(
+      polygons_of(first.patches),
+      a,
+      operation,
+      :first,
+      second.shape(),
+      spot,
+    )
+    prove follows_the_rules_at(
+      polygons_of(first.patches),
+      a,
+      operation,
+      :first,
+      second.shape(),
+      spot.reversed(),
+    )
+    prove follows_the_rules_at(
+      polygons_of(second.patches),
+      b,
+      operation,
+      :second,
+      first.shape(),
+      spot,
+    )
+    prove follows_the_rules_at(
+      polygons_of(second.patches),
+      b,
+      operation,
+      :second,
+      first.shape(),
+      spot.reversed(),
+    )
+    clip.covers_add_up(a, b, spot)
+    clip.covers_add_up(a, b, spot.reversed())
+    if first.filling(spot) is some(own) and own.has_face_up() {
+      prove clip.count_at(b, spot) == 0
+      prove every j, patch in seconds { not patch.polygon.meets(spot) } by {
+        prove not b[j].meets(spot)
+      }
+
+      prove has_tags_of(firsts, first, spot) by { sources_are_at(firsts, first, spot) }
+    }
+  }
+}
+
+proof fn sources_are_at<Tag: Owned + Copy>(patches: [Patch<Tag>], solid: Solid<Tag>, spot: Spot) {
+  require every patch in patches { solid.is_source_of(patch, false) }
+  claim has_tags_of(patches, solid, spot)
+
+  prove every patch in patches {
+    every source in solid.patches {
+      if patch.polygon.is_within(source.polygon.value) and patch.polygon.holds(spot.place) {
+        source.polygon.holds(spot.place)
+      }
+    }
+  }
+}
