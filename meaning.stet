@@ -82,3 +82,43 @@ spec fn has_tags_of<Tag: Owned + Copy>(
 spec fn polygons_of<Tag: Owned + Copy>(patches: [Patch<Tag>]) -> [Frozen<Polygon>] {
   patches.map(patch => patch.polygon)
 }
+
+// The rest are the harms that must never happen. They don't mention what an operation should hold.
+
+// How many faces a solid has at a spot that look the way that it does.
+spec fn Solid.faces_at(self, spot: Spot) -> Int { clip.count_at(polygons_of(@patches), spot) }
+
+// The same, whichever way they look.
+spec fn Solid.layers_at(self, spot: Spot) -> Int { @faces_at(spot) + @faces_at(spot.reversed()) }
+
+spec fn Solid.is_settled_at(self, spot: Spot) -> Bool { @filling(spot) is not none }
+
+// Where faces coincide, at most one copy survives.
+spec fn Solid.has_no_copies(self, first: Solid<Tag>, second: Solid<Tag>) -> Bool {
+  every spot: Spot {
+    if first.is_settled_at(spot) and second.is_settled_at(spot) { @layers_at(spot) <= 1 }
+  }
+}
+
+// Nothing is left where two solids' faces are back to back, or else where they look the same way.
+spec fn Solid.is_open_between(
+  self,
+  first: Solid<Tag>,
+  second: Solid<Tag>,
+  are_opposed: Bool,
+) -> Bool {
+  every spot: Spot {
+    second_faces = second.faces_at(if are_opposed { spot.reversed() } else { spot })
+    is_shared = first.faces_at(spot) > 0 and second_faces > 0
+    if is_shared and first.is_settled_at(spot) and second.is_settled_at(spot) {
+      @layers_at(spot) == 0
+    }
+  }
+}
+
+// Nothing is left of a solid.
+spec fn Solid.has_nothing_of(self, solid: Solid<Tag>) -> Bool {
+  every spot: Spot {
+    if solid.is_settled_at(spot) { @layers_at(spot) == 0 }
+  }
+}

@@ -208,6 +208,10 @@ fn snapped(position: Vec3) -> Vector fails Invalid { grid.snap(position) else fa
 pub fn Solid.union(self, other: Solid<Tag>) -> Solid<Tag> {
   claim is_traced_to(result.patches, self, other, is_reversed: false)
   claim bounds_the_result(result.patches, :union, self, other)
+  claim result.has_no_copies(self, other)
+
+  // Solids that are glued face to face keep no wall.
+  claim result.is_open_between(self, other, are_opposed: true)
 
   Solid { patches: @combine(:union, other), extent: @extent.joined(other.extent) }
 }
@@ -216,6 +220,7 @@ pub fn Solid.union(self, other: Solid<Tag>) -> Solid<Tag> {
 pub fn Solid.intersection(self, other: Solid<Tag>) -> Solid<Tag> {
   claim is_traced_to(result.patches, self, other, is_reversed: false)
   claim bounds_the_result(result.patches, :intersection, self, other)
+  claim result.has_no_copies(self, other)
 
   Solid { patches: @combine(:intersection, other), extent: copy @extent }
 }
@@ -225,6 +230,11 @@ pub fn Solid.intersection(self, other: Solid<Tag>) -> Solid<Tag> {
 pub fn Solid.difference(self, other: Solid<Tag>) -> Solid<Tag> {
   claim is_traced_to(result.patches, self, other, is_reversed: true)
   claim bounds_the_result(result.patches, :difference, self, other)
+  claim result.has_no_copies(self, other)
+
+  // A cut that's flush with a face leaves no skin, and a solid minus itself has no faces.
+  claim result.is_open_between(self, other, are_opposed: false)
+  claim if identical(self, other) { result.has_nothing_of(self) }
 
   Solid { patches: @combine(:difference, other), extent: copy @extent }
 }

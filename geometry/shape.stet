@@ -5,7 +5,7 @@ import ./dividers { Division }
 import ./extent { Extent }
 import ./polygon { Polygon }
 import ./rules { Contact, Filling }
-import ./space { Form, Spot }
+import ./space { Form, Place, Spot }
 
 pub spec type Shape = filled(Bool) | divided(Form, Shape, Shape)
 
@@ -35,6 +35,13 @@ pub spec fn Shape.fills(self, spot: Spot) -> Bool? {
       if height < 0 or form.is_like(spot.form.reversed()) { back.fills(spot) } else { none }
     }
   }
+}
+
+// Whether a place is within a cell, and not on any plane that bounds one.
+pub spec fn Shape.is_clear_at(self, place: Place) -> Bool {
+  :divided(form, front, back) = self else return true
+  height = form.height(place)
+  (height > 0 and front.is_clear_at(place)) or (height < 0 and back.is_clear_at(place))
 }
 
 pub spec fn Shape.filling(self, spot: Spot) -> Filling? {

@@ -9,6 +9,7 @@ import ./extent { Extent }
 import ./plane { Plane, Point }
 import ./polygon { Polygon }
 import ./shape { Shape }
+import ./space { Place, Spot }
 
 pub type Tree { slots: List<Slot>, top: Size, pub readonly shapes: ProofOnly<List<Shape>> }
   claim @shapes.size == @slots.size
@@ -125,13 +126,28 @@ pub fn Tree.open(edit self, id: CellId) -> Cell {
   cell
 }
 
-pub fn Tree.locate(edit self, point: Point) -> Location { @locate_in(@root(), point) }
+pub fn Tree.locate(edit self, point: Point) -> Location {
+  claim @has_grown_from(old self) and could_be(result, (old self).whole(), point.place())
+
+  @locate_in(@root(), point)
+}
+
+// Whether a location could be that of a place. One that's inside has the solid on every side of it,
+// one that's outside has it on none, and one that's within a cell isn't on the boundary.
+spec fn could_be(location: Location, shape: Shape, place: Place) -> Bool {
+  if location == :boundary { return not shape.is_clear_at(place) }
+  every spot: Spot {
+    if spot.place == place and shape.fills(spot) is some(is_filled) {
+      is_filled == (location == :inside)
+    }
+  }
+}
 
 // allow(deep-input): Each cell has fewer faces than its parent, and mostly about half as many.
 fn Tree.locate_in(edit self, id: CellId, point: Point) -> Location {
   decreases @shape(id).depth()
   claim terminates
-  claim @has_grown_from(old self)
+  claim @has_grown_from(old self) and could_be(result, (old self).shape(id), point.place())
 
   match @open(id) {
     :inside => :inside
