@@ -1,6 +1,22 @@
-// What the claims on a union, an intersection and a difference mean.
+// What the claims in solids.stet mean.
 
 part of solids
+
+// Whether a round prism's first two faces are its ends. They're convex, have a corner for each
+// side, are at right angles to the travel, and look away from each other through its start and its
+// finish.
+spec fn Solid.has_round_ends(self, start: Vec3, travel: Vec3, sides: Int) -> Bool {
+  if @patches.size != sides + 2 or sides < 3 { return false }
+  from = grid.snap(start) else return false
+  to = grid.snap(start + travel) else return false
+  axis = grid.snap(travel) else return false
+  (base, top) = (@patches[0].polygon, @patches[1].polygon)
+  base.is_end(from.value(), axis.value().neg())
+    and base.corners.size == sides
+    and top.is_end(to.value(), axis.value())
+    and top.corners.size == sides
+    and to.value().sub(from.value()).dot(axis.value()) > 0
+}
 
 // Whether each face comes from one of two solids. `is_reversed` applies to those from the second.
 spec fn is_traced_to<Tag: Owned + Copy>(

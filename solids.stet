@@ -19,7 +19,7 @@ import ./geometry/rim { Rim }
 import ./geometry/rules { Filling, Operand, Operation }
 import ./geometry/seams
 import ./geometry/shape { Shape }
-import ./geometry/space { Spot }
+import ./geometry/space { Spot, Triple }
 import ./geometry/tree { Tree }
 import ./geometry/validity
 
@@ -126,6 +126,8 @@ pub fn round_prism<Tag: Owned + Copy>(
   sides: Size,
   tag: Tag,
 ) -> Solid<Tag> fails Invalid {
+  claim if succeeds { result.has_round_ends(start, travel, sides) }
+
   round_prism_tagged_by(start, travel, radius, sides, _ => tag)
 }
 
@@ -137,6 +139,8 @@ pub fn round_prism_tagged_by<Tag: Owned + Copy>(
   sides: Size,
   tag_for: fn(PrismFace) -> Tag,
 ) -> Solid<Tag> fails Invalid {
+  claim if succeeds { result.has_round_ends(start, travel, sides) }
+
   // The sum is rounded after it's added up, as it will be if another prism starts there. It can
   // then be a step off the axis, which leans the sides by that much, but doesn't tilt the ends.
   (from, to, axis) = (snapped(start), snapped(start + travel), snapped(travel))
@@ -153,11 +157,24 @@ pub fn round_prism_tagged_by<Tag: Owned + Copy>(
     Patch { polygon: Frozen.of(Polygon(corners, ends.weight)), tag: Frozen.of(tag_for(face)) }
   })
 
+  proof ends_are_level(
+    patches[0].polygon.value,
+    patches[1].polygon.value,
+    base,
+    top,
+    ends.weight.value(),
+    from.value(),
+    to.value(),
+    axis.value(),
+  )
   Solid { patches, extent }
 }
 
 // The faces look outward if the base runs counterclockwise as seen from the top.
 fn prism_outlines<T: Owned + Copy>(base: [T], top: [T]) -> List<(PrismFace, List<T>)> {
+  claim result.size == base.size + 2
+  claim identical(result[0].1, base.reversed()) and identical(result[1].1[..], top)
+
   var outlines: List<(PrismFace, List<T>)> = [(:base, base.reversed()), (:top, copy top)]
   for i in 0..base.size {
     next = (i + 1) % base.size

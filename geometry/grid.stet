@@ -13,6 +13,8 @@ pub data Vector { x: Integer, y: Integer, z: Integer }
 // A vector's value, for claims.
 pub spec fn Vector.value(self) -> Triple { Triple { x: @x.value(), y: @y.value(), z: @z.value() } }
 
+pub spec fn values(all: [Vector]) -> [Triple] { all.map(vector => vector.value()) }
+
 pub spec fn Vector.at(self, weight: Integer) -> Place {
   Place { scaled: @value(), weight: weight.value() }
 }

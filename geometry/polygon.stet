@@ -3,7 +3,7 @@
 import big { Integer }
 import ./grid { Vector }
 import ./plane { Fraction, Plane, Point, Side, side_at }
-import ./space { Form, Place, Spot }
+import ./space { Form, Place, Spot, Triple }
 
 part proofs/polygon
 
@@ -73,8 +73,7 @@ pub type Lie = front | back | coplanar | across
 // `weight`.
 pub fn Polygon.new(corners: [Vector], weight: Integer = Integer.from_int(1)) -> Polygon {
   require corners.size >= 3, weight.sign() > 0
-  claim result.corners.size == corners.size
-  claim every i, corner in result.corners { corner.point.place() == corners[i].at(weight) }
+  claim result.is_made_from(grid.values(corners), weight.value())
 
   normal = corners[1].sub(corners[0]).cross(corners[2].sub(corners[0]))
   plane = Plane.through_fraction(Fraction { scaled: corners[0], weight }, normal)
@@ -97,6 +96,22 @@ pub fn Polygon.new(corners: [Vector], weight: Integer = Integer.from_int(1)) -> 
   )
   if not made[3..].all(corner => plane.side(corner.point) == :on) { panic("a polygon is flat") }
   Polygon { plane: Frozen.of(plane), corners: made }
+}
+
+pub spec fn Polygon.is_made_from(self, corners: [Triple], weight: Int) -> Bool {
+  if corners.size < 3 or corners.size != @corners.size or weight <= 0 { return false }
+  normal = corners[1].sub(corners[0]).cross(corners[2].sub(corners[0]))
+  @plane.form() == Form.through(Place { scaled: corners[0], weight }, normal)
+    and every i, scaled in corners { @place(i) == Place { scaled, weight } }
+}
+
+// Whether this polygon is convex, runs counterclockwise, and is in the plane through a point of the
+// grid that looks straight along `outward`.
+pub spec fn Polygon.is_end(self, center: Triple, outward: Triple) -> Bool {
+  @plane.form().is_like(Form.through(Place { scaled: center, weight: 1 }, outward))
+    and @corners.size >= 3
+    and (every i in 0..@corners.size { @place(i).weight == @place(0).weight })
+    and space.is_convex(@corners.map(corner => corner.point.place().scaled), outward)
 }
 
 // The next corner has the same weight as this one.

@@ -9,10 +9,19 @@ import math { pi, tau }
 import vectors { Vec3 }
 import ./grid { Vector }
 import ./invalid { Invalid }
+import ./space { Triple }
+
+part proofs/rim
 
 // Each spoke leads from the center to a corner, in grid steps times `weight`. They're all at right
 // angles to the axis, and run counterclockwise as seen from its tip.
-pub type Rim { spokes: List<Vector>, pub readonly weight: Integer }
+pub type Rim {
+  pub readonly spokes: List<Vector>,
+  pub readonly weight: Integer,
+  pub readonly axis: Vector,
+}
+  claim @spokes.size >= 3 and space.is_convex(grid.values(@spokes), @axis.value())
+  claim every spoke in @spokes { @axis.value().dot(spoke.value()) == 0 }
 
 // Rounding can take 2.5 steps off how far a corner stands out from the line between its neighbors.
 const least_bulge = 4.0 / F64(grid.steps_per_unit)
@@ -20,6 +29,7 @@ const least_bulge = 4.0 / F64(grid.steps_per_unit)
 // Only the axis's direction matters, so prisms of one radius on one line have the same sides.
 pub fn Rim.new(axis: Vector, radius: F64, sides: Size) -> Rim fails Invalid {
   require not axis.is_zero()
+  claim if succeeds { result.axis == axis and result.spokes.size == sides }
 
   if sides < 3 { fail :too_few_corners(0) }
   if (grid.to_steps(radius) else fail :not_finite).is_zero() { fail :no_volume }
@@ -29,22 +39,59 @@ pub fn Rim.new(axis: Vector, radius: F64, sides: Size) -> Rim fails Invalid {
   normal = axis.simplest_direction()
   steepest = normal.dominant_axis()
   upward = Vector.unit(steepest).map(part => part.mul_int(normal.component(steepest).sign()))
-  Rim {
-    spokes: outline.map(
-      spoke => leveled(grid.snap(spoke) else fail Invalid.not_finite, normal, upward)
-    ),
-    weight: normal.dot(upward).shl(bits),
-  }
+  spokes =
+    outline.map(spoke => leveled(grid.snap(spoke) else fail Invalid.not_finite, normal, upward))
+
+  // Nothing is proved of sines or of common divisors, so what they've led to is checked.
+  if normal.is_zero() or not normal.cross(axis).is_zero() { panic("the normal is along the axis") }
+  if not is_convex_outline(spokes, axis) { panic("the extra bits keep the outline convex") }
+  prove every spoke in spokes { normal.value().dot(spoke.value()) == 0 }
+  prove normal.value().dot(normal.value()) > 0
+  proof parallels_are_square_alike(normal.value(), axis.value())
+  Rim { spokes, weight: normal.dot(upward).shl(bits), axis }
 }
 
 // Returns the corners of an end, in grid steps times `weight`.
 pub fn Rim.around(self, center: Vector) -> List<Vector> {
+  claim result.size == @spokes.size
+  claim space.is_level_outline(
+    grid.values(result),
+    center.value().scale(@weight.value()),
+    @axis.value(),
+  )
+
   hub = center.scale(@weight)
-  @spokes.map(spoke => hub.add(spoke))
+  corners = @spokes.map(spoke => hub.add(spoke))
+  proof moving_keeps_outline(grid.values(@spokes), grid.values(corners), hub.value(), @axis.value())
+  corners
+}
+
+// Turning left at each corner isn't enough, since a star does that too.
+fn is_convex_outline(corners: [Vector], axis: Vector) -> Bool {
+  claim if result { space.is_convex(grid.values(corners), axis.value()) }
+
+  for i in 2..corners.size {
+    invariant turns_left_up_to(grid.values(corners), axis.value(), min(i, corners.size))
+
+    if not turns_left(axis, corners[0], corners[1], corners[i]) { return false }
+    if not turns_left(axis, corners[0], corners[i - 1], corners[i]) { return false }
+    if not turns_left(axis, corners[i - 2], corners[i - 1], corners[i]) { return false }
+  }
+
+  proof outline_is_convex(grid.values(corners), axis.value())
+  true
+}
+
+fn turns_left(axis: Vector, a: Vector, b: Vector, c: Vector) -> Bool {
+  claim result == (space.turn(axis.value(), a.value(), b.value(), c.value()) > 0)
+
+  axis.dot(b.sub(a).cross(c.sub(a))).sign() > 0
 }
 
 // Returns the offsets from a regular polygon's center to its corners. The axis has to be finite.
 pub fn regular_spokes(axis: Vec3<F64>, radius: F64, sides: Size) -> List<Vec3<F64>> fails Invalid {
+  claim if succeeds { result.size == sides }
+
   // The axis is scaled first, since its length could overflow or underflow.
   forward = (axis / axis.max_abs_component()).normalize() else fail :no_volume
   first = forward.unit_perpendicular() else panic("a unit vector has a perpendicular")

@@ -34,6 +34,28 @@ pub spec fn Triple.cross(self, other: Triple) -> Triple {
 
 pub spec fn Triple.dot(self, other: Triple) -> Int { @x * other.x + @y * other.y + @z * other.z }
 
+// It's positive if three positions run counterclockwise, as seen from the tip of an axis.
+pub spec fn turn(axis: Triple, a: Triple, b: Triple, c: Triple) -> Int {
+  opaque
+
+  axis.dot(b.sub(a).cross(c.sub(a)))
+}
+
+// Whether any three corners run counterclockwise, so that an outline has no dent and winds once.
+pub spec fn is_convex(corners: [Triple], axis: Triple) -> Bool {
+  every k in 0..corners.size {
+    every j in 0..k {
+      every i in 0..j { turn(axis, corners[i], corners[j], corners[k]) > 0 }
+    }
+  }
+}
+
+// Whether an outline is convex, and is in the plane through a hub that's at right angles to an
+// axis.
+pub spec fn is_level_outline(corners: [Triple], hub: Triple, axis: Triple) -> Bool {
+  is_convex(corners, axis) and every corner in corners { axis.dot(corner) == axis.dot(hub) }
+}
+
 // The position `scaled / weight`, in grid steps.
 pub spec data Place { scaled: Triple, weight: Int }
 

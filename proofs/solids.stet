@@ -1,4 +1,5 @@
-// Why applying the rules to each face's fragments gives the surface of the result.
+// Why applying the rules to each face's fragments gives the surface of the result, and why a round
+// prism's ends are level.
 
 part of solids
 
@@ -182,4 +183,30 @@ proof fn sources_are_at<Tag: Owned + Copy>(patches: [Patch<Tag>], solid: Solid<T
       }
     }
   }
+}
+
+proof fn ends_are_level(
+  base: Polygon,
+  top: Polygon,
+  lower: [Vector],
+  upper: [Vector],
+  weight: Int,
+  from: Triple,
+  to: Triple,
+  axis: Triple,
+) {
+  require base.is_made_from(grid.values(lower.reversed()), weight),
+    top.is_made_from(grid.values(upper), weight)
+  require space.is_level_outline(grid.values(lower), from.scale(weight), axis)
+  require space.is_level_outline(grid.values(upper), to.scale(weight), axis)
+  claim base.is_end(from, axis.neg()), top.is_end(to, axis)
+
+  space.reversed_outline_is_level(
+    grid.values(lower),
+    grid.values(lower.reversed()),
+    from.scale(weight),
+    axis,
+  )
+  polygon.level_outline_makes_an_end(base, grid.values(lower.reversed()), weight, from, axis.neg())
+  polygon.level_outline_makes_an_end(top, grid.values(upper), weight, to, axis)
 }

@@ -272,3 +272,19 @@ proof fn keeps_turning(polygon: Polygon, spot: Spot, wall: Form, edges: Int) {
     )
   }
 }
+
+pub proof fn level_outline_makes_an_end(
+  end: Polygon,
+  corners: [Triple],
+  weight: Int,
+  center: Triple,
+  outward: Triple,
+) {
+  require end.is_made_from(corners, weight),
+    space.is_level_outline(corners, center.scale(weight), outward)
+  claim end.is_end(center, outward)
+
+  prove end.corners.map(corner => corner.point.place().scaled) == corners
+
+  space.level_places_make_a_level_plane(corners[0], corners[1], corners[2], weight, center, outward)
+}

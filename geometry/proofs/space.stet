@@ -197,3 +197,70 @@ pub proof fn like_forms_lean_alike(a: Form, b: Form) {
   prove a.height(y) == a.normal.y and b.height(y) == b.normal.y
   prove a.height(z) == a.normal.z and b.height(z) == b.normal.z
 }
+
+pub proof fn level_places_make_a_level_plane(
+  a: Triple,
+  b: Triple,
+  c: Triple,
+  weight: Int,
+  center: Triple,
+  axis: Triple,
+) {
+  level = axis.dot(center.scale(weight))
+
+  require axis.dot(a) == level, axis.dot(b) == level, axis.dot(c) == level
+  require turn(axis, a, b, c) > 0, weight > 0
+
+  normal = b.sub(a).cross(c.sub(a))
+  made = Form.through(Place { scaled: a, weight }, normal)
+  wanted = Form.through(Place { scaled: center, weight: 1 }, axis)
+  claim made.is_like(wanted)
+
+  prove every place: Place { sign_of(made.height(place)) == sign_of(wanted.height(place)) } by {
+    way = place.scaled.scale(weight).sub(a.scale(place.weight))
+    prove made.height(place) == normal.dot(way)
+    prove axis.dot(way) == wanted.height(place) * weight + (level - axis.dot(a)) * place.weight
+    sign_is_kept(wanted.height(place), weight)
+    level_edges_cross_along_axis(b.sub(a), c.sub(a), axis, way)
+  }
+}
+
+proof fn level_edges_cross_along_axis(a: Triple, b: Triple, axis: Triple, way: Triple) {
+  require axis.dot(a) == 0, axis.dot(b) == 0, axis.dot(a.cross(b)) > 0
+  claim sign_of(a.cross(b).dot(way)) == sign_of(axis.dot(way))
+
+  prove a.cross(b).dot(way) * axis.dot(axis)
+    == axis.dot(way) * axis.dot(a.cross(b))
+      + axis.dot(a) * axis.dot(b.cross(way))
+      + axis.dot(b) * axis.dot(way.cross(a))
+  prove axis.dot(axis) > 0
+
+  sign_is_kept(a.cross(b).dot(way), axis.dot(axis))
+  sign_is_kept(axis.dot(way), axis.dot(a.cross(b)))
+}
+
+// From the other side, an outline runs the other way.
+pub proof fn reversed_outline_is_level(
+  corners: [Triple],
+  reversed: [Triple],
+  hub: Triple,
+  axis: Triple,
+) {
+  count = corners.size
+
+  require is_level_outline(corners, hub, axis)
+  require reversed.size == count, every i, corner in reversed { corner == corners[count - 1 - i] }
+
+  claim is_level_outline(reversed, hub, axis.neg())
+
+  prove every a: Triple { axis.neg().dot(a) == -axis.dot(a) }
+  prove every k in 0..count {
+    every j in 0..k {
+      every i in 0..j { turn(axis.neg(), reversed[i], reversed[j], reversed[k]) > 0 }
+    }
+  } by {
+    (a, b, c) = (corners[count - 1 - k], corners[count - 1 - j], corners[count - 1 - i])
+    prove turn(axis, a, b, c) > 0
+    prove turn(axis.neg(), c, b, a) == turn(axis, a, b, c)
+  }
+}
