@@ -66,6 +66,12 @@ fn point_within(edit rng: random.Rng, corners: [Vec3]) -> Vec3 {
   total / weights
 }
 
+fn bounds_of(corners: [Vec3]) -> solids.Bounds? {
+  var low = try corners.first(), high = low
+  for corner in corners { (low, high) = (low.min(corner), high.max(corner)) }
+  solids.Bounds { low, high }
+}
+
 test "tetrahedra combine as the model says, and each face lies on the one it's tagged with" (
   seed: Int,
 ) {
@@ -91,6 +97,8 @@ test "tetrahedra combine as the model says, and each face lies on the one it's t
       nudge = area_vector(face.corners) / area_vector(face.corners).length() * 1e-11
       expect formula.holds(point - nudge) and not formula.holds(point + nudge)
     }
+
+    expect solid.bounds() == bounds_of(faces.flat_map(face => face.corners))
 
     points = List.filled_by(40, _ => vec3(rng.float(), rng.float(), rng.float()) * 2)
     expect solid.locate_all(points)
@@ -119,4 +127,30 @@ test "the laws of sets hold exactly, even for faces that nearly coincide" (seed:
   whole = only_a.union(both)
   expect whole.area().is_near(a.area(), 1e-12)
   expect whole.difference(a).is_empty() and a.difference(whole).is_empty()
+}
+
+// Returns tetrahedra that may touch, but share no space and no part of a face.
+fn random_heap(edit rng: random.Rng) -> List<List<Face<Int>>> {
+  var shells = List<List<Face<Int>>>(), heap = Solid<Int>.empty()
+  for _ in 0..8 {
+    shift = at(rng.below(3), rng.below(3), rng.below(3))
+    shell = shapes.moved(random_tetrahedron(edit rng), corner => corner + shift)
+    part = solids.from_faces(shell)
+    larger = heap.union(part)
+    if not larger.area().is_near(heap.area() + part.area(), 1e-9) { continue }
+    shells.push(shell)
+    heap = larger
+  }
+
+  shells
+}
+
+test "a heap of tetrahedra is accepted, unless any one of them is inside out" (seed: Int) {
+  var rng = random.new(seed)
+  shells = random_heap(edit rng)
+  expect solids.from_faces(shells.join([])).face_count() == 4 * shells.size
+  for i, shell in shells {
+    faces = shells[..i].join([]) + shapes.reversed(shell) + shells[i + 1..].join([])
+    expect solids.from_faces(faces) fails :self_intersecting | :inside_out | :no_volume
+  }
 }

@@ -1,0 +1,63 @@
+import random
+
+// A square that's some steps wide, whose corners have this height at one corner and 0 at the rest.
+fn bent_square(width: Int, height: Int) -> List<Vector> {
+  [Vector(0, 0, 0), Vector(width, 0, 0), Vector(width, width, height), Vector(0, width, 0)]
+}
+
+// A flat square, with a corner added partway along one side and pushed in.
+fn dented_square(width: Int, depth: Int) -> List<Vector> {
+  bent_square(width, 0) + [Vector(depth, width / 2, 0)]
+}
+
+test "a face may be bent or dented by about a ten-thousandth of its width, and no more" {
+  width = each(1_000_000, 1_000_000_000_000)
+  expect polygons(bent_square(width, width / 10_000), face: 7).size == 2
+  expect polygons(dented_square(width, width / 10_000), face: 7).size == 5
+  expect polygons(bent_square(width, width / 3000), face: 7) fails :not_flat(7)
+  expect polygons(dented_square(width, width / 5000), face: 7) fails :not_convex(7)
+}
+
+test "a small face may be bent or dented by a few steps, and no more" {
+  expect polygons(bent_square(1000, 4), face: 7).size == 2
+  expect polygons(dented_square(1000, 4), face: 7).size == 5
+  expect polygons(bent_square(1000, 30), face: 7) fails :not_flat(7)
+  expect polygons(dented_square(1000, 10), face: 7) fails :not_convex(7)
+}
+
+test "far from the origin, a face may be bent by a float's last few bits" {
+  far = Vector(1_000_000_000_000_000_000, 0, 0)
+  expect polygons(bent_square(100_000, 500).map(corner => corner.add(far)), face: 7).size == 2
+  expect polygons(bent_square(100_000, 500), face: 7) fails :not_flat(7)
+}
+
+// The tolerance is wider than these outlines, so it's the later checks that have to sort them out.
+test "a tiny outline is refused, or becomes polygons that fill it without a fold" (seed: Int) {
+  var rng = random.new(seed)
+  for _ in 0..30 {
+    (count, height) = (rng.between(3, 6), rng.between(1, 2))
+    outline = List.filled_by(count, _ => Vector(rng.below(6), rng.below(6), rng.below(height)))
+
+    // A bow tie's halves cancel out, and can leave it facing sideways, where it isn't flat.
+    parts = polygons(outline, face: 7) catch :not_convex(7) | :not_flat(7) { continue }
+
+    area = grid.doubled_area(outline)
+    axis = area.dominant_axis()
+    var total = Vector(0, 0, 0)
+    for part in parts {
+      corners = part.corners.map(corner => corner.point.exact().scaled)
+      for i, corner in corners {
+        turn = grid.doubled_area([
+          corner,
+          corners[(i + 1) % corners.size],
+          corners[(i + 2) % corners.size],
+        ])
+        expect turn.component(axis).sign() == area.component(axis).sign()
+      }
+
+      total = total.add(grid.doubled_area(corners))
+    }
+
+    expect total == area
+  }
+}

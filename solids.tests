@@ -1,0 +1,107 @@
+// The claims on the operations suppose that a solid's tree agrees with its faces. So here every
+// kind of solid goes through the checks that only a caller's own faces get, on its exact corners.
+
+import big
+import random
+import vectors { vec3 }
+import ./tests/shapes { at }
+
+fn expect_sound(solid: Solid<Int>) {
+  polygons = solid.polygons()
+  expect validity.is_surface(polygons, solid.extent)
+  expect is_closed(polygons)
+  expect polygons.all(each => is_convex(each.value))
+  for wall in solid.extent.planes() {
+    expect polygons.all(each => each.lie(wall.value) is :back | :coplanar)
+  }
+}
+
+// Returns the way from one point to another, times some positive number.
+fn way(start: Point, end: Point) -> Vector {
+  end.exact().scaled.scale(start.exact().weight).sub(start.exact().scaled.scale(end.exact().weight))
+}
+
+// Whether each corner is to the left of every edge that it isn't an end of.
+fn is_convex(face: Polygon) -> Bool {
+  points = face.corners.map(corner => corner.point)
+  for i, start in points {
+    inward = face.plane.exact.normal.cross(way(start, points[(i + 1) % points.size]))
+    for j in 2..points.size {
+      if inward.dot(way(start, points[(i + j) % points.size])).sign() <= 0 { return false }
+    }
+  }
+
+  points.size >= 3
+}
+
+// Whether as many edges arrive at each corner as leave it, along each line.
+fn is_closed(polygons: [Frozen<Polygon>]) -> Bool {
+  var balances = Map<(Vector, big.Integer, Vector), Int>()
+  for face in polygons {
+    for i, corner in face.corners {
+      end = face.corners[(i + 1) % face.corners.size].point
+      line = way(corner.point, end).simplest_direction()
+      for (point, change) in [(corner.point, -1), (end, 1)] {
+        (scaled, weight) = in_lowest_terms(point)
+        balances.get_or_insert((scaled, weight, line), 0) += change
+      }
+    }
+  }
+
+  balances.all((_, balance) => balance == 0)
+}
+
+fn in_lowest_terms(point: Point) -> (Vector, big.Integer) {
+  (scaled, weight) = (point.exact().scaled, point.exact().weight)
+  common = weight.magnitude.gcd(scaled.x.magnitude).gcd(scaled.y.magnitude).gcd(scaled.z.magnitude)
+  divisor = common.to_integer()
+  (scaled.map(part => grid.quotient(part, divisor)), grid.quotient(weight, divisor))
+}
+
+fn random_corner(edit rng: random.Rng) -> Vec3 { at(rng.below(3), rng.below(3), rng.below(3)) }
+
+// The corners come from a small lattice, so that many faces share a plane, an edge or a corner.
+fn random_solid(edit rng: random.Rng, scale: F64) -> Solid<Int> {
+  loop {
+    [a, b, c, d] = List.filled_by(4, _ => random_corner(edit rng) * scale) else panic("there are 4")
+    solid = match rng.below(4) {
+      0 => box(a, b, 0) catch :no_volume { continue }
+      1 => prism([a, b, c], d - a, 1) catch :no_volume { continue }
+      2 => round_prism(a, b - a, scale, rng.between(3, 6), 2) catch :no_volume { continue }
+      else => from_faces(shapes.tetrahedron(a, b, c, d)) catch :no_volume { continue }
+    }
+
+    return solid
+  }
+}
+
+test "each solid is sound, however it's made and combined" (seed: Int) {
+  var rng = random.new(seed)
+  scale = [1.0, 1.0, 1e-9, 1e12][rng.below(4)]
+  var solid = random_solid(edit rng, scale)
+  expect_sound(solid)
+  for _ in 0..2 {
+    other = random_solid(edit rng, scale)
+    results = [solid.union(other), solid.difference(other), solid.intersection(other)]
+    for result in results { expect_sound(result) }
+    solid = results[rng.below(2)]
+  }
+
+  expect solid.difference(solid).is_empty()
+}
+
+test "a round prism is sound at any slant, size and distance" (seed: Int) {
+  var rng = random.new(seed)
+  [start, travel] = List.filled_by(2, _ => {
+    (vec3(rng.float(), rng.float(), rng.float()) - 0.5) * (10.0).powi(rng.between(-8, 9))
+  }) else panic("there are 2")
+
+  (radius, sides) = ((10.0).pow(rng.float() * 18.0 - 9.0), rng.between(3, 12))
+  rod = round_prism(start, travel, radius, sides, 0) catch :no_volume {
+    // Only a travel that rounding can lose is refused.
+    expect travel.length() < 2e-9 + start.length() * 1e-15
+    return
+  }
+
+  expect_sound(rod)
+}
