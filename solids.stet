@@ -343,8 +343,8 @@ pub fn Solid.bounds(self) -> Bounds? {
   var low = start, high = start
   for patch in @patches {
     for corner in patch.polygon.corners {
-      low = low.min(corner.point.near())
-      high = high.max(corner.point.near())
+      near = corner.point.near()
+      (low, high) = (low.min(near), high.max(near))
     }
   }
 

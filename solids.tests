@@ -18,7 +18,7 @@ fn expect_sound(solid: Solid<Int>) {
 
 // Returns the way from one point to another, times some positive number.
 fn way(start: Point, end: Point) -> Vector {
-  end.exact().scaled.scale(start.exact().weight).sub(start.exact().scaled.scale(end.exact().weight))
+  end.exact.scaled.scale(start.exact.weight).sub(start.exact.scaled.scale(end.exact.weight))
 }
 
 // Whether each corner is to the left of every edge that it isn't an end of.
@@ -52,7 +52,7 @@ fn is_closed(polygons: [Frozen<Polygon>]) -> Bool {
 }
 
 fn in_lowest_terms(point: Point) -> (Vector, big.Integer) {
-  (scaled, weight) = (point.exact().scaled, point.exact().weight)
+  (scaled, weight) = (point.exact.scaled, point.exact.weight)
   common = weight.magnitude.gcd(scaled.x.magnitude).gcd(scaled.y.magnitude).gcd(scaled.z.magnitude)
   divisor = common.to_integer()
   (scaled.map(part => grid.quotient(part, divisor)), grid.quotient(weight, divisor))

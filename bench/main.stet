@@ -74,6 +74,9 @@ fn time_queries(solid: Solid<Int>) {
 
   start = Clock.monotonic()
   Console.print("{solid.faces().size} faces listed: {(Clock.monotonic() - start).ms()} ms")
+
+  start = Clock.monotonic()
+  Console.print("has bounds {solid.bounds() is not none}: {(Clock.monotonic() - start).ms()} ms")
 }
 
 fn main() {

@@ -29,7 +29,7 @@ fn fine_unit() -> Integer { Integer.from_int(grid.steps_per_unit).shl(extra_bits
 
 fn fine_corners(polygon: Polygon) -> List<Vector> {
   polygon.corners.map(corner => {
-    exact = corner.point.exact()
+    exact = corner.point.exact
     exact.scaled.map(part => grid.quotient(part.shl(extra_bits), exact.weight))
   })
 }

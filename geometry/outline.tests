@@ -45,7 +45,7 @@ test "a tiny outline is refused, or becomes polygons that fill it without a fold
     axis = area.dominant_axis()
     var total = Vector(0, 0, 0)
     for part in parts {
-      corners = part.corners.map(corner => corner.point.exact().scaled)
+      corners = part.corners.map(corner => corner.point.exact.scaled)
       for i, corner in corners {
         turn = grid.doubled_area([
           corner,

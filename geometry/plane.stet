@@ -16,11 +16,8 @@ pub data Fraction { scaled: Vector, weight: Integer } where weight.sign() > 0
 // The positions p, in grid steps, for which `normal · p + offset` is 0. It's positive in front.
 pub data Equation { normal: Vector, offset: Integer }
 
-// Sorting faces reads the rough copies of very many corners, so the rest is kept out of their way.
-pub type Point { rough: RoughPoint, detail: Frozen<Detail> }
-  claim @rough.place == @detail.exact.place()
-
-data Detail { exact: Fraction, near: Vec3<F64> }
+pub type Point { pub readonly exact: Frozen<Fraction>, rough: RoughPoint }
+  claim @rough.place == @exact.place()
 
 pub type Plane { pub readonly exact: Equation, rough: RoughPlane }
   claim @rough.form == @exact.form()
@@ -38,7 +35,7 @@ pub spec fn Point.place(self) -> Place {
 
   claim result.weight > 0
 
-  @detail.exact.place()
+  @exact.place()
 }
 
 pub spec fn Plane.form(self) -> Form {
@@ -50,14 +47,11 @@ pub spec fn Plane.form(self) -> Form {
 pub fn Point.new(take exact: Fraction) -> Point {
   claim result.place() == exact.place()
 
-  near = exact.scaled.over(exact.weight.mul_int(steps_per_unit))
-  Point { rough: RoughPoint(exact.scaled, exact.weight), detail: Frozen.of(Detail { exact, near }) }
+  Point { rough: RoughPoint(exact.scaled, exact.weight), exact: Frozen.of(exact) }
 }
 
-pub fn Point.exact(self) -> read Fraction { @detail.exact }
-
-// The nearest floats, in the caller's units.
-pub fn Point.near(self) -> Vec3<F64> { @detail.near }
+// The nearest floats, in the caller's units. They aren't stored, since most cuts are thrown away.
+pub fn Point.near(self) -> Vec3<F64> { @exact.scaled.over(@exact.weight.mul_int(steps_per_unit)) }
 
 pub fn Point.on_grid(position: Vector) -> Point {
   Point(Fraction { scaled: position, weight: Integer.from_int(1) })
@@ -142,7 +136,7 @@ pub fn Plane.faces_same_way(self, other: Plane) -> Bool {
 pub inline fn Plane.side(self, point: Point) -> Side {
   claim result == side_at(@form().height(point.place()))
 
-  sign = @rough.sign_at(point.rough) else @exact.sign_at(point.exact())
+  sign = @rough.sign_at(point.rough) else @exact.sign_at(point.exact.value)
   if sign > 0 { :front } else if sign < 0 { :back } else { :on }
 }
 

@@ -33,9 +33,9 @@ test "rough copies never change the side of a point that's on a plane or next to
     for plane in planes {
       expect plane.side(point) == :on
       step = Vector.unit(plane.exact.normal.dominant_axis())
-      for nudge in [step, step.neg(), step.scale(point.exact().weight)] {
+      for nudge in [step, step.neg(), step.scale(point.exact.weight)] {
         moved =
-          Point(Fraction { scaled: point.exact().scaled.add(nudge), weight: point.exact().weight })
+          Point(Fraction { scaled: point.exact.scaled.add(nudge), weight: point.exact.weight })
         expect plane.side(moved)
           == if plane.exact.normal.dot(nudge).sign() > 0 { :front } else { :back }
       }

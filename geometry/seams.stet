@@ -17,12 +17,13 @@ type Seam { axis: Axis, stops: List<Vec3<F64>> }
 // Returns each polygon's corners, along with any corners of its neighbors that are on its edges.
 pub fn stitched_outlines(polygons: [Frozen<Polygon>]) -> List<List<Vec3<F64>>> {
   var seams = List<Seam>(), numbers = Map<LineKey, Int>(), seam_of_edge = List<Int>()
-  for polygon in polygons {
+  outlines = polygons.map(polygon => polygon.corners.map(corner => corner.point.near()))
+  for face, polygon in polygons {
     for i, corner in polygon.corners {
       (key, axis) = line_between(polygon.plane.value, corner.edge.value)
       number = numbers.get_or_insert(key, seams.size)
       if number == seams.size { seams.push(Seam { axis, stops: [] }) }
-      seams[number].stops.extend([corner.point.near(), end_of_edge(polygon.value, i)])
+      seams[number].stops.extend([outlines[face][i], end_of_edge(outlines[face], i)])
       seam_of_edge.push(number)
     }
   }
@@ -34,15 +35,11 @@ pub fn stitched_outlines(polygons: [Frozen<Polygon>]) -> List<List<Vec3<F64>>> {
   }
 
   var edge = 0
-  polygons.map(polygon => {
+  outlines.map(corners => {
     var outline = List<Vec3<F64>>()
-    for i, corner in polygon.corners {
-      outline.push(corner.point.near())
-      seams[seam_of_edge[edge]].add_between(
-        corner.point.near(),
-        end_of_edge(polygon.value, i),
-        edit outline,
-      )
+    for i, corner in corners {
+      outline.push(corner)
+      seams[seam_of_edge[edge]].add_between(corner, end_of_edge(corners, i), edit outline)
       edge += 1
     }
 
@@ -50,9 +47,7 @@ pub fn stitched_outlines(polygons: [Frozen<Polygon>]) -> List<List<Vec3<F64>>> {
   })
 }
 
-fn end_of_edge(polygon: Polygon, i: Int) -> Vec3<F64> {
-  polygon.corners[(i + 1) % polygon.corners.size].point.near()
-}
+fn end_of_edge(corners: [Vec3<F64>], i: Int) -> Vec3<F64> { corners[(i + 1) % corners.size] }
 
 fn line_between(a: Plane, b: Plane) -> (LineKey, Axis) {
   var (direction, moment) = a.exact.line_with(b.exact)
