@@ -280,7 +280,6 @@ fn Solid.survivors(
   var partition = other.partition(), survivors = List<Patch<Tag>>()
   for i, patch in @patches {
     invariant partition.whole() == other.shape()
-    invariant every survivor in survivors { @is_source_of(survivor, is_reversed) }
     invariant follows_the_rules(@patches[..i], survivors, operation, operand, other.shape())
 
     kept = clip.fragments(edit partition, patch.polygon, contact => {
@@ -288,11 +287,7 @@ fn Solid.survivors(
     })
 
     spec before = survivors
-    for j, fragment in kept {
-      invariant survivors.size == before.size + j
-        and identical(survivors[..before.size], before[..])
-      invariant are_made_from(survivors[before.size..], kept[..j], patch, is_reversed)
-
+    for fragment in kept {
       polygon = if is_reversed { Frozen.of(fragment.flipped()) } else { fragment }
       survivors.push(Patch { polygon, tag: patch.tag })
     }

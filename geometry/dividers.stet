@@ -31,8 +31,6 @@ fn choose(faces: [Frozen<Polygon>]) -> Frozen<Plane> {
     if cost < least { (best, least) = (face.plane, cost) }
 
     for corner in spread(face.corners, max_edges) {
-      invariant is_progress(faces, best.value)
-
       counts = tally(samples, corner.edge.value)
       if counts.front > 0 and counts.back > 0 and counts.cost() < least {
         (best, least) = (corner.edge, counts.cost())
@@ -108,7 +106,6 @@ pub fn divide(faces: [Frozen<Polygon>]) -> Division {
     invariant coplanar.size > 0
       or back.size > 0
       or every j in 0..i { not faces[j].is_ahead_of(plane.form().reversed()) }
-    invariant front.size <= i and back.size <= i
     invariant front.size < i
       or every j in 0..i { not faces[j].is_ahead_of(plane.form().reversed()) }
     invariant back.size < i or every j in 0..i { not faces[j].is_ahead_of(plane.form()) }

@@ -45,7 +45,6 @@ pub fn Rim.new(axis: Vector, radius: F64, sides: Size) -> Rim fails Invalid {
   // Nothing is proved of sines or of common divisors, so what they've led to is checked.
   if normal.is_zero() or not normal.cross(axis).is_zero() { panic("the normal is along the axis") }
   if not is_convex_outline(spokes, axis) { panic("the extra bits keep the outline convex") }
-  prove every spoke in spokes { normal.value().dot(spoke.value()) == 0 }
   prove normal.value().dot(normal.value()) > 0
   proof parallels_are_square_alike(normal.value(), axis.value())
   Rim { spokes, weight: normal.dot(upward).shl(bits), axis }
@@ -71,8 +70,6 @@ fn is_convex_outline(corners: [Vector], axis: Vector) -> Bool {
   claim if result { space.is_convex(grid.values(corners), axis.value()) }
 
   for i in 2..corners.size {
-    invariant turns_left_up_to(grid.values(corners), axis.value(), min(i, corners.size))
-
     if not turns_left(axis, corners[0], corners[1], corners[i]) { return false }
     if not turns_left(axis, corners[0], corners[i - 1], corners[i]) { return false }
     if not turns_left(axis, corners[i - 2], corners[i - 1], corners[i]) { return false }

@@ -69,7 +69,6 @@ pub fn Tree.new(take faces: List<Frozen<Polygon>>, extent: Extent) -> Tree {
   // The extent's sides come first, so that a slanted plane doesn't cut things far from the solid.
   planes = extent.planes()
   for i, plane in reverse planes {
-    invariant tree.has(outside) and tree.shape(outside) == :filled(false)
     invariant tree.has(rest) and tree.shape(rest) == inner.fenced(extent.forms()[i..])
 
     branch = Branch { plane, front: outside, back: rest }

@@ -87,22 +87,14 @@ proof fn one_more_face<Tag: Owned + Copy>(
   claim every survivor in survivors { solid.is_source_of(survivor, is_reversed) }
 
   prove every survivor in made { solid.is_source_of(survivor, is_reversed) }
-  prove identical(survivors, before + made)
   (done, earlier, added) = (polygons_of(solid.patches[..i]), polygons_of(before), polygons_of(made))
-  prove identical(polygons_of(solid.patches[..i + 1]), done + [source.polygon])
-  prove identical(polygons_of(survivors), earlier + added)
   prove every spot: Spot {
     follows_the_rules_at(done + [source.polygon], earlier + added, operation, operand, other, spot)
   } by {
-    prove follows_the_rules_at(done, earlier, operation, operand, other, spot)
     clip.covers_add_up(done, [source.polygon], spot)
     clip.covers_add_up(earlier, added, if is_reversed { spot.reversed() } else { spot })
     clip.parts_cover_no_more(kept, source.polygon, spot)
-    if is_reversed {
-      clip.flips_cover_alike(added, kept, spot)
-    } else {
-      prove identical(added, kept)
-    }
+    if is_reversed { clip.flips_cover_alike(added, kept, spot) }
   }
 }
 
@@ -119,22 +111,12 @@ proof fn survivors_bound_the_result<Tag: Owned + Copy>(
   claim bounds_the_result(firsts + seconds, operation, first, second)
 
   (a, b) = (polygons_of(firsts), polygons_of(seconds))
-  prove identical(polygons_of(firsts + seconds), a + b)
   prove every spot: Spot {
     if first.filling(spot) is some(own) and second.filling(spot) is some(other) {
       has_faces_for(firsts + seconds, spot, own.combined(operation, other))
         and (if own.has_face_up() { has_tags_of(firsts + seconds, first, spot) })
     }
   } by {
-    prove spot.reversed().reversed() == spot
-    prove follows_the_rules_at(
-      polygons_of(first.patches),
-      a,
-      operation,
-      :first,
-      second.shape(),
-      spot,
-    )
     prove follows_the_rules_at(
       polygons_of(first.patches),
       a,
@@ -142,14 +124,6 @@ proof fn survivors_bound_the_result<Tag: Owned + Copy>(
       :first,
       second.shape(),
       spot.reversed(),
-    )
-    prove follows_the_rules_at(
-      polygons_of(second.patches),
-      b,
-      operation,
-      :second,
-      first.shape(),
-      spot,
     )
     prove follows_the_rules_at(
       polygons_of(second.patches),
@@ -160,7 +134,6 @@ proof fn survivors_bound_the_result<Tag: Owned + Copy>(
       spot.reversed(),
     )
     clip.covers_add_up(a, b, spot)
-    clip.covers_add_up(a, b, spot.reversed())
     if first.filling(spot) is some(own) and own.has_face_up() {
       prove clip.count_at(b, spot) == 0
       prove every j, patch in seconds { not patch.polygon.meets(spot) } by {
@@ -208,5 +181,7 @@ proof fn ends_are_level(
     axis,
   )
   polygon.level_outline_makes_an_end(base, grid.values(lower.reversed()), weight, from, axis.neg())
+
+  // The top runs the right way as it is.
   polygon.level_outline_makes_an_end(top, grid.values(upper), weight, to, axis)
 }

@@ -61,24 +61,17 @@ proof fn spots_follow_their_piece(piece: Polygon, divider: Plane, front: Shape, 
   } by {
     form = divider.form()
     polygon.holds_what_it_surrounds(piece, spot)
-    unfold piece.holds(spot.place)
-    prove spot.form.reversed().reversed() == spot.form
     space.like_forms_lean_alike(piece.plane.form(), spot.form)
     if form.is_like(spot.form) {
       space.like_forms_lean_alike(form, spot.form)
       unfold form.is_like(spot.form)
-      unfold piece.plane.form().is_like(spot.form)
       prove piece.is_ahead_of(form) and piece.is_ahead_of(form.reversed())
     }
 
     if form.is_like(spot.form.reversed()) {
       space.like_forms_lean_alike(form, spot.form.reversed())
-      unfold form.is_like(spot.form.reversed())
-      unfold piece.plane.form().is_like(spot.form)
       prove piece.is_ahead_of(form) and piece.is_ahead_of(form.reversed())
     }
-
-    prove spot.form.normal.leading_sign() != 0
   }
 }
 
@@ -103,15 +96,9 @@ proof fn halves_cover(
     }
   } by {
     if cutter.height(spot.place) > 0 {
-      prove every part in from_back { not part.holds(spot.place) } by {
-        prove part.is_ahead_of(cutter.reversed())
-        unfold part.holds(spot.place)
-      }
+      prove every part in from_back { not part.holds(spot.place) }
     } else {
-      prove every part in from_front { not part.holds(spot.place) } by {
-        prove part.is_ahead_of(cutter)
-        unfold part.holds(spot.place)
-      }
+      prove every part in from_front { not part.holds(spot.place) }
     }
   }
 }

@@ -135,17 +135,12 @@ proof fn step_keeps_outline(
   require 0 <= i < whole.corners.size, whole.has_stepped(i, cut, before, kept, wall)
   require whole.is_traced_up_to(i, before, wall), whole.is_circled_up_to(i, before, wall)
   claim whole.is_traced_up_to(i + 1, kept, wall) by {
-    unfold whole.is_traced_up_to(i, before, wall)
-    unfold whole.is_traced_up_to(i + 1, kept, wall)
-    prove whole.holds(whole.place(i))
     if cut is some(point) {
       prove whole.holds(point.place()) by {
         unfold whole.holds(point.place())
         unfold point.place().is_between(whole.place(i), whole.reached(i + 1))
       }
     }
-
-    cases wall.height(whole.place(i)) >= 0, cut is none
   }
 
   claim whole.is_circled_up_to(i + 1, kept, wall) by {
@@ -173,8 +168,6 @@ proof fn step_circles(
   claim whole.circles(i + 1, kept, wall, spot)
 
   unfold whole.surrounds(spot)
-  unfold whole.circles(i, before, wall, spot)
-  unfold whole.circles(i + 1, kept, wall, spot)
   (here, next) = (whole.place(i), whole.reached(i + 1))
   prove spot.is_left_of(here, next)
   if cut is some(point) { space.parts_turn_alike(spot, here, point.place(), next) }
@@ -193,8 +186,6 @@ proof fn outline_closes(whole: Polygon, part: Polygon, wall: Form) {
   claim every spot: Spot {
     if whole.surrounds(spot) and wall.height(spot.place) > 0 { part.surrounds(spot) }
   } by {
-    unfold whole.surrounds(spot)
-    unfold part.surrounds(spot)
     unfold whole.circles(whole.corners.size, part.corners, wall, spot)
     space.standing_still_is_no_turn(spot, whole.place(0))
     if wall.height(whole.place(0)) < 0 {
@@ -221,8 +212,6 @@ proof fn runs_the_other_way(polygon: Polygon, flipped: Polygon) {
   claim every spot: Spot {
     if polygon.surrounds(spot) { flipped.surrounds(spot.reversed()) }
   } by {
-    unfold polygon.surrounds(spot)
-    unfold flipped.surrounds(spot.reversed())
     prove every i in 0..count {
       spot.reversed().is_left_of(flipped.place(i), flipped.place(after(i, count)))
     } by {
@@ -260,7 +249,6 @@ proof fn keeps_turning(polygon: Polygon, spot: Spot, wall: Form, edges: Int) {
   require every corner in polygon.corners { spot.is_parted_from(corner.point.place(), wall) }
   claim spot.is_left_of(polygon.place(0), polygon.reached(edges))
 
-  unfold polygon.surrounds(spot)
   if edges > 1 {
     keeps_turning(polygon, spot, wall, edges - 1)
     space.turns_add_up(

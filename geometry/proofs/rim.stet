@@ -18,13 +18,6 @@ proof fn turns_are_tied(axis: Triple, pivot: Triple, w: Triple, a: Triple, b: Tr
   claim space.turn(axis, pivot, a, c) * space.turn(axis, pivot, w, b)
     == space.turn(axis, pivot, a, b) * space.turn(axis, pivot, w, c)
       + space.turn(axis, pivot, b, c) * space.turn(axis, pivot, w, a)
-
-  crosses_are_tied(axis, w.sub(pivot), a.sub(pivot), b.sub(pivot), c.sub(pivot))
-}
-
-proof fn crosses_are_tied(axis: Triple, w: Triple, a: Triple, b: Triple, c: Triple) {
-  claim axis.dot(a.cross(c)) * axis.dot(w.cross(b))
-    == axis.dot(a.cross(b)) * axis.dot(w.cross(c)) + axis.dot(b.cross(c)) * axis.dot(w.cross(a))
 }
 
 proof fn order_decides_turn(axis: Triple, a: Triple, b: Triple, c: Triple) {
@@ -58,17 +51,17 @@ proof fn any_three_turn_left(corners: [Triple], axis: Triple, i: Int, j: Int, k:
 
   if k - i == 2 { return }
   (first, a, b, c) = (corners[0], corners[i], corners[j], corners[k])
+
+  // The first corner is the landmark that tells, from b, the earlier corners from the later ones.
   fans_out(corners, axis, i, j)
   fans_out(corners, axis, j, k)
   if j - i > 1 {
     any_three_turn_left(corners, axis, i, j - 1, j)
     any_three_turn_left(corners, axis, j - 1, j, k)
-    fans_out(corners, axis, j - 1, j)
     skips_earlier_corner(axis, first, a, corners[j - 1], b, c)
   } else {
     any_three_turn_left(corners, axis, i, j, j + 1)
     any_three_turn_left(corners, axis, j, j + 1, k)
-    fans_out(corners, axis, j, j + 1)
     skips_later_corner(axis, first, a, b, corners[j + 1], c)
   }
 }
@@ -154,6 +147,4 @@ proof fn moving_keeps_outline(spokes: [Triple], corners: [Triple], hub: Triple, 
       }
     }
   }
-
-  prove every a: Triple { axis.dot(hub.add(a)) == axis.dot(hub) + axis.dot(a) }
 }

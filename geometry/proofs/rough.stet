@@ -16,29 +16,16 @@ proof fn product_is_near(a: Int, a_over: Int, a_under: Int, b: Int, b_over: Int,
 proof fn product_is_within(a: Int, a_limit: Int, b: Int, b_limit: Int) {
   require -a_limit <= a <= a_limit, -b_limit <= b <= b_limit
   claim -a_limit * b_limit <= a * b <= a_limit * b_limit
-
-  mul_nonnegative(a_limit - a, b_limit - b)
-  mul_nonnegative(a_limit - a, b_limit + b)
-  mul_nonnegative(a_limit + a, b_limit - b)
-  mul_nonnegative(a_limit + a, b_limit + b)
 }
 
 proof fn scaled_is_near(guess: Int, error: Int, over: Int, under: Int, factor: Int) {
   require is_near(guess, error, over, under), factor > 0
   claim is_near(guess, error, over * factor, under * factor)
-
-  mul_monotonic((guess - error) * under, over, factor)
-  mul_monotonic(over, (guess + error) * under, factor)
 }
 
 proof fn halved_is_near(half: Int, guess: Int, times: Int, error: Int, over: Int, under: Int) {
   require is_halved(half, guess, times), is_near(guess, error, over, under), error >= 0, under > 0
   claim is_near(half, error + 1, over, under * big.power(2, times))
-
-  factor = big.power(2, times)
-  mul_nonnegative(error, factor - 1)
-  mul_monotonic((half - error - 1) * factor, guess - error, under)
-  mul_monotonic(guess + error, (half + error + 1) * factor, under)
 }
 
 spec fn rough_dot(plane: RoughPlane, point: RoughPoint) -> Int {
@@ -140,14 +127,9 @@ proof fn height_is_exact(plane: RoughPlane, point: RoughPoint, axis: Int) {
     other == axis or (plane.normal[other] == 0 and plane.form.normal.component(other) == 0)
   }
 
-  prove plane.form.height(point.place) == tilt * coordinate + plane.form.offset * weight by {
-    cases axis
-  }
+  prove plane.form.height(point.place) == tilt * coordinate + plane.form.offset * weight
 
-  prove plane.normal[axis] * point.parts[axis] + plane.offset == 0 by { cases axis }
+  prove plane.normal[axis] * point.parts[axis] + plane.offset == 0
   prove tilt * full_tilt == plane.normal[axis] * reach
   prove coordinate * fine_steps == point.parts[axis] * weight * factor
-  prove plane.form.offset * full_tilt * fine_steps == plane.offset * reach * factor
-  prove (tilt * coordinate + plane.form.offset * weight) * full_tilt * fine_steps
-    == (plane.normal[axis] * point.parts[axis] + plane.offset) * reach * weight * factor
 }

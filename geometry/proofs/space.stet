@@ -44,7 +44,6 @@ proof fn heights_are_tied(a: Form, b: Form, c: Form, d: Form, place: Place) {
   prove p.dot(v) == 0 and q.dot(v) == 0 and r.dot(v) == 0
   prove p.cross(q).dot(r) * s.dot(v)
     == s.cross(q).dot(r) * p.dot(v) + p.cross(s).dot(r) * q.dot(v) + p.cross(q).dot(s) * r.dot(v)
-  prove s.dot(v) == 0
 }
 
 // Where a cutter crosses an edge, it meets the edge's two planes between the edge's ends.
@@ -65,24 +64,11 @@ pub proof fn crossing_is_between(
 
   (start_share, end_share) = (cutter.height(end).abs(), cutter.height(start).abs())
   mixed = mix(start, start_share, end, end_share)
-  prove mixed.weight > 0
-  prove plane.height(mixed) == 0 and edge.height(mixed) == 0 and cutter.height(mixed) == 0
   prove every form: Form {
     sign_of(form.height(crossing)) == sign_of(form.height(mixed))
   } by {
     meeting_is_unique(crossing, mixed, plane, edge, cutter, form)
   }
-
-  prove every form: Form {
-    (if form.height(start) >= 0 and form.height(end) >= 0 { form.height(mixed) >= 0 })
-      and (if form.height(start) > 0 and form.height(end) >= 0 { form.height(mixed) > 0 })
-      and (if form.height(start) >= 0 and form.height(end) > 0 { form.height(mixed) > 0 })
-  } by {
-    sign_is_kept(form.height(start), start_share)
-    sign_is_kept(form.height(end), end_share)
-  }
-
-  unfold crossing.is_between(start, end)
 }
 
 proof fn meeting_is_unique(meeting: Place, other: Place, a: Form, b: Form, c: Form, form: Form) {
@@ -91,8 +77,6 @@ proof fn meeting_is_unique(meeting: Place, other: Place, a: Form, b: Form, c: Fo
   claim sign_of(form.height(meeting)) == sign_of(form.height(other))
 
   heights_are_tied(a, b, c, form, mix(meeting, other.weight, other, -meeting.weight))
-  sign_is_kept(form.height(meeting), other.weight)
-  sign_is_kept(form.height(other), meeting.weight)
 }
 
 proof fn sign_is_kept(number: Int, factor: Int) {
@@ -129,9 +113,7 @@ pub proof fn parts_turn_alike(spot: Spot, start: Place, middle: Place, end: Plac
   claim spot.is_left_of(start, middle), spot.is_left_of(middle, end)
 
   sight_lines_are_opposite(spot, start, end)
-  sight_lines_are_opposite(spot, start, middle)
   sight_lines_are_opposite(spot, middle, end)
-  unfold middle.is_between(start, end)
 }
 
 // Whether a place is in a spot's plane, and doesn't reach the side of a wall that the spot is on.
@@ -145,9 +127,13 @@ pub proof fn turns_add_up(spot: Spot, wall: Form, a: Place, b: Place, c: Place) 
   require spot.is_left_of(a, b), spot.is_left_of(b, c)
   claim spot.is_left_of(a, c)
 
-  way_leads_behind(spot, wall, a)
-  way_leads_behind(spot, wall, b)
-  way_leads_behind(spot, wall, c)
+  // Each of the three ways leads from the spot toward the wall.
+  prove every place in [a, b, c] {
+    spot.form.normal.dot(spot.toward(place)) == 0 and wall.normal.dot(spot.toward(place)) < 0
+  } by {
+    way_leads_behind(spot, wall, place)
+  }
+
   angles_add_up(spot.form.normal, wall.normal, spot.toward(a), spot.toward(b), spot.toward(c))
 }
 
@@ -159,9 +145,6 @@ proof fn way_leads_behind(spot: Spot, wall: Form, place: Place) {
     form.normal.dot(spot.toward(place))
       == form.height(place) * spot.place.weight - form.height(spot.place) * place.weight
   }
-
-  sign_is_kept(wall.height(place), spot.place.weight)
-  sign_is_kept(wall.height(spot.place), place.weight)
 }
 
 proof fn angles_add_up(normal: Triple, wall: Triple, a: Triple, b: Triple, c: Triple) {
@@ -178,8 +161,6 @@ proof fn angles_add_up(normal: Triple, wall: Triple, a: Triple, b: Triple, c: Tr
       - wall.dot(b.cross(c)) * normal.dot(a)
 
   sign_is_kept(normal.dot(a.cross(c)), -wall.dot(b))
-  sign_is_kept(normal.dot(a.cross(b)), -wall.dot(c))
-  sign_is_kept(normal.dot(b.cross(c)), -wall.dot(a))
 }
 
 // Two forms of one plane have normals that point along the same line.
@@ -220,7 +201,6 @@ pub proof fn level_places_make_a_level_plane(
     way = place.scaled.scale(weight).sub(a.scale(place.weight))
     prove made.height(place) == normal.dot(way)
     prove axis.dot(way) == wanted.height(place) * weight + (level - axis.dot(a)) * place.weight
-    sign_is_kept(wanted.height(place), weight)
     level_edges_cross_along_axis(b.sub(a), c.sub(a), axis, way)
   }
 }
@@ -233,10 +213,8 @@ proof fn level_edges_cross_along_axis(a: Triple, b: Triple, axis: Triple, way: T
     == axis.dot(way) * axis.dot(a.cross(b))
       + axis.dot(a) * axis.dot(b.cross(way))
       + axis.dot(b) * axis.dot(way.cross(a))
-  prove axis.dot(axis) > 0
 
   sign_is_kept(a.cross(b).dot(way), axis.dot(axis))
-  sign_is_kept(axis.dot(way), axis.dot(a.cross(b)))
 }
 
 // From the other side, an outline runs the other way.
@@ -253,14 +231,12 @@ pub proof fn reversed_outline_is_level(
 
   claim is_level_outline(reversed, hub, axis.neg())
 
-  prove every a: Triple { axis.neg().dot(a) == -axis.dot(a) }
   prove every k in 0..count {
     every j in 0..k {
       every i in 0..j { turn(axis.neg(), reversed[i], reversed[j], reversed[k]) > 0 }
     }
   } by {
     (a, b, c) = (corners[count - 1 - k], corners[count - 1 - j], corners[count - 1 - i])
-    prove turn(axis, a, b, c) > 0
     prove turn(axis.neg(), c, b, a) == turn(axis, a, b, c)
   }
 }
