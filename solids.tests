@@ -93,7 +93,7 @@ test "each solid is sound, however it's made and combined" (seed: Int) {
 test "a round prism is sound at any slant, size and distance" (seed: Int) {
   var rng = random.new(seed)
   [start, travel] = List.filled_by(2, _ => {
-    (vec3(rng.float(), rng.float(), rng.float()) - 0.5) * (10.0).powi(rng.between(-8, 9))
+    (vec3(rng.float(), rng.float(), rng.float()) - 0.5) * (10.0).powi(rng.between(-10, 9))
   }) else panic("there are 2")
 
   (radius, sides) = ((10.0).pow(rng.float() * 18.0 - 9.0), rng.between(3, 12))

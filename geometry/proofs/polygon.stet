@@ -276,3 +276,18 @@ pub proof fn level_outline_makes_an_end(
 
   space.level_places_make_a_level_plane(corners[0], corners[1], corners[2], weight, center, outward)
 }
+
+// If no real face surrounded any spot, the claims about spots would all be empty.
+pub proof fn a_triangle_surrounds_its_center(triangle: Polygon, a: Triple, b: Triple, c: Triple) {
+  normal = b.sub(a).cross(c.sub(a))
+  center = Place { scaled: a.add(b).add(c), weight: 3 }
+
+  require triangle.is_made_from([a, b, c], 1), normal.dot(normal) > 0
+
+  claim triangle.plane.form().height(center) == 0
+  claim triangle.surrounds(Spot { place: center, form: triangle.plane.form() })
+
+  prove triangle.plane.form().height(center) == 0
+  spot = Spot { place: center, form: triangle.plane.form() }
+  space.triangle_turns_around_its_center(spot, a, b, c)
+}

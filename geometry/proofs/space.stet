@@ -240,3 +240,18 @@ pub proof fn reversed_outline_is_level(
     prove turn(axis.neg(), c, b, a) == turn(axis, a, b, c)
   }
 }
+
+pub proof fn triangle_turns_around_its_center(spot: Spot, a: Triple, b: Triple, c: Triple) {
+  normal = b.sub(a).cross(c.sub(a))
+
+  require spot.place == Place { scaled: a.add(b).add(c), weight: 3 }, spot.form.normal == normal
+
+  (p, q, r) =
+    (Place { scaled: a, weight: 1 }, Place { scaled: b, weight: 1 }, Place { scaled: c, weight: 1 })
+  claim spot.is_left_of(p, q), spot.is_left_of(q, r), spot.is_left_of(r, p)
+
+  // Each edge makes a third of the triangle with the center.
+  prove spot.toward(p).cross(spot.toward(q)) == normal.scale(3)
+  prove spot.toward(q).cross(spot.toward(r)) == normal.scale(3)
+  prove spot.toward(r).cross(spot.toward(p)) == normal.scale(3)
+}
