@@ -48,15 +48,28 @@ Coordinates of any size are rounded to nine decimal places as they come in, and 
 The union of two balls of 10,000 faces each takes about 0.3 s, and drilling 400 holes in a plate, one by one, about 2 s. Each operation and each `contains` goes through all of a solid's faces, so give many points to `locate_all`, which does 100,000 in those two balls in 0.3 s. To time your own machine, run `stet build bench/main.stet -o tmp/bench && tmp/bench`.
 
 ## What's proved
-- Each face of a union, an intersection or a difference lies within one input face, and has that face's tag and plane. It looks the same way as that face, except that the faces exposed by a difference are reversed. The proof is checked for tags of Int.
-- Given which sides of a fragment the other solid fills, the rules for keeping it leave exactly one outward face wherever the result's inside meets its outside, and none elsewhere. So they keep at most one of two coinciding faces, no wall between glued solids, and nothing of a solid minus itself. Finding which sides are filled, and applying the rules to the fragments, is only tested.
-- The point that's worked out from three planes is exactly on all three, and the test of a point against a plane gives the right side, shortcuts included.
-- Every walk down a solid's tree comes to an end, since each cell has fewer faces than its parent.
-- The step that levels a round prism's corner leaves it exactly in the plane that it's given. Working that plane out from the travel, and making faces from the corners, is only tested.
+The proofs are about the exact corners that a `Solid` keeps, and are checked for tags of Int. They cover the calls that return. meaning.stet defines their terms.
+
+- Each face of a union, an intersection or a difference lies within one input face, and has that face's tag and plane. It looks the same way as that face, except that the faces exposed by a difference are reversed.
+- **Wherever each input's tree agrees with its own faces,** the result has exactly one face where its inside meets its outside, looking outward, and no face anywhere else. Where the first solid has a face there too, looking the same way, the tag is that one's. So at those places:
+  - At most one copy of coinciding faces survives.
+  - A union keeps no wall between solids that are glued face to face.
+  - A difference leaves no skin where the cutter is flush with a face.
+  - A solid minus itself has no faces.
+
+  A tree agrees with the faces at a place if there's one outward face there when the tree has the solid on just one side, and no face otherwise. That it always does is only tested. These claims also leave out the lines along the edges of faces and of the trees' cells, which have no area.
+- A round prism's two ends are flat and convex, and have a corner for each side. They're square to its travel, look away from each other, and lie in the planes through `start` and `start + travel`, each as rounded to nine decimals. The corners come from sines, so convexity rests on a check that's made on every call, as does the axis's direction once it's reduced to lowest terms.
+- The test of a point against a plane gives the exact answer, shortcuts included. The point that's worked out from three planes is exactly on all three.
+- Every walk down a solid's tree comes to an end, since each cell has fewer faces than its parent. Nothing limits its depth but the number of faces.
 
 ## What's only tested
-- That a result holds the right space and is watertight. Random boxes are compared with a model made of unit cubes, and random tetrahedra with one that tests points against each input. Solids that nearly coincide are tried against the laws of sets.
+- That a solid's tree marks the right cells as inside, and so that a result holds the right space. Random boxes are compared with a model made of unit cubes, and random tetrahedra with one that tests points against each input. Solids that nearly coincide are tried against the laws of sets.
+- That every solid is closed, has convex faces and agrees with its tree. Random boxes, prisms, round prisms and results go through the checks that your own faces get, on their exact corners.
+- That a solid minus itself `is_empty()`, and doesn't keep a face with no area.
+- A round prism's sides, radius and tags, that it's centered on its axis, and that good arguments aren't refused.
 - That a flush round hole is open, that a round prism is glued to the face that it stands on, and that a gap of a billionth stays. Slants, radii and numbers of sides are drawn at random.
+- Rounding coordinates as they come in and go out, and that `faces()` is watertight.
 - Measuring, locating points, and which sets of faces are refused.
 
-Indexes, and the need for three planes to meet in one point, are checked at run time.
+## What's checked at run time
+Indexes and overflow, that a new face is flat, that a round prism's outline is convex, and that three planes meet in one point. Only a bug in this package could fail one of those, and the call would then panic.
