@@ -48,7 +48,7 @@ Coordinates of any size are rounded to nine decimal places as they come in, and 
 The union of two balls of 10,000 faces each takes about 0.3 s, and drilling 400 holes in a plate, one by one, about 2 s. Each operation and each `contains` goes through all of a solid's faces, so give many points to `locate_all`, which does 100,000 in those two balls in 0.3 s. To time your own machine, run `stet build bench/main.stet -o tmp/bench && tmp/bench`.
 
 ## What's proved
-The proofs are about the exact corners that a `Solid` keeps, and are checked for tags of Int. They cover the calls that return. meaning.stet defines their terms.
+The proofs are about the exact corners that a `Solid` keeps, and are checked for tags of Int. They cover the calls that return, and those about trees assume that dividing all of a tree's cells would return too. meaning.stet defines their terms.
 
 - Each face of a union, an intersection or a difference lies within one input face, and has that face's tag and plane. It looks the same way as that face, except that the faces exposed by a difference are reversed.
 - **Wherever each input's tree agrees with its own faces,** the result has exactly one face where its inside meets its outside, looking outward, and no face anywhere else. Where the first solid has a face there too, looking the same way, the tag is that one's. So at those places:
