@@ -159,3 +159,23 @@ test "slanted prisms that are given the same corners still meet" {
     .union(solids.prism_tagged_by(top, travel, face => (2, face)))
   expect stack.area_where(tag => tag is (1, :top) | (2, :base)) == 0.0
 }
+
+// The slope is the plane x + y = 4. Its second corner is a third of the way along an edge, to six
+// decimals, which dents the outline but leaves it flat.
+test "a hole is open in a slope that's flat but slightly dented" {
+  slope = [
+    at(0, 4, 0),
+    vec3(1.0, 3.0, 0.333334),
+    at(3, 1, 1),
+    at(3, 1, 4),
+    at(2, 2, 5),
+    at(1, 3, 5),
+    at(0, 4, 4),
+  ]
+
+  (start, travel) = (vec3(1.5, 2.5, 2.5), at(-1, -1, 0))
+  slab = solids.prism_tagged_by<Tag>(slope, travel, face => ("slab", face))
+  drilled = slab.difference(round("hole", start, travel, 0.5))
+  expect not has_face(drilled, "hole", :base) and not has_face(drilled, "hole", :top)
+  expect drilled.locate_all([start, start + travel]) == [:outside, :outside]
+}
