@@ -1,4 +1,5 @@
 import random
+import ./plane { Plane }
 
 // A square that's some steps wide, whose corners have this height at one corner and 0 at the rest.
 fn bent_square(width: Int, height: Int) -> List<Vector> {
@@ -29,6 +30,29 @@ test "far from the origin, a face may be bent by a float's last few bits" {
   far = Vector(1_000_000_000_000_000_000, 0, 0)
   expect polygons(bent_square(100_000, 500).map(corner => corner.add(far)), face: 7).size == 2
   expect polygons(bent_square(100_000, 500), face: 7) fails :not_flat(7)
+}
+
+fn random_vector(edit rng: random.Rng) -> Vector {
+  Vector(rng.between(-99, 99), rng.between(-99, 99), rng.between(-99, 99))
+}
+
+// Each corner is pushed a little way in or out, or is left in line with its neighbors.
+test "a flat outline stays in its plane, at any slant and however it's divided" (seed: Int) {
+  var rng = random.new(seed)
+  (origin, u, v) = (random_vector(edit rng), random_vector(edit rng), random_vector(edit rng))
+  if u.cross(v).is_zero() { return }
+
+  var outline = List<Vector>()
+  for (x, y) in [(1, 0), (1, 1), (0, 1), (-1, 1), (-1, 0), (-1, -1), (0, -1), (1, -1)] {
+    if (x == 0 or y == 0) and rng.chance(0.3) { continue }
+    size = 1_000_000 + rng.between(-1, 1)
+    (along_u, along_v) = (Integer.from_int(x * size), Integer.from_int(y * size))
+    outline.push(origin.add(u.scale(along_u)).add(v.scale(along_v)))
+  }
+
+  flat = Plane.through(origin, u.cross(v))
+  parts = polygons(outline, face: 7)
+  expect not parts.is_empty() and parts.all(part => part.lie(flat) == :coplanar)
 }
 
 // The tolerance is wider than these outlines, so it's the later checks that have to sort them out.

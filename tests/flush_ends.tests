@@ -53,9 +53,9 @@ fn area_of(solid: Solid<Tag>, name: Text) -> F64 { solid.area_where(tag => tag.0
 
 fn random_sides(edit rng: random.Rng) -> Size { rng.between(3, 12) }
 
-// Returns a vector of up to 3 each way, that has from none to nine decimals and isn't zero.
-fn random_decimals(edit rng: random.Rng) -> Vec3 {
-  scale = (10).pow(rng.below(10))
+// Returns a vector of up to 3 each way, that has from none to `most` decimals and isn't zero.
+fn random_decimals(edit rng: random.Rng, most: Int = 9) -> Vec3 {
+  scale = (10).pow(rng.between(0, most))
   loop {
     parts = List.filled_by(3, _ => rng.between(-3 * scale, 3 * scale))
     vector = at(parts[0], parts[1], parts[2]) / F64(scale)
@@ -81,9 +81,21 @@ fn across(normal: Vec3) -> (Vec3, Vec3) {
 data Slab { solid: Solid<Tag>, start: Vec3, step: Vec3, room: F64 }
 
 fn random_slab(edit rng: random.Rng) -> Slab {
-  (center, step) = (random_decimals(edit rng), random_decimals(edit rng))
+  is_dented = rng.chance(0.3)
+  center = random_decimals(edit rng)
+  step = random_decimals(edit rng, most: if is_dented { 4 } else { 9 })
   (u, v) = across(step)
-  outline = [u + v, v - u, -u - v, u - v].map(spoke => center + spoke * 2)
+  var outline = [u + v, v - u, -u - v, u - v].map(spoke => center + spoke * 2)
+
+  // The dent takes five more decimals, so the outline is still exactly flat.
+  if is_dented {
+    outline.extend([
+      center + u * 1.99999 - v * 0.1,
+      center + u * 2 + v * 0.3,
+      center + u * 2.00001 + v,
+    ])
+  }
+
   Slab {
     solid: solids.prism_tagged_by<Tag>(outline, step * 2, face => ("slab", face)),
     start: center + u * F64(rng.between(-1, 1)) + v * F64(rng.between(-1, 1)),
