@@ -8,6 +8,7 @@ import big { Integer }
 import ./extent { Extent }
 import ./grid { Vector }
 import ./invalid { Invalid }
+import ./plane { Fraction }
 import ./polygon { Polygon }
 
 // A face may be bent or dented by its width over this, as by a file with six decimal places.
@@ -31,20 +32,22 @@ pub fn polygons(outline: [Vector], face: Int) -> List<Polygon> fails Invalid {
   if not ring.is_flat_within(ring.tolerance) { fail :not_flat(face) }
   if not ring.turns_by_more_than(ring.tolerance.neg()) { fail :not_convex(face) }
 
-  // The corners are scaled up, to put their exact mean on the grid.
-  count = Integer.from_int(ring.corners.size)
-  total = ring.total()
-  if not ring.circles_once(ring.corners.map(corner => corner.scale(count).sub(total))) {
-    fail :not_convex(face)
-  }
+  mean = ring.mean()
+  if not ring.circles_once(mean) { fail :not_convex(face) }
 
   exactly = Integer.from_int(0)
-  if ring.is_flat_within(exactly) and ring.turns_by_more_than(exactly) {
-    return [Polygon(ring.corners)]
+  if ring.is_flat_within(exactly) {
+    // A slanted plane holds few points of the grid, so rounding the center would bend this face.
+    return if ring.turns_by_more_than(exactly) { [Polygon(ring.corners)] } else { ring.fan(mean) }
   }
 
   if ring.corners.size == 4 and ring.turns_by_more_than(ring.tolerance) { return ring.halves() }
-  ring.fan(total.map(part => grid.quotient(part, count))) else fail :not_convex(face)
+
+  // This face is bent anyway, and a center that's on the grid comes back unchanged from `faces()`.
+  // A very thin ring can miss it.
+  center = Fraction { scaled: mean.floor(), weight: Integer.from_int(1) }
+  if not ring.circles_once(center) { fail :not_convex(face) }
+  ring.fan(center)
 }
 
 // Leaves out each corner that's repeated, or in line with its neighbors.
@@ -86,10 +89,10 @@ fn tolerance_for(corners: [Vector]) -> Integer {
 
 fn Ring.corner(self, i: Int) -> read Vector { @corners[i % @corners.size] }
 
-fn Ring.total(self) -> Vector {
+fn Ring.mean(self) -> Fraction {
   var total = Vector(0, 0, 0)
   for corner in @corners { total = total.add(corner) }
-  total
+  Fraction { scaled: total, weight: Integer.from_int(@corners.size) }
 }
 
 // The cross product as seen along the axis that's nearest to the normal. It's positive if `b` is
@@ -116,8 +119,10 @@ fn Ring.turns_by_more_than(self, steps: Integer) -> Bool {
   true
 }
 
-// Whether some spokes go around counterclockwise, and just once. A five-pointed star's go twice.
-fn Ring.circles_once(self, spokes: [Vector]) -> Bool {
+// Whether the corners go counterclockwise around a center, and just once. A five-pointed star's go
+// twice.
+fn Ring.circles_once(self, center: Fraction) -> Bool {
+  spokes = @corners.map(corner => corner.scale(center.weight).sub(center.scaled))
   var laps = 0
   for i, spoke in spokes {
     next = spokes[(i + 1) % spokes.size]
@@ -138,9 +143,11 @@ fn Ring.halves(self) -> List<Polygon> {
   [1, 2].map(i => Polygon([@corner(least), @corner(least + i), @corner(least + i + 1)]))
 }
 
-// Joins each edge to the center. Diagonals would make slivers where corners are nearly in line, and
-// a sliver can tilt any way. Returns none if the ring is so thin that the center has missed it.
-fn Ring.fan(self, center: Vector) -> List<Polygon>? {
-  if not @circles_once(@corners.map(corner => corner.sub(center))) { return none }
-  List.filled_by(@corners.size, i => Polygon([copy center, @corner(i), @corner(i + 1)]))
+// Joins each edge to a center that the ring circles. Diagonals would make slivers where corners are
+// nearly in line, and a sliver can tilt any way.
+fn Ring.fan(self, center: Fraction) -> List<Polygon> {
+  List.filled_by(@corners.size, i => {
+    (start, end) = (@corner(i).scale(center.weight), @corner(i + 1).scale(center.weight))
+    Polygon([copy center.scaled, start, end], center.weight)
+  })
 }

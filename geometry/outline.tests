@@ -55,6 +55,11 @@ test "a flat outline stays in its plane, at any slant and however it's divided" 
   expect not parts.is_empty() and parts.all(part => part.lie(flat) == :coplanar)
 }
 
+// That's a whole number for the mean of up to six corners.
+fn in_sixtieths(position: Fraction) -> Vector {
+  Fraction { ..position, scaled: position.scaled.scale(Integer.from_int(60)) }.floor()
+}
+
 // The tolerance is wider than these outlines, so it's the later checks that have to sort them out.
 test "a tiny outline is refused, or becomes polygons that fill it without a fold" (seed: Int) {
   var rng = random.new(seed)
@@ -69,7 +74,7 @@ test "a tiny outline is refused, or becomes polygons that fill it without a fold
     axis = area.dominant_axis()
     var total = Vector(0, 0, 0)
     for part in parts {
-      corners = part.corners.map(corner => corner.point.exact.scaled)
+      corners = part.corners.map(corner => in_sixtieths(corner.point.exact.value))
       for i, corner in corners {
         turn = grid.doubled_area([
           corner,
@@ -82,6 +87,6 @@ test "a tiny outline is refused, or becomes polygons that fill it without a fold
       total = total.add(grid.doubled_area(corners))
     }
 
-    expect total == area
+    expect total == area.scale(Integer.from_int(60 * 60))
   }
 }

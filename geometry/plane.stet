@@ -44,6 +44,9 @@ pub spec fn Plane.form(self) -> Form {
   @exact.form()
 }
 
+// Rounds each coordinate down onto the grid.
+pub fn Fraction.floor(self) -> Vector { @scaled.map(part => grid.quotient(part, @weight)) }
+
 pub fn Point.new(take exact: Fraction) -> Point {
   claim result.place() == exact.place()
 
