@@ -27,3 +27,30 @@ test "faces that are all in one plane are divided by that plane" {
 
   expect tally(faces, choose(faces).value) == Tally {}
 }
+
+// The two sides of a convex lens, whose top curves along x and whose bottom curves along y. So each
+// strip of one side runs across every strip of the other. `place` moves each corner.
+fn lens(strips: Int, place: fn(Int, Int, Int) -> Vector) -> List<Frozen<Polygon>> {
+  var faces = List<Frozen<Polygon>>()
+  for i in -strips..strips by 2 {
+    corners = [(i, -strips), (i + 2, -strips), (i + 2, strips), (i, strips)].map(((a, b)) => {
+      (5 * strips * a, 5 * strips * b, 2 * strips * strips - a * a)
+    })
+
+    faces.push(Frozen.of(Polygon(corners.map(((x, y, z)) => place(x, y, z)))))
+    faces.push(Frozen.of(Polygon(corners.map(((x, y, z)) => place(y, x, -z)))))
+  }
+
+  faces
+}
+
+// How many planes there are on the longest way down the tree that some faces are sorted into.
+fn depth(faces: [Frozen<Polygon>]) -> Int {
+  if faces.is_empty() { return 0 }
+  division = divide(faces)
+  1 + max(depth(division.front), depth(division.back))
+}
+
+test "a lens whose two sides curve different ways has a shallow tree" {
+  expect depth(lens(500, (x, y, z) => Vector(x, y, z))) < 30
+}
