@@ -1,4 +1,5 @@
 import math { tau }
+import random
 import vectors
 import ./grid { Vector }
 
@@ -53,4 +54,26 @@ fn depth(faces: [Frozen<Polygon>]) -> Int {
 
 test "a lens whose two sides curve different ways has a shallow tree" {
   expect depth(lens(500, (x, y, z) => Vector(x, y, z))) < 30
+}
+
+fn random_vector(edit rng: random.Rng) -> Vector {
+  Vector(rng.between(-9, 9), rng.between(-9, 9), rng.between(-9, 9))
+}
+
+// Halving 200 faces each time would take 8 planes, and taking them off one by one about 60.
+test "a tree is shallow at any slant, and whatever order its faces come in" (seed: Int) {
+  set_time_limit(120s)
+  var rng = random.new(seed)
+  (u, v, w) = (random_vector(edit rng), random_vector(edit rng), random_vector(edit rng))
+  if u.cross(v).dot(w).is_zero() { return }
+
+  var faces = lens(rng.between(80, 100), (x, y, z) => {
+    position = Vector(x, y, z)
+    Vector { x: u.dot(position), y: v.dot(position), z: w.dot(position) }
+  })
+
+  // Without one of its sides, a lens is part of a tube.
+  if rng.chance(0.2) { faces = List.filled_by(faces.size / 2, i => faces[2 * i]) }
+  if rng.chance(0.5) { rng.shuffle(edit faces) }
+  expect depth(faces) < 30
 }
