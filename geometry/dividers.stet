@@ -3,7 +3,10 @@
 //
 // No face's plane divides a convex surface at all, so those planes alone would make a ball's tree
 // as deep as the ball has faces. The planes of edges cut across the surface, and so can halve it.
+// But where long faces lie crosswise, as on the two sides of a lens, the edges of one lot would cut
+// all of the other. A plane between the two lots parts them.
 
+import ./grid { Vector }
 import ./plane { Plane }
 import ./polygon { Polygon }
 
@@ -24,7 +27,8 @@ fn choose(faces: [Frozen<Polygon>]) -> Frozen<Plane> {
 
   samples = spread(faces, max_samples)
   var least = tally(samples, best.value).cost()
-  for face in spread(samples, max_proposers) {
+  proposers = spread(samples, max_proposers)
+  for face in proposers {
     invariant is_progress(faces, best.value)
 
     cost = tally(samples, face.plane.value).cost()
@@ -38,7 +42,51 @@ fn choose(faces: [Frozen<Polygon>]) -> Frozen<Plane> {
     }
   }
 
+  // Halving the samples costs two quarters of their square, and not dividing them costs four.
+  if 4 * least <= 3 * samples.size.pow(2) { return best }
+
+  for plane in planes_between(proposers) {
+    invariant is_progress(faces, best.value)
+
+    counts = tally(samples, plane.value)
+    if counts.front > 0 and counts.back > 0 and counts.cost() < least {
+      (best, least) = (plane, counts.cost())
+    }
+  }
+
   best
+}
+
+// Returns a plane for each two faces whose longest edges run different ways. It's parallel to both
+// edges, and about halfway between them.
+fn planes_between(faces: [Frozen<Polygon>]) -> List<Frozen<Plane>> {
+  edges = faces.map(face => longest_edge(face.value))
+  var planes = List<Frozen<Plane>>()
+  for i, first in edges {
+    for second in edges[..i] {
+      normal = first.way.cross(second.way)
+      if normal.is_zero() { continue }
+      middle = first.start.add(second.start).map(part => part.shr(1))
+      planes.push(Frozen.of(Plane.through(middle, normal)))
+    }
+  }
+
+  planes
+}
+
+data Edge { start: Vector, way: Vector }
+
+// The ends are rounded onto the grid. Otherwise a plane that's made from the corners of one cut
+// would give the next cut's corners larger numbers, without end.
+fn longest_edge(face: Polygon) -> Edge {
+  corners = face.corners.map(corner => corner.point.exact.floor())
+  var longest = Edge { start: corners[0], way: Vector(0, 0, 0) }
+  for i, start in corners {
+    way = corners[(i + 1) % corners.size].sub(start)
+    if way.reach().compare(longest.way.reach()) > 0 { longest = Edge { start, way } }
+  }
+
+  longest
 }
 
 // Whether each side of a plane is rid of some face.

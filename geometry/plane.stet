@@ -1,8 +1,9 @@
 // Exact points and planes. Each keeps a rough copy of itself, which settles nearly every question
 // without any big arithmetic.
 //
-// A cut makes new points but never a new plane, and each point is worked out afresh from three
-// planes. So the numbers don't grow, however many times a solid is combined.
+// A cut makes new points, but no plane is made from those until they're rounded, and each point is
+// worked out afresh from three planes. So the numbers don't grow, however many times a solid is
+// combined.
 
 import big { Integer }
 import vectors { Axis, Vec3 }
