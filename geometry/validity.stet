@@ -5,7 +5,7 @@ import ./extent { Extent }
 import ./grid { Vector }
 import ./plane { Plane }
 import ./polygon { Polygon }
-import ./tree { CellId, Tree }
+import ./tree { Branch, CellId, Tree }
 
 // Returns a corner where the outlines fail to close up, if there is one.
 //
@@ -61,7 +61,7 @@ fn Audit.is_consistent(edit self, id: CellId) -> Bool {
   if branch.faces.first() is some(face) {
     // The marks are known to change across this face, so the winding has to change by just 1.
     if branch.faces[1..].any(other => face.overlaps(other.value)) { return false }
-  } else if @marks_change_across(branch.plane) {
+  } else if @marks_change_across(branch.value) {
     return false
   }
 
@@ -79,18 +79,37 @@ fn Audit.is_consistent(edit self, id: CellId) -> Bool {
   true
 }
 
-// Whether inside meets outside anywhere on the part of a plane that's in the current cell.
-fn Audit.marks_change_across(edit self, plane: Frozen<Plane>) -> Bool {
+// Whether inside meets outside at some one spot of the plane that divides the current cell.
+fn Audit.marks_change_across(edit self, branch: Branch) -> Bool {
   claim @tree.has_grown_from(old @tree)
 
-  var section = @extent.section(plane)
+  var section = @extent.section(branch.plane)
   for wall in reverse @walls {
     if section.lie(wall.plane.value) != :across { continue }
     (front, back) = section.split(wall.plane)
     section = if wall.has_cell_in_front { front } else { back }
   }
 
-  not clip
-    .fragments(edit @tree, Frozen.of(section), contact => contact is :aligned | :opposed)
-    .is_empty()
+  is_front_inside = follow_a_part(edit @tree, branch.front, edit section)
+  is_front_inside != follow_a_part(edit @tree, branch.back, edit section)
+}
+
+// Trims a piece of a cell's wall until it borders just one undivided cell, and returns whether that
+// one is inside.
+// allow(deep-input): Each cell has fewer faces than its parent, and mostly about half as many.
+fn follow_a_part(edit tree: Tree, id: CellId, edit piece: Polygon) -> Bool {
+  decreases tree.shape(id).depth()
+  claim terminates
+  claim tree.has_grown_from(old tree)
+
+  cell = tree.open(id)
+  :divided(branch) = cell else return cell is :inside
+  match piece.lie(branch.plane.value) {
+    :front => {}
+    :back => return follow_a_part(edit tree, branch.back, edit piece)
+    :across => piece = piece.split(branch.plane).0
+    :coplanar => panic("no cell is divided along its own wall")
+  }
+
+  follow_a_part(edit tree, branch.front, edit piece)
 }
