@@ -179,3 +179,12 @@ test "a hole is open in a slope that's flat but slightly dented" {
   expect not has_face(drilled, "hole", :base) and not has_face(drilled, "hole", :top)
   expect drilled.locate_all([start, start + travel]) == [:outside, :outside]
 }
+
+test "a drilled rod keeps its volume very far from the origin" {
+  volumes = [0.0, 1e40].map(x => {
+    hole = round("hole", vec3(x, 0.3, 0.0), at(0, 3, 1), 1.0, sides: 5)
+    round("rod", vec3(x, 0.0, 0.0), at(0, 1, 2), 2.0, sides: 7).difference(hole).volume()
+  })
+
+  expect volumes[1].is_near(volumes[0], 1e-12)
+}
