@@ -7,18 +7,28 @@ import ./polygon { Polygon }
 
 const extra_bits = 96
 
-// A volume that's being added up, from the cones between the origin and each face.
+// A volume that's being added up, from the cones between the origin and each face. It's each cone
+// that's rounded, and not its corners, since their error would grow with the cone's height.
 pub type Volume { sixfold: Integer }
 
 pub fn Volume.new() -> Volume { Volume { sixfold: Integer.from_int(0) } }
 
 pub fn Volume.add_face(edit self, polygon: Polygon) {
-  corners = fine_corners(polygon)
-  @sixfold = @sixfold.add(grid.doubled_area(corners).dot(corners[0]))
+  corners = polygon.corners.map(corner => corner.point.exact)
+  for i in 2..corners.size {
+    (a, b, c) = (corners[0], corners[i - 1], corners[i])
+    cone = a.scaled.dot(b.scaled.cross(c.scaled))
+
+    // Rounding toward 0 lets faces that are back to back cancel out.
+    size = grid.quotient(cone.abs().shl(extra_bits), a.weight.mul(b.weight).mul(c.weight))
+    @sixfold = @sixfold.add(size.mul_int(cone.sign()))
+  }
 }
 
 // It's negative if the faces look inward.
-pub fn Volume.total(self) -> F64 { ratio(@sixfold, fine_unit().pow(3).mul_int(6)) }
+pub fn Volume.total(self) -> F64 {
+  ratio(@sixfold, Integer.from_int(grid.steps_per_unit).pow(3).shl(extra_bits).mul_int(6))
+}
 
 pub fn area(polygon: Polygon) -> F64 {
   shadows = grid.doubled_area(fine_corners(polygon)).over(fine_unit().pow(2).mul_int(2))

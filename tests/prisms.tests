@@ -42,6 +42,19 @@ test "a prism that's flat, dented or endless is refused" {
   expect solids.regular_polygon(at(0, 0, 0), at(0, 0, 1), F64.nan(), 6) fails :not_finite
 }
 
+test "a flat prism is called flat, though its outline is slanted and slightly dented" {
+  outline = [
+    at(0, 4, 0),
+    vec3(1.0, 3.0, 0.333334),
+    at(3, 1, 1),
+    at(3, 1, 4),
+    at(2, 2, 5),
+    at(1, 3, 5),
+    at(0, 4, 4),
+  ]
+  expect solids.prism(outline, at(1, -1, 2) * each(0.0, 1.0), 1) fails :no_volume
+}
+
 test "a round prism can point any way" (x: i8, y: i8, z: i8) {
   offset = at(x, y, z) / 7
   if offset.length() == 0.0 { return }
