@@ -5,8 +5,21 @@
   can miss by a billionth today. A flat end's corners mostly need more than nine decimals, so they're
   rounded when they come back in, and count as computed.
 - **What wins millions of units from the origin, where `start + travel` as a float isn't the sum on
-  paper?** A round prism's end passes through the float, so the next prism that starts there still
-  meets it, but a face that's written in decimals can miss it.
+  paper?** The end of a prism, round or not, passes through the float, so the next prism that starts
+  there still meets it, but a face that's written in decimals can miss it. At five million, as in
+  map coordinates, about one such joint in ten keeps a wall or a gap.
+- **Should a solid have a way to be moved or turned?** The only way today is `faces()` and then
+  `from_faces`. That refuses about one plate in fifteen that has a single slanted hole, and one in
+  five if it's turned too.
+- **Should an edge be met by shorter ones whose corners only nearly lie on it?** Today they have to
+  be on it to nine decimals, so such a mesh is refused as open once it's turned. Accepting it would
+  take a tolerance.
+- **Should a smooth concave face be refused?** Dents are judged a corner at a time, so a peanut of
+  256 corners is refused, and one of 1,024 is accepted and makes the right solid.
+- **Should a negative radius be refused?** It's taken as its size, with the outline given half a
+  turn. So a bore of `radius - wall` still drills a hole when the wall is too thick.
+- **Do round parts need thousands of sides?** Long, thin faces that cross many others take time that
+  grows with the square of their number. The README has the times.
 
 ## Rules that must always hold
 1. A result holds just the space that I asked for: what's in either solid, in both, or in the first
@@ -23,9 +36,10 @@
 10. There's no general tolerance: a real gap stays, and solids that share a face's corners meet.
 
 ## Other rules
-- A caller's face may be bent or dented by about a ten-thousandth of its width, or by a few
-  billionths. It then becomes triangles, which keep its corners and its tag, and stay in its plane if
-  it has one. More is refused.
+- A caller's face may be bent, or dented at any one corner, by about a ten-thousandth of its width or
+  by a few billionths. It then becomes triangles, which keep its corners and its tag, and stay in its
+  plane if it has one. More is refused, as is a face whose edges can't all be seen from the mean of
+  its corners.
 - A caller's face whose corners are all in line is left out. Repeated corners are ignored.
 - One list of faces may hold several shells, which may touch along an edge or at a point. Shells that
   share part of a face are refused: make a solid of each, and take their union.

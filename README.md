@@ -33,7 +33,7 @@ A tag can be of any type that can be copied. demo/main.stet makes a bracket, and
 | `contains(point)`, `locate(point)`, `locate_all(points)` | Test points. `contains` counts the surface, and `locate` says `:inside`, `:boundary` or `:outside`. |
 | `faces()` | Returns the convex faces and their tags, as a watertight mesh. |
 
-Making a solid fails with an `Invalid` if it's flat or not finite, or if its faces are bent, concave, open, inside out or crossing.
+Making a solid fails with an `Invalid` if it's flat or not finite, or if its faces are bent, concave, open, inside out or crossing. A face that's only slightly bent, or slightly dented at each corner, becomes triangles instead.
 
 ## Precision
 Coordinates of any size are rounded to nine decimal places as they come in, and every cut after that is exact. There's no tolerance to choose, and no error builds up as results are combined.
@@ -41,14 +41,19 @@ Coordinates of any size are rounded to nine decimal places as they come in, and 
 - `0.1 + 0.2` meets `0.3`, and solids that are given the same corners for a face always meet. A real gap stays, even if it's only a billionth.
 - The end of a `round_prism` coincides with any face that its start and travel, in nine decimals or fewer, put it in the plane of. That holds at any slant, radius and number of sides, within a million of the origin. Much further out, a float can't hold nine decimals.
 - Round prisms with the very same travel also meet if it was computed, so long as they have the same start, or one starts at the other's `start + travel`.
-- Any other corner that was only computed to lie on a slanted face, as by a sine, can miss it by a billionth, and leave a skin or a wall. That includes the corners of a slanted `regular_polygon` that you give to `prism`, and those that `faces()` returns for a slanted `round_prism`. To join solids there, let them overlap.
+- Any other corner that was only computed to lie on a slanted face, as by a sine, can miss it by a billionth, and leave a skin or a wall. That includes the corners of a slanted `regular_polygon` that you give to `prism`, and those that `faces()` returns and you didn't give, as for a slanted `round_prism`. To join solids there, let them overlap.
+- From a few million units out, a float sum can be a billionth off, so the far end of any prism can miss a face that's written in decimals.
 - `faces()` rounds corners to floats. A result that was cut at a slant often has slivers that are too thin to survive that, and then `from_faces` refuses them. So keep the `Solid` if you'll combine it again.
 
 ## Speed
-The union of two balls of 10,000 faces each takes about 0.3 s, and drilling 400 holes in a plate, one by one, about 2 s. Each operation and each `contains` goes through all of a solid's faces, so give many points to `locate_all`, which does 100,000 in those two balls in 0.3 s. To time your own machine, run `stet build bench/main.stet -o tmp/bench && tmp/bench`.
+The union of two balls of 10,000 faces each takes about 0.3 s, and drilling 400 holes in a plate, one by one, about 2 s. Each operation and each `contains` goes through all of a solid's faces, so give many points to `locate_all`, which does 100,000 in those two balls in 0.3 s.
+
+Long, thin faces that cross many others take time that grows with the square of their number. The intersection of two crossed rods takes 0.5 s with 1,000 sides each, and 7 s with 4,000. Making a cylinder whose ends are cut into thin triangles takes 0.2 s with 1,000 sides, and over 10 s with 8,000.
+
+To time your own machine, run `stet build bench/main.stet -o tmp/bench && tmp/bench`.
 
 ## What's proved
-The proofs are about the exact corners that a `Solid` keeps, and are checked for tags of Int. They cover the calls that return, and those about trees assume that dividing all of a tree's cells would return too. meaning.stet defines their terms.
+The proofs are about the exact corners that a `Solid` keeps, and are checked for tags of Int. They cover the calls that return, and those about trees assume that dividing all of a tree's cells would return too. An input face there is one that the solid keeps, which may be a triangle of the face that you gave. meaning.stet defines their terms.
 
 - Each face of a union, an intersection or a difference lies within one input face, and has that face's tag and plane. It looks the same way as that face, except that the faces exposed by a difference are reversed.
 - **Wherever each input's tree agrees with its own faces,** the result has exactly one face where its inside meets its outside, looking outward, and no face anywhere else. Where the first solid has a face there too, looking the same way, the tag is that one's. So at those places:
@@ -68,8 +73,10 @@ The proofs are about the exact corners that a `Solid` keeps, and are checked for
 - That a solid minus itself `is_empty()`, and doesn't keep a face with no area.
 - A round prism's sides, radius and tags, that it's centered on its axis, and that good arguments aren't refused.
 - That a flush round hole is open, that a round prism is glued to the face that it stands on, and that a gap of a billionth stays. Slants, radii and numbers of sides are drawn at random.
-- Rounding coordinates as they come in and go out, and that `faces()` is watertight.
+- That a solid's faces cover just the ones that you gave and have their tags, and that a flat face stays in its plane.
+- Rounding coordinates as they come in and go out, and that `faces()` is watertight and gives each face its tag.
+- That trees are shallow, and that making a solid takes about as long as subtracting it.
 - Measuring, locating points, and which sets of faces are refused.
 
 ## What's checked at run time
-Indexes and overflow, that a new face is flat, that a round prism's outline is convex, and that three planes meet in one point. Only a bug in this package could fail one of those, and the call would then panic.
+Indexes and overflow, that a new face is flat, that a round prism's outline is convex, that three planes meet in one point, and that no cell is divided along its own wall. Only a bug in this package could fail one of those, and the call would then panic.
