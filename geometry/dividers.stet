@@ -46,8 +46,6 @@ fn choose(faces: [Frozen<Polygon>]) -> Frozen<Plane> {
   if 4 * least <= 3 * samples.size.pow(2) { return best }
 
   for plane in planes_between(proposers) {
-    invariant is_progress(faces, best.value)
-
     counts = tally(samples, plane.value)
     if counts.front > 0 and counts.back > 0 and counts.cost() < least {
       (best, least) = (plane, counts.cost())

@@ -136,9 +136,7 @@ proof fn survivors_bound_the_result<Tag: Owned + Copy>(
     clip.covers_add_up(a, b, spot)
     if first.filling(spot) is some(own) and own.has_face_up() {
       prove clip.count_at(b, spot) == 0
-      prove every j, patch in seconds { not patch.polygon.meets(spot) } by {
-        prove not b[j].meets(spot)
-      }
+      prove every j, patch in seconds { not patch.polygon.meets(spot) }
 
       prove has_tags_of(firsts, first, spot) by { sources_are_at(firsts, first, spot) }
     }

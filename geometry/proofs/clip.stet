@@ -64,7 +64,6 @@ proof fn spots_follow_their_piece(piece: Polygon, divider: Plane, front: Shape, 
     space.like_forms_lean_alike(piece.plane.form(), spot.form)
     if form.is_like(spot.form) {
       space.like_forms_lean_alike(form, spot.form)
-      unfold form.is_like(spot.form)
       prove piece.is_ahead_of(form) and piece.is_ahead_of(form.reversed())
     }
 

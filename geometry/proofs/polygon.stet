@@ -135,12 +135,7 @@ proof fn step_keeps_outline(
   require 0 <= i < whole.corners.size, whole.has_stepped(i, cut, before, kept, wall)
   require whole.is_traced_up_to(i, before, wall), whole.is_circled_up_to(i, before, wall)
   claim whole.is_traced_up_to(i + 1, kept, wall) by {
-    if cut is some(point) {
-      prove whole.holds(point.place()) by {
-        unfold whole.holds(point.place())
-        unfold point.place().is_between(whole.place(i), whole.reached(i + 1))
-      }
-    }
+    if cut is some(point) { prove whole.holds(point.place()) }
   }
 
   claim whole.is_circled_up_to(i + 1, kept, wall) by {
