@@ -12,6 +12,7 @@ pub type Invalid =
   | not_closed(Vec3<F64>)
   | inside_out
   | self_intersecting
+  | negative_radius
 
 pub Invalid is Shown {
   fn text(self) -> Text {
@@ -24,6 +25,7 @@ pub Invalid is Shown {
       :not_closed(at) => "a face is missing or reversed at ({at.x}, {at.y}, {at.z})"
       :inside_out => "the faces look inward, so reverse the order of their corners"
       :self_intersecting => "some faces cross or overlap, or one shell faces the wrong way"
+      :negative_radius => "the radius is negative"
     }
   }
 }

@@ -1,7 +1,7 @@
 // Round prisms whose ends are flush with other faces, at a slant.
 
 import random
-import solids { PrismFace, Solid, Vec3 }
+import solids { Invalid, PrismFace, Solid, Vec3 }
 import vectors { vec3 }
 import ./checks
 import ./shapes { at }
@@ -108,6 +108,23 @@ test "a round prism that's flat or endless is refused" {
   expect solids.round_prism(start, travel, bad, 6, 1) fails :not_finite
   expect solids.round_prism(huge, huge, 1.0, 6, 1) fails :not_finite
   expect solids.round_prism(huge, at(0, 0, 1), 1e308, 6, 1) fails :not_finite
+}
+
+test "a negative radius is refused" {
+  (start, travel, radius) = (at(0, 0, 0), at(0, 0, 10), each(-1.0, -0.000000001))
+  expect solids.round_prism(start, travel, radius, 4, 1) fails :negative_radius
+  expect solids.round_prism_tagged_by(start, travel, radius, 4, face => face) fails :negative_radius
+  expect solids.regular_polygon(start, travel, radius, 4) fails :negative_radius
+  expect "{Invalid.negative_radius}" == "the radius is negative"
+}
+
+test "a radius that rounds to zero or isn't finite isn't called negative" {
+  (start, travel, nothing) = (at(0, 0, 0), at(0, 0, 10), 0.3 - (0.1 + 0.2))
+  expect solids.round_prism(start, travel, 1.0, 4, 1).volume() == 20.0
+  expect solids.round_prism(start, travel, nothing, 4, 1) fails :no_volume
+  expect solids.regular_polygon(start, travel, nothing, 4).size == 4
+  expect solids.round_prism(start, travel, -F64.infinity(), 4, 1) fails :not_finite
+  expect solids.regular_polygon(start, travel, -F64.infinity(), 4) fails :not_finite
 }
 
 test "along an axis, a round prism has the faces of a regular polygon's prism" {
