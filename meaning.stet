@@ -18,6 +18,11 @@ spec fn Solid.has_round_ends(self, start: Vec3, travel: Vec3, sides: Int) -> Boo
     and to.value().sub(from.value()).dot(axis.value()) > 0
 }
 
+// Whether a length is negative once it's rounded to nine decimals.
+spec fn is_below_zero(length: F64) -> Bool {
+  grid.to_steps(length) is some(steps) and steps.value() < 0
+}
+
 // Whether each face comes from one of two solids. `is_reversed` applies to those from the second.
 spec fn is_traced_to<Tag: Owned + Copy>(
   patches: [Patch<Tag>],

@@ -127,6 +127,17 @@ test "a radius that rounds to zero or isn't finite isn't called negative" {
   expect solids.regular_polygon(start, travel, -F64.infinity(), 4) fails :not_finite
 }
 
+test "a radius of any size is refused if it's negative, and not if it's positive" (seed: Int) {
+  var rng = random.new(seed)
+  (start, travel) = (at(1, 2, 3), vec3(rng.float() - 0.5, rng.float() - 0.5, 1.0))
+  size = 6e-10 * (10.0).pow(each(1.0, 12.0, 300.0) * rng.float())
+  sides = rng.between(3, 12)
+  expect solids.round_prism(start, travel, -size, sides, 1) fails :negative_radius
+  expect solids.regular_polygon(start, travel, -size, sides) fails :negative_radius
+  expect solids.round_prism(start, travel, size, sides, 1) succeeds
+  expect solids.regular_polygon(start, travel, size, sides) succeeds
+}
+
 test "along an axis, a round prism has the faces of a regular polygon's prism" {
   (start, travel) = (vec3(0.1, -20.0, 3.5), each(at(3, 0, 0), at(0, -1, 0), at(0, 0, 7)) / 10)
   sides = each(3, 4, 32)
