@@ -16,8 +16,6 @@
   take a tolerance.
 - **Should a smooth concave face be refused?** Dents are judged a corner at a time, so a peanut of
   256 corners is refused, and one of 1,024 is accepted and makes the right solid.
-- **Should a negative radius be refused?** It's taken as its size, with the outline given half a
-  turn. So a bore of `radius - wall` still drills a hole when the wall is too thick.
 - **Do round parts need thousands of sides?** Long, thin faces that cross many others take time that
   grows with the square of their number. The README has the times.
 
@@ -34,6 +32,7 @@
 8. A round hole that starts or ends flush with a face is open there, at any slant.
 9. A round prism that stands on a face is glued to it with no wall, at any slant.
 10. There's no general tolerance: a real gap stays, and solids that share a face's corners meet.
+11. A negative radius never makes a solid or an outline.
 
 ## Other rules
 - A caller's face may be bent, or dented at any one corner, by about a ten-thousandth of its width or
@@ -47,6 +46,8 @@
 - A round prism's axis is its travel, rounded to nine decimals. Each of its ends and sides is one
   face, however narrow the sides are.
 - A round prism is refused if it has fewer than three sides, or if its radius or travel rounds to 0.
+- A radius is negative if it's below zero once it's rounded to nine decimals. A regular polygon may
+  have one that rounds to 0, from either side.
 - Solids that only touch have an empty intersection.
 - A face that's cut comes back as several convex fragments, and neighbors in one plane aren't merged.
   A face that loses nothing comes back whole.

@@ -33,7 +33,7 @@ A tag can be of any type that can be copied. demo/main.stet makes a bracket, and
 | `contains(point)`, `locate(point)`, `locate_all(points)` | Test points. `contains` counts the surface, and `locate` says `:inside`, `:boundary` or `:outside`. |
 | `faces()` | Returns the convex faces and their tags, as a watertight mesh. |
 
-Making a solid fails with an `Invalid` if it's flat or not finite, or if its faces are bent, concave, open, inside out or crossing. A face that's only slightly bent, or slightly dented at each corner, becomes triangles instead.
+Making a solid fails with an `Invalid` if it's flat or not finite, or if its faces are bent, concave, open, inside out or crossing. A round prism or a `regular_polygon` is also refused if its radius is negative. A face that's only slightly bent, or slightly dented at each corner, becomes triangles instead.
 
 ## Precision
 Coordinates of any size are rounded to nine decimal places as they come in, and every cut after that is exact. There's no tolerance to choose, and no error builds up as results are combined.
@@ -64,6 +64,7 @@ The proofs are about the exact corners that a `Solid` keeps, and are checked for
 
   A tree agrees with the faces at a place if there's one outward face there when the tree has the solid on just one side, and no face otherwise. That it always does is only tested. These claims also leave out the lines along the edges of faces and of the trees' cells, which have no area.
 - A round prism's two ends are flat and convex, and have a corner for each side. They're square to its travel, look away from each other, and lie in the planes through `start` and `start + travel`, each as rounded to nine decimals. The corners come from sines, so convexity rests on a check that's made on every call, as does the axis's direction once it's reduced to lowest terms.
+- A radius that's below zero, once it's rounded to nine decimals, never makes a round prism or a regular polygon, and no other radius is said to be negative. That the refusal gives that reason is only tested.
 - The test of a point against a plane gives the exact answer, shortcuts included. The point that's worked out from three planes is exactly on all three.
 - Every walk down a solid's tree comes to an end, since each cell has fewer faces than its parent. Nothing limits its depth but the number of faces.
 

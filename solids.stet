@@ -127,7 +127,7 @@ pub fn round_prism<Tag: Owned + Copy>(
   tag: Tag,
 ) -> Solid<Tag> fails Invalid {
   claim if succeeds { result.has_round_ends(start, travel, sides) }
-  claim if is_below_zero(radius) { fails } else { not fails :negative_radius }
+  claim if is_below_zero(radius) { fails } else { never fails :negative_radius }
 
   round_prism_tagged_by(start, travel, radius, sides, _ => tag)
 }
@@ -141,7 +141,7 @@ pub fn round_prism_tagged_by<Tag: Owned + Copy>(
   tag_for: fn(PrismFace) -> Tag,
 ) -> Solid<Tag> fails Invalid {
   claim if succeeds { result.has_round_ends(start, travel, sides) }
-  claim if is_below_zero(radius) { fails } else { not fails :negative_radius }
+  claim if is_below_zero(radius) { fails } else { never fails :negative_radius }
 
   // The sum is rounded after it's added up, as it will be if another prism starts there. It can
   // then be a step off the axis, which leans the sides by that much, but doesn't tilt the ends.
@@ -191,9 +191,10 @@ fn prism_outlines<T: Owned + Copy>(base: [T], top: [T]) -> List<(PrismFace, List
 // use `round_prism`, since `prism` rounds each corner by itself, which bends a slanted end.
 pub fn regular_polygon(center: Vec3, axis: Vec3, radius: F64, sides: Size) -> List<Vec3>
     fails Invalid {
-  claim if is_below_zero(radius) { fails } else { not fails :negative_radius }
+  claim if is_below_zero(radius) { fails } else { never fails :negative_radius }
 
-  if not (center.is_finite() and axis.is_finite() and radius.is_finite()) { fail :not_finite }
+  if not (center.is_finite() and axis.is_finite()) { fail :not_finite }
+  _ = rim.radius_in_steps(radius)
   rim.regular_spokes(axis, radius, sides).map(spoke => center + spoke)
 }
 
