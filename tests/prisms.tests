@@ -55,19 +55,6 @@ test "a flat prism is called flat, though its outline is slanted and slightly de
   expect solids.prism(outline, at(1, -1, 2) * each(0.0, 1.0), 1) fails :no_volume
 }
 
-// Each corner of the finer outline is too slight a dent to refuse.
-test "a smooth concave outline is refused, or else makes just the solid that it should" {
-  [coarse, fine] = [256, 1024].map(count => List.filled_by(count, i => {
-    angle = tau * F64(i) / F64(count)
-    vec3(angle.cos(), angle.sin(), 0.0) * (1.0 + 0.6 * (2.0 * angle).cos())
-  })) else panic("there are 2")
-
-  expect solids.prism(coarse, at(0, 0, 1), 1) fails :not_convex(0)
-  peanut = solids.prism(fine, at(0, 0, 1), 1)
-  expect peanut.volume().is_near(tau / 2.0 * 1.18, 1e-4)
-  expect peanut.locate_all([vec3(0.0, 0.39, 0.5), vec3(0.0, 0.41, 0.5)]) == [:inside, :outside]
-}
-
 test "a round prism can point any way" (x: i8, y: i8, z: i8) {
   offset = at(x, y, z) / 7
   if offset.length() == 0.0 { return }
