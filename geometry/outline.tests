@@ -1,3 +1,4 @@
+import math { tau }
 import random
 import ./plane { Plane }
 
@@ -88,5 +89,50 @@ test "a tiny outline is refused, or becomes polygons that fill it without a fold
     }
 
     expect total == area.scale(Integer.from_int(60 * 60))
+  }
+}
+
+// Tries every line through two corners. One with no corner outside it bridges those between them.
+fn has_dent_of(corners: [(Int, Int)], depth: Int) -> Bool {
+  for i, (x, y) in corners {
+    onward = corners[i..] + corners[..i]
+    for span in 2..corners.size {
+      (dx, dy) = (onward[span].0 - x, onward[span].1 - y)
+      heights = onward.map(corner => dx * (corner.1 - y) - dy * (corner.0 - x))
+      is_bridge = heights.all(height => height >= 0)
+      if is_bridge and heights[..span].any(height => height >= depth * max(dx.abs(), dy.abs())) {
+        return true
+      }
+    }
+  }
+
+  false
+}
+
+fn whole(x: F64) -> Int { x.to_int() else panic("it's small") }
+
+// These outlines are so small that a dent of 8 steps is the least that's refused.
+test "a rough outline is refused just when a corner is too far behind some bridge" (seed: Int) {
+  var rng = random.new(seed), radius = 800.0
+  (count, roughness) = (rng.between(8, 80), 16.0 * rng.float())
+  corners = List.filled_by(count, i => {
+    angle = tau * F64(i) / F64(count)
+    radius += roughness * (rng.float() - 0.5)
+
+    // It's a square, since a circle's own curve would hide most of the dents.
+    scale = radius / max(angle.cos().abs(), angle.sin().abs())
+    (whole(angle.cos() * scale), whole(angle.sin() * scale))
+  })
+
+  outline = match each(0..3) {
+    0 => corners.map(((x, y)) => Vector(x, y, 0))
+    1 => corners.map(((x, y)) => Vector(0, x, y))
+    else => corners.map(((x, y)) => Vector(x, 0, y))
+  }
+
+  if has_dent_of(corners, depth: 8) {
+    expect polygons(outline, face: 7) fails :not_convex(7)
+  } else {
+    expect polygons(outline, face: 7) succeeds
   }
 }

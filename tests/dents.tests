@@ -1,9 +1,10 @@
 // Outlines of many corners, each of which is nearly in line with its neighbors.
 
-import math { tau }
+import math { pi, tau }
+import random
 import solids { Vec3 }
 import vectors { vec3 }
-import ./shapes { at, numbered }
+import ./shapes { at, numbered, turned }
 
 // Returns a closed curve's points at equal angles.
 fn traced(count: Size, point_at: fn(F64) -> Vec3) -> List<Vec3> {
@@ -53,4 +54,41 @@ test "a slanted circle of many corners is accepted, though it's written to six d
   set_time_limit(120s)
   circle = traced(4096, t => to_six_decimals(vec3(6.0 * t.cos(), 10.0 * t.sin(), 8.0 * t.cos())))
   expect solids.prism(circle, at(-4, 0, 3), 1).volume().to_fixed(3) == "1570.796"
+}
+
+// A regular polygon of width 2, with a dent in one side. Ripples give the dent convex corners of
+// its own, which a shorter bridge could rest on.
+fn dented_polygon(edit rng: random.Rng, depth: F64, edges: Size) -> List<Vec3> {
+  corners = traced(rng.between(3, 6), t => vec3(t.cos(), t.sin(), 0.0))
+  (start, along) = (corners[corners.size - 1], corners[0] - corners[corners.size - 1])
+  inward = at(0, 0, 1).cross(along) / along.length()
+  ripples = F64(rng.below(10))
+  shares = List.filled_by(edges - 1, i => F64(i + 1) / F64(edges))
+  sags = shares.map(share => (pi * share).sin() * (4.0 + (tau * ripples * share).cos()))
+  deepest = sags.max() else panic("a dent has a corner")
+  corners + List.filled_by(sags.size, i => {
+    start + along * shares[i] + inward * (depth * sags[i] / deepest)
+  })
+}
+
+// Gives an outline any slant, size, first corner and direction. Returns it with its normal.
+fn placed(edit rng: random.Rng, outline: [Vec3]) -> (List<Vec3>, Vec3) {
+  (first, second) = (tau * rng.float(), tau * rng.float())
+  (size, start) = ((10.0).powi(rng.between(-2, 6)), rng.below(outline.size))
+  var corners = (outline[start..] + outline[..start]).map(corner => {
+    turned(turned(corner, first), second) * size
+  })
+
+  if rng.chance(0.5) { corners.reverse() }
+  (corners, turned(turned(at(0, 0, 1), first), second) * size)
+}
+
+test "only a dent's depth decides whether it's refused, at any slant and size" (seed: Int) {
+  var rng = random.new(seed)
+  edges = 2 + rng.below(each(5, 100))
+  (deep, normal) = placed(edit rng, dented_polygon(edit rng, 4e-4 * (10.0).pow(rng.float()), edges))
+  expect solids.prism(deep, normal, 1) fails :not_convex(0)
+
+  (slight, offset) = placed(edit rng, dented_polygon(edit rng, 5e-5 * rng.float(), edges))
+  expect solids.prism(slight, offset, 1) succeeds
 }
