@@ -14,8 +14,6 @@
 - **Should an edge be met by shorter ones whose corners only nearly lie on it?** Today they have to
   be on it to nine decimals, so such a mesh is refused as open once it's turned. Accepting it would
   take a tolerance.
-- **Should a smooth concave face be refused?** Dents are judged a corner at a time, so a peanut of
-  256 corners is refused, and one of 1,024 is accepted and makes the right solid.
 - **Do round parts need thousands of sides?** Long, thin faces that cross many others take time that
   grows with the square of their number. The README has the times.
 
@@ -33,12 +31,14 @@
 9. A round prism that stands on a face is glued to it with no wall, at any slant.
 10. There's no general tolerance: a real gap stays, and solids that share a face's corners meet.
 11. A negative radius never makes a solid or an outline.
+12. A face with more than a slight dent is refused, however finely it's drawn, and a convex one isn't
+    refused for being finely drawn.
 
 ## Other rules
-- A caller's face may be bent, or dented at any one corner, by about a ten-thousandth of its width or
-  by a few billionths. It then becomes triangles, which keep its corners and its tag, and stay in its
-  plane if it has one. More is refused, as is a face whose edges can't all be seen from the mean of
-  its corners.
+- A caller's face may be bent or dented by about a ten-thousandth of its width, or by a few
+  billionths. It then becomes triangles, which keep its corners and its tag, and stay in its plane if
+  it has one. More is refused, as is a face whose edges can't all be seen from the mean of its
+  corners.
 - A caller's face whose corners are all in line is left out. Repeated corners are ignored.
 - One list of faces may hold several shells, which may touch along an edge or at a point. Shells that
   share part of a face are refused: make a solid of each, and take their union.

@@ -33,7 +33,9 @@ A tag can be of any type that can be copied. demo/main.stet makes a bracket, and
 | `contains(point)`, `locate(point)`, `locate_all(points)` | Test points. `contains` counts the surface, and `locate` says `:inside`, `:boundary` or `:outside`. |
 | `faces()` | Returns the convex faces and their tags, as a watertight mesh. |
 
-Making a solid fails with an `Invalid` if it's flat or not finite, or if its faces are bent, concave, open, inside out or crossing. A round prism or a `regular_polygon` is also refused if its radius is negative. A face that's only slightly bent, or slightly dented at each corner, becomes triangles instead.
+Making a solid fails with an `Invalid` if it's flat or not finite, or if its faces are bent, concave, open, inside out or crossing. A round prism or a `regular_polygon` is also refused if its radius is negative.
+
+A face that's bent or dented by less than about a ten-thousandth of its width, or by a few billionths, becomes triangles instead. A dent's depth is measured from the straight line that bridges the whole of it, however many corners it has.
 
 ## Precision
 Coordinates of any size are rounded to nine decimal places as they come in, and every cut after that is exact. There's no tolerance to choose, and no error builds up as results are combined.
@@ -75,6 +77,7 @@ The proofs are about the exact corners that a `Solid` keeps, and are checked for
 - A round prism's sides, radius and tags, that it's centered on its axis, and that good arguments aren't refused.
 - That a flush round hole is open, that a round prism is glued to the face that it stands on, and that a gap of a billionth stays. Slants, radii and numbers of sides are drawn at random.
 - That a solid's faces cover just the ones that you gave and have their tags, and that a flat face stays in its plane.
+- That a deep dent is refused and a slight one isn't. Dents are drawn at random, and rough outlines are compared with a model that tries every bridge.
 - Rounding coordinates as they come in and go out, and that `faces()` is watertight and gives each face its tag.
 - That trees are shallow, and that making a solid takes about as long as subtracting it.
 - Measuring, locating points, and which sets of faces are refused.

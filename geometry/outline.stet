@@ -30,15 +30,17 @@ pub fn polygons(outline: [Vector], face: Int) -> List<Polygon> fails Invalid {
   ring = Ring { normal: grid.doubled_area(corners), tolerance: tolerance_for(corners), corners }
   if ring.normal.is_zero() { fail :not_convex(face) }
   if not ring.is_flat_within(ring.tolerance) { fail :not_flat(face) }
-  if not ring.turns_by_more_than(ring.tolerance.neg()) { fail :not_convex(face) }
 
   mean = ring.mean()
   if not ring.circles_once(mean) { fail :not_convex(face) }
 
   exactly = Integer.from_int(0)
+  is_convex = ring.turns_by_more_than(exactly)
+  if not is_convex and ring.is_dented_by(ring.tolerance) { fail :not_convex(face) }
+
   if ring.is_flat_within(exactly) {
     // A slanted plane holds few points of the grid, so rounding the center would bend this face.
-    return if ring.turns_by_more_than(exactly) { [Polygon(ring.corners)] } else { ring.fan(mean) }
+    return if is_convex { [Polygon(ring.corners)] } else { ring.fan(mean) }
   }
 
   if ring.corners.size == 4 and ring.turns_by_more_than(ring.tolerance) { return ring.halves() }
@@ -117,6 +119,53 @@ fn Ring.turns_by_more_than(self, steps: Integer) -> Bool {
   }
 
   true
+}
+
+// Whether some corner is at least so many steps behind the line that bridges the whole of its dent.
+// The ring has to circle some center once.
+fn Ring.is_dented_by(self, steps: Integer) -> Bool {
+  hull = @hull()
+  for i in 1..hull.size {
+    start = @corner(hull[i - 1])
+    bridge = @corner(hull[i]).sub(start)
+    limit = steps.mul(bridge.reach())
+    for j in hull[i - 1] + 1..hull[i] {
+      if @turn(bridge, @corner(j).sub(start)).compare(limit) >= 0 { return true }
+    }
+  }
+
+  false
+}
+
+// Returns the positions of the corners that a band around the ring would bend at. They count upward
+// through one whole lap, so the last is the first corner again. This is Graham's scan, which needs
+// no sorting for a ring that circles a center once.
+fn Ring.hull(self) -> List<Int> {
+  first = @outermost()
+  var hull = List<Int>()
+  for i in first..=first + @corners.size {
+    while hull.size >= 2 {
+      (before, last) = (@corner(hull[hull.size - 2]), @corner(hull[hull.size - 1]))
+      if @turn(last.sub(before), @corner(i).sub(before)).sign() > 0 { break }
+      _ = hull.pop()
+    }
+
+    hull.push(i)
+  }
+
+  hull
+}
+
+// Returns the position of a corner that's sure to be on the hull. It's the least one as `turn` sees
+// them, since a bend could make any corner the least along the third axis.
+fn Ring.outermost(self) -> Int {
+  view = Vector.unit(@normal.dominant_axis())
+  var least = 0
+  for i, corner in @corners {
+    if corner.sub(@corners[least]).cross(view).leading_sign() < 0 { least = i }
+  }
+
+  least
 }
 
 // Whether the corners go counterclockwise around a center, and just once. A five-pointed star's go
