@@ -56,6 +56,14 @@ test "a slanted circle of many corners is accepted, though it's written to six d
   expect solids.prism(circle, at(-4, 0, 3), 1).volume().to_fixed(3) == "1570.796"
 }
 
+test "a thin plate is accepted, though nearly all of its corners are on one side" {
+  strip = sagging_plate(0.0, edges: each(20, 1000)).map(corner => {
+    to_six_decimals(turned(vec3(corner.x, corner.y / 1000.0, 0.0), 0.6))
+  })
+
+  expect solids.prism(strip, turned(at(0, 0, 1), 0.6), 1).volume().is_near(0.2, 1e-4)
+}
+
 // A regular polygon of width 2, with a dent in one side. Ripples give the dent convex corners of
 // its own, which a shorter bridge could rest on.
 fn dented_polygon(edit rng: random.Rng, depth: F64, edges: Size) -> List<Vec3> {
