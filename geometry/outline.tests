@@ -136,3 +136,34 @@ test "a rough outline is refused just when a corner is too far behind some bridg
     expect polygons(outline, face: 7) succeeds
   }
 }
+
+// Returns a side's corners from `start` up to `end`. All but the first are moved by up to `flaw`.
+fn rough_side(edit rng: random.Rng, start: Vector, end: Vector, flaw: Vector) -> List<Vector> {
+  count = [1, 1, 10, 300][rng.below(4)]
+  List.filled_by(count, i => {
+    along = end.sub(start).map(part => grid.quotient(part.mul_int(i), Integer.from_int(count)))
+    start.add(along).add(flaw.map(part => part.mul_int(if i == 0 { 0 } else { rng.below(2) })))
+  })
+}
+
+test "a convex outline is accepted however its corners are spread along its sides" (seed: Int) {
+  var rng = random.new(seed)
+  (length, width) = (1_000_000_000, rng.between(100_000, 1_000_000))
+  corners = [Vector(0, 0, 0), Vector(length, 0, 0), Vector(rng.below(length), width, 0)]
+  flaw = Vector(0, rng.between(-width, width) / 5000, each(0, 3))
+  outline =
+    List.filled_by(3, i => rough_side(edit rng, corners[i], corners[(i + 1) % 3], flaw)).join([])
+
+  // Two solids that share this face start it at different corners, and run opposite ways.
+  start = rng.below(outline.size)
+  parts = polygons(outline, face: 7)
+  others = polygons((outline[start..] + outline[..start]).reversed(), face: 7)
+  expect points_of(parts) == points_of(others)
+  if flaw.z.is_zero() {
+    expect parts.all(part => part.lie(Plane.across(2, corners[0])) == :coplanar)
+  }
+}
+
+fn points_of(parts: [Polygon]) -> Set<Vector> {
+  Set.of(parts.flat_map(part => part.corners.map(corner => in_sixtieths(corner.point.exact.value))))
+}
