@@ -37,8 +37,7 @@
 ## Other rules
 - A caller's face may be bent or dented by about a ten-thousandth of its width, or by a few
   billionths. It then becomes triangles, which keep its corners and its tag, and stay in its plane if
-  it has one. More is refused, as is a face whose edges can't all be seen from the mean of its
-  corners.
+  it has one. More is refused, as is a face whose edges can't all be seen from its middle.
 - A caller's face whose corners are all in line is left out. Repeated corners are ignored.
 - One list of faces may hold several shells, which may touch along an edge or at a point. Shells that
   share part of a face are refused: make a solid of each, and take their union.

@@ -77,7 +77,7 @@ The proofs are about the exact corners that a `Solid` keeps, and are checked for
 - A round prism's sides, radius and tags, that it's centered on its axis, and that good arguments aren't refused.
 - That a flush round hole is open, that a round prism is glued to the face that it stands on, and that a gap of a billionth stays. Slants, radii and numbers of sides are drawn at random.
 - That a solid's faces cover just the ones that you gave and have their tags, and that a flat face stays in its plane.
-- That a deep dent is refused and a slight one isn't. Dents are drawn at random, and rough outlines are compared with a model that tries every bridge.
+- That a deep dent is refused and a slight one isn't, even if the corners crowd along one side. Dents are drawn at random, and rough outlines are compared with a model that tries every bridge.
 - Rounding coordinates as they come in and go out, and that `faces()` is watertight and gives each face its tag.
 - That trees are shallow, and that making a solid takes about as long as subtracting it.
 - Measuring, locating points, and which sets of faces are refused.

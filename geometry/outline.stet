@@ -31,25 +31,32 @@ pub fn polygons(outline: [Vector], face: Int) -> List<Polygon> fails Invalid {
   if ring.normal.is_zero() { fail :not_convex(face) }
   if not ring.is_flat_within(ring.tolerance) { fail :not_flat(face) }
 
-  mean = ring.mean()
-  if not ring.circles_once(mean) { fail :not_convex(face) }
+  if ring.divided_around(ring.mean()) is some(parts) { return parts }
+
+  // Many corners along one side pull their mean so near to it that a slight dent can hide an edge.
+  if ring.corners.size > 4 and ring.divided_around(ring.middle()) is some(parts) { return parts }
+  fail :not_convex(face)
+}
+
+// Returns none if the ring has a deep dent, or doesn't circle the center.
+fn Ring.divided_around(self, center: Fraction) -> List<Polygon>? {
+  if not @circles_once(center) { return none }
 
   exactly = Integer.from_int(0)
-  is_convex = ring.turns_by_more_than(exactly)
-  if not is_convex and ring.is_dented_by(ring.tolerance) { fail :not_convex(face) }
+  is_convex = @turns_by_more_than(exactly)
+  if not is_convex and @is_dented_by(@tolerance) { return none }
 
-  if ring.is_flat_within(exactly) {
+  if @is_flat_within(exactly) {
     // A slanted plane holds few points of the grid, so rounding the center would bend this face.
-    return if is_convex { [Polygon(ring.corners)] } else { ring.fan(mean) }
+    return if is_convex { [Polygon(@corners)] } else { @fan(center) }
   }
 
-  if ring.corners.size == 4 and ring.turns_by_more_than(ring.tolerance) { return ring.halves() }
+  if @corners.size == 4 and @turns_by_more_than(@tolerance) { return @halves() }
 
   // This face is bent anyway, and a center that's on the grid comes back unchanged from `faces()`.
   // A very thin ring can miss it.
-  center = Fraction { scaled: mean.floor(), weight: Integer.from_int(1) }
-  if not ring.circles_once(center) { fail :not_convex(face) }
-  ring.fan(center)
+  rounded = Fraction { scaled: center.floor(), weight: Integer.from_int(1) }
+  if @circles_once(rounded) { @fan(rounded) } else { none }
 }
 
 // Leaves out each corner that's repeated, or in line with its neighbors.
@@ -95,6 +102,18 @@ fn Ring.mean(self) -> Fraction {
   var total = Vector(0, 0, 0)
   for corner in @corners { total = total.add(corner) }
   Fraction { scaled: total, weight: Integer.from_int(@corners.size) }
+}
+
+// The mean of the edges, each weighted by its length. Adding corners along one doesn't move it.
+fn Ring.middle(self) -> Fraction {
+  var total = Vector(0, 0, 0), weight = Integer.from_int(0)
+  for i, start in @corners {
+    length = @corner(i + 1).sub(start).reach()
+    total = total.add(start.add(@corner(i + 1)).scale(length))
+    weight = weight.add(length.mul_int(2))
+  }
+
+  Fraction { scaled: total, weight }
 }
 
 // The cross product as seen along the axis that's nearest to the normal. It's positive if `b` is
