@@ -55,6 +55,35 @@ test "a flat prism is called flat, though its outline is slanted and slightly de
   expect solids.prism(outline, at(1, -1, 2) * each(0.0, 1.0), 1) fails :no_volume
 }
 
+// A square on the slope z = (x + y) / 3, which rounding bends.
+fn sloping_square(width: Int) -> List<Vec3> {
+  [(0, 0), (width, 0), (width, width), (0, width)].map(((x, y)) => on_slope(x, y))
+}
+
+fn on_slope(x: Int, y: Int) -> Vec3 { vec3(F64(x), F64(y), F64(x + y) / 3.0) }
+
+test "a slanted outline that's swept along its own plane is called flat" {
+  (width, offset) = each((2, on_slope(3, 1)), (2, on_slope(1, 0)), (4, on_slope(1, 0)))
+  expect solids.prism(sloping_square(width), offset, 1) fails :no_volume
+  expect solids.prism_tagged_by(sloping_square(width), offset, face => face) fails :no_volume
+}
+
+test "a sliver is accepted" {
+  square = [at(0, 0, 0), at(1, 0, 0), at(1, 1, 0), at(0, 1, 0)]
+  expect solids.prism(square, vec3(5.0, 0.0, 0.000000001), 1).volume() == 0.000000001
+}
+
+test "a bad outline isn't called flat" {
+  (a, b, c, up) = (at(0, 0, 0), at(4, 0, 0), at(0, 4, 0), at(0, 0, 1))
+  offset = each(up, at(1, 0, 0))
+  expect solids.prism([a, b, at(1, 1, 0), c], offset, 1) fails :not_convex(0)
+  expect solids.prism([a, b, at(4, 4, 1), c], offset, 1) fails :not_flat(0)
+
+  // This one runs out along a spike and back, so two of its sides overlap.
+  spike = each(at(5, 0, 0), at(1, 1, 0))
+  expect solids.prism([a, b, spike, b, c], up, 1) fails :self_intersecting
+}
+
 test "a round prism can point any way" (x: i8, y: i8, z: i8) {
   offset = at(x, y, z) / 7
   if offset.length() == 0.0 { return }
