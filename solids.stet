@@ -94,6 +94,8 @@ pub fn box_tagged_by<Tag: Owned + Copy>(
 // Makes the solid that a flat, convex outline sweeps out as it moves by `offset`, with the same tag
 // on each face. The outline may run either way. A refusal calls it face 0.
 pub fn prism<Tag: Owned + Copy>(base: [Vec3], offset: Vec3, tag: Tag) -> Solid<Tag> fails Invalid {
+  claim if is_good_outline(base) { succeeds or fails :no_volume | :not_finite }
+
   prism_tagged_by(base, offset, _ => tag)
 }
 
@@ -103,6 +105,8 @@ pub fn prism_tagged_by<Tag: Owned + Copy>(
   offset: Vec3,
   tag_for: fn(PrismFace) -> Tag,
 ) -> Solid<Tag> fails Invalid {
+  claim if is_good_outline(base) { succeeds or fails :no_volume | :not_finite }
+
   top = base.map(corner => corner + offset)
   var faces =
     prism_outlines(base, top).map(((face, corners)) => Face { corners, tag: tag_for(face) })
@@ -113,6 +117,10 @@ pub fn prism_tagged_by<Tag: Owned + Copy>(
   }
 
   from_faces(faces)
+}
+
+fn is_good_outline(base: [Vec3]) -> Bool {
+  outline.is_good(base.map(corner => snapped(corner)) catch _ { return false })
 }
 
 // Makes the prism that a `regular_polygon` sweeps out as it travels along its own axis, with the

@@ -38,6 +38,25 @@ pub fn polygons(outline: [Vector], face: Int) -> List<Polygon> fails Invalid {
   fail :not_convex(face)
 }
 
+// Whether an outline would do for both ends of a prism, and doesn't run out along a spike and back.
+// A face can ignore a spike, but a prism would get two sides that overlap.
+pub fn is_good(outline: [Vector]) -> Bool {
+  _ = polygons(outline, face: 0) catch _ { return false }
+  _ = polygons(outline.reversed(), face: 0) catch _ { return false }
+  corners = turning_corners(outline)
+  corners.size < 3
+    or perimeter(outline).sub(perimeter(corners)).compare(tolerance_for(corners)) <= 0
+}
+
+fn perimeter(corners: [Vector]) -> Integer {
+  var total = Integer.from_int(0)
+  for i, start in corners {
+    total = total.add(corners[(i + 1) % corners.size].sub(start).reach())
+  }
+
+  total
+}
+
 // Returns none if the ring has a deep dent, or doesn't circle the center.
 fn Ring.divided_around(self, center: Fraction) -> List<Polygon>? {
   if not @circles_once(center) { return none }
@@ -106,14 +125,13 @@ fn Ring.mean(self) -> Fraction {
 
 // The mean of the edges, each weighted by its length. Adding corners along one doesn't move it.
 fn Ring.middle(self) -> Fraction {
-  var total = Vector(0, 0, 0), weight = Integer.from_int(0)
+  var total = Vector(0, 0, 0)
   for i, start in @corners {
-    length = @corner(i + 1).sub(start).reach()
-    total = total.add(start.add(@corner(i + 1)).scale(length))
-    weight = weight.add(length.mul_int(2))
+    end = @corner(i + 1)
+    total = total.add(start.add(end).scale(end.sub(start).reach()))
   }
 
-  Fraction { scaled: total, weight }
+  Fraction { scaled: total, weight: perimeter(@corners).mul_int(2) }
 }
 
 // The cross product as seen along the axis that's nearest to the normal. It's positive if `b` is

@@ -33,6 +33,15 @@ test "far from the origin, a face may be bent by a float's last few bits" {
   expect polygons(bent_square(100_000, 500), face: 7) fails :not_flat(7)
 }
 
+test "an outline is good unless it's refused as a face, or doubles back by more than a flaw" {
+  square = bent_square(1000, 0)
+  expect is_good(square + square[..1]) and is_good(dented_square(1000, 4))
+  expect not is_good(dented_square(1000, 10)) and not is_good(bent_square(1000, 30))
+  expect not is_good(square[..2])
+  expect is_good(square + [Vector(0, -1, 0)])
+  expect not is_good(square + [Vector(0, -100, 0), Vector(0, 0, 0)])
+}
+
 fn random_vector(edit rng: random.Rng) -> Vector {
   Vector(rng.between(-99, 99), rng.between(-99, 99), rng.between(-99, 99))
 }

@@ -68,6 +68,24 @@ test "a slanted outline that's swept along its own plane is called flat" {
   expect solids.prism_tagged_by(sloping_square(width), offset, face => face) fails :no_volume
 }
 
+test "a good outline makes a prism or is called flat, however it's swept" (seed: Int) {
+  var rng = random.new(seed)
+  (center, axis) = (random_point(edit rng), random_point(edit rng))
+  (radius, sides) = (0.1 + rng.float(), rng.between(3, 8))
+  outline = solids.regular_polygon(center, axis, radius, sides)
+
+  // Along an edge, a side has no width either.
+  along = each(outline[1] - outline[0], axis.cross(random_point(edit rng)) / 10)
+  height = each(0.0, 1e-9, 1e-8, 1e-3) * (rng.float() + 0.5)
+  offset = along + axis / axis.length() * (if rng.chance(0.5) { height } else { -height })
+  prism = solids.prism(outline, offset, 1) catch :no_volume {
+    expect height < 1e-4
+    return
+  }
+
+  expect prism.volume().is_near(height * polygon_area(radius, sides), 1e-7)
+}
+
 test "a sliver is accepted" {
   square = [at(0, 0, 0), at(1, 0, 0), at(1, 1, 0), at(0, 1, 0)]
   expect solids.prism(square, vec3(5.0, 0.0, 0.000000001), 1).volume() == 0.000000001
