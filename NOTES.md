@@ -33,12 +33,15 @@
 11. A negative radius never makes a solid or an outline.
 12. A face with more than a slight dent is refused, however finely it's drawn, and a convex one isn't
     refused for being finely drawn.
+13. A prism with a good outline is never said to be inside out, crossing or not convex.
 
 ## Other rules
 - A caller's face may be bent or dented by about a ten-thousandth of its width, or by a few
   billionths. It then becomes triangles, which keep its corners and its tag, and stay in its plane if
   it has one. More is refused, as is a face whose edges can't all be seen from its middle.
 - A caller's face whose corners are all in line is left out. Repeated corners are ignored.
+- A prism's outline isn't good if it runs out along a spike and back. Its sides overlap, and it's
+  refused for that.
 - One list of faces may hold several shells, which may touch along an edge or at a point. Shells that
   share part of a face are refused: make a solid of each, and take their union.
 - An empty list of faces makes the empty solid, but a box or a prism with no volume is refused.

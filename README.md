@@ -37,6 +37,8 @@ Making a solid fails with an `Invalid` if it's flat or not finite, or if its fac
 
 A face that's bent or dented by less than about a ten-thousandth of its width, or by a few billionths, becomes triangles instead. A dent's depth is measured from the straight line that bridges the whole of it, however many corners it has.
 
+A prism whose outline is good is refused as flat if its offset lies in or nearly in that outline's plane. But rounding can leave such a prism a true sliver, which can't be told from a thin part that you meant. That one is accepted.
+
 ## Precision
 Coordinates of any size are rounded to nine decimal places as they come in, and every cut after that is exact. There's no tolerance to choose, and no error builds up as results are combined.
 
@@ -67,6 +69,7 @@ The proofs are about the exact corners that a `Solid` keeps, and are checked for
   A tree agrees with the faces at a place if there's one outward face there when the tree has the solid on just one side, and no face otherwise. That it always does is only tested. These claims also leave out the lines along the edges of faces and of the trees' cells, which have no area.
 - A round prism's two ends are flat and convex, and have a corner for each side. They're square to its travel, look away from each other, and lie in the planes through `start` and `start + travel`, each as rounded to nine decimals. The corners come from sines, so convexity rests on a check that's made on every call, as does the axis's direction once it's reduced to lowest terms.
 - A radius that's below zero, once it's rounded to nine decimals, never makes a round prism or a regular polygon, and no other radius is said to be negative. That the refusal gives that reason is only tested.
+- A prism with a good outline is only ever refused as flat or not finite, and so is never said to be inside out, crossing or not convex. Good means that this package accepts the outline as a face, either way round, and that it doesn't run out along a spike and back. Which outlines those are, and that a prism which isn't flat is accepted, is only tested.
 - The test of a point against a plane gives the exact answer, shortcuts included. The point that's worked out from three planes is exactly on all three.
 - Every walk down a solid's tree comes to an end, since each cell has fewer faces than its parent. Nothing limits its depth but the number of faces.
 

@@ -92,7 +92,8 @@ pub fn box_tagged_by<Tag: Owned + Copy>(
 }
 
 // Makes the solid that a flat, convex outline sweeps out as it moves by `offset`, with the same tag
-// on each face. The outline may run either way. A refusal calls it face 0.
+// on each face. The outline may run either way. A refusal calls it face 0. An offset that's in or
+// nearly in its plane is refused as flat, unless rounding leaves a true sliver.
 pub fn prism<Tag: Owned + Copy>(base: [Vec3], offset: Vec3, tag: Tag) -> Solid<Tag> fails Invalid {
   claim if is_good_outline(base) { succeeds or fails :no_volume | :not_finite }
 
@@ -116,7 +117,11 @@ pub fn prism_tagged_by<Tag: Owned + Copy>(
     for edit face in faces { face.corners.reverse() }
   }
 
-  from_faces(faces)
+  from_faces(faces) catch reason {
+    // A good outline only makes bad faces where the prism is too thin to survive their flaws.
+    if reason is not :not_finite and is_good_outline(base) { fail :no_volume }
+    fail reason
+  }
 }
 
 fn is_good_outline(base: [Vec3]) -> Bool {
