@@ -1,21 +1,11 @@
 # Notes
 
 ## Open questions
-- **Should a solid that's built on the corners from `faces()` meet a slanted round prism's end?** It
-  can miss by a billionth today. A flat end's corners mostly need more than nine decimals, so they're
-  rounded when they come back in, and count as computed.
-- **What wins millions of units from the origin, where `start + travel` as a float isn't the sum on
-  paper?** The end of a prism, round or not, passes through the float, so the next prism that starts
-  there still meets it, but a face that's written in decimals can miss it. At five million, as in
-  map coordinates, about one such joint in ten keeps a wall or a gap.
-- **Should a solid have a way to be moved or turned?** The only way today is `faces()` and then
-  `from_faces`. That refuses about one plate in fifteen that has a single slanted hole, and one in
-  five if it's turned too.
-- **Should an edge be met by shorter ones whose corners only nearly lie on it?** Today they have to
-  be on it to nine decimals, so such a mesh is refused as open once it's turned. Accepting it would
-  take a tolerance.
-- **Do round parts need thousands of sides?** Long, thin faces that cross many others take time that
-  grows with the square of their number. The README has the times.
+- **Should corners be merged when they're about as close together as their own rounding?** That's a
+  few billionths, or a millionth for an outline that's written to six decimals. Rounding can then
+  turn an edge backward, so a convex curve that's drawn that finely may be refused as not convex,
+  despite rule 12. If the outline passes and the prism's other faces fold, the prism is called flat
+  even with a steep offset, to keep rule 13. Merging would take a tolerance, which rule 10 forbids.
 
 ## Rules that must always hold
 1. A result holds just the space that I asked for: what's in either solid, in both, or in the first
@@ -27,8 +17,10 @@
 5. Solids glued face to face keep no wall between them.
 6. A solid minus itself has no faces.
 7. Faces that don't enclose a solid are refused, and never give me a wrong answer later.
-8. A round hole that starts or ends flush with a face is open there, at any slant.
-9. A round prism that stands on a face is glued to it with no wall, at any slant.
+8. A round hole that starts or ends flush with a face is open there, at any slant, within the
+   limits that README.md gives under Precision.
+9. A round prism that stands on a face is glued to it with no wall, at any slant, within the limits
+   that README.md gives under Precision.
 10. There's no general tolerance: a real gap stays, and solids that share a face's corners meet.
 11. A negative radius never makes a solid or an outline.
 12. A face with more than a slight dent is refused, however finely it's drawn, and a convex one isn't
@@ -42,6 +34,7 @@
 - A caller's face whose corners are all in line is left out. Repeated corners are ignored.
 - A prism's outline isn't good if it runs out along a spike and back. Its sides overlap, and it's
   refused for that.
+- An edge may be met by shorter ones, whose corners have to lie on it to nine decimals.
 - One list of faces may hold several shells, which may touch along an edge or at a point. Shells that
   share part of a face are refused: make a solid of each, and take their union.
 - An empty list of faces makes the empty solid, but a box or a prism with no volume is refused.

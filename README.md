@@ -47,6 +47,7 @@ Coordinates of any size are rounded to nine decimal places as they come in, and 
 - Round prisms with the very same travel also meet if it was computed, so long as they have the same start, or one starts at the other's `start + travel`.
 - Any other corner that was only computed to lie on a slanted face, as by a sine, can miss it by a billionth, and leave a skin or a wall. That includes the corners of a slanted `regular_polygon` that you give to `prism`, and those that `faces()` returns and you didn't give, as for a slanted `round_prism`. To join solids there, let them overlap.
 - From a few million units out, a float sum can be a billionth off, so the far end of any prism can miss a face that's written in decimals.
+- Keep an outline's corners further apart than their rounding. If they're within a few billionths, or a millionth when they're written to six decimals, the face may be refused as not convex, or its prism as flat.
 - `faces()` rounds corners to floats. A result that was cut at a slant often has slivers that are too thin to survive that, and then `from_faces` refuses them. So keep the `Solid` if you'll combine it again.
 
 ## Speed
@@ -69,7 +70,7 @@ The proofs are about the exact corners that a `Solid` keeps, and are checked for
   A tree agrees with the faces at a place if there's one outward face there when the tree has the solid on just one side, and no face otherwise. That it always does is only tested. These claims also leave out the lines along the edges of faces and of the trees' cells, which have no area.
 - A round prism's two ends are flat and convex, and have a corner for each side. They're square to its travel, look away from each other, and lie in the planes through `start` and `start + travel`, each as rounded to nine decimals. The corners come from sines, so convexity rests on a check that's made on every call, as does the axis's direction once it's reduced to lowest terms.
 - A radius that's below zero, once it's rounded to nine decimals, never makes a round prism or a regular polygon, and no other radius is said to be negative. That the refusal gives that reason is only tested.
-- A prism with a good outline is only ever refused as flat or not finite, and so is never said to be inside out, crossing or not convex. Good means that this package accepts the outline as a face, either way round, and that it doesn't run out along a spike and back. Which outlines those are, and that a prism which isn't flat is accepted, is only tested.
+- A prism with a good outline is only ever refused as flat or not finite, and so is never said to be inside out, crossing or not convex. Good means that this package accepts the outline as a face, either way round, and that it doesn't run out along a spike and back. Which outlines those are, and that ordinary prisms aren't called flat, is only tested.
 - The test of a point against a plane gives the exact answer, shortcuts included. The point that's worked out from three planes is exactly on all three.
 - Every walk down a solid's tree comes to an end, since each cell has fewer faces than its parent. Nothing limits its depth but the number of faces.
 
