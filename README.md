@@ -69,7 +69,7 @@ The proofs are about the exact corners that a `Solid` keeps, and are checked for
 
   A tree agrees with the faces at a place if there's one outward face there when the tree has the solid on just one side, and no face otherwise. That it always does is only tested. These claims also leave out the lines along the edges of faces and of the trees' cells, which have no area.
 - A round prism's two ends are flat and convex, and have a corner for each side. They're square to its travel, look away from each other, and lie in the planes through `start` and `start + travel`, each as rounded to nine decimals. The corners come from sines, so convexity rests on a check that's made on every call, as does the axis's direction once it's reduced to lowest terms.
-- A radius that's below zero, once it's rounded to nine decimals, never makes a round prism or a regular polygon, and no other radius is said to be negative. That the refusal gives that reason is only tested.
+- A radius that's below zero, once it's rounded to nine decimals, is refused as negative by each call that takes one, and no other radius is. The rounding itself is only tested.
 - A prism with a good outline is only ever refused as flat or not finite, and so is never said to be inside out, crossing or not convex. Good means that this package accepts the outline as a face, either way round, and that it doesn't run out along a spike and back. Which outlines those are, and that ordinary prisms aren't called flat, is only tested.
 - The test of a point against a plane gives the exact answer, shortcuts included. The point that's worked out from three planes is exactly on all three.
 - Every walk down a solid's tree comes to an end, since each cell has fewer faces than its parent. Nothing limits its depth but the number of faces.

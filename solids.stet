@@ -140,7 +140,7 @@ pub fn round_prism<Tag: Owned + Copy>(
   tag: Tag,
 ) -> Solid<Tag> fails Invalid {
   claim if succeeds { result.has_round_ends(start, travel, sides) }
-  claim if is_below_zero(radius) { fails } else { never fails :negative_radius }
+  claim if is_below_zero(radius) { fails :negative_radius } else { never fails :negative_radius }
 
   round_prism_tagged_by(start, travel, radius, sides, _ => tag)
 }
@@ -154,7 +154,9 @@ pub fn round_prism_tagged_by<Tag: Owned + Copy>(
   tag_for: fn(PrismFace) -> Tag,
 ) -> Solid<Tag> fails Invalid {
   claim if succeeds { result.has_round_ends(start, travel, sides) }
-  claim if is_below_zero(radius) { fails } else { never fails :negative_radius }
+  claim if is_below_zero(radius) { fails :negative_radius } else { never fails :negative_radius }
+
+  refuse_if_negative(radius)
 
   // The sum is rounded after it's added up, as it will be if another prism starts there. It can
   // then be a step off the axis, which leans the sides by that much, but doesn't tilt the ends.
@@ -204,11 +206,18 @@ fn prism_outlines<T: Owned + Copy>(base: [T], top: [T]) -> List<(PrismFace, List
 // use `round_prism`, since `prism` rounds each corner by itself, which bends a slanted end.
 pub fn regular_polygon(center: Vec3, axis: Vec3, radius: F64, sides: Size) -> List<Vec3>
     fails Invalid {
-  claim if is_below_zero(radius) { fails } else { never fails :negative_radius }
+  claim if is_below_zero(radius) { fails :negative_radius } else { never fails :negative_radius }
 
-  if not (center.is_finite() and axis.is_finite()) { fail :not_finite }
-  _ = rim.radius_in_steps(radius)
+  refuse_if_negative(radius)
+  if not (center.is_finite() and axis.is_finite() and radius.is_finite()) { fail :not_finite }
   rim.regular_spokes(axis, radius, sides).map(spoke => center + spoke)
+}
+
+// A negative radius would only give the outline half a turn, which hides the caller's mistake.
+fn refuse_if_negative(radius: F64) fails Invalid {
+  claim if is_below_zero(radius) { fails :negative_radius } else { succeeds }
+
+  if grid.to_steps(radius) is some(steps) and steps.sign() < 0 { fail :negative_radius }
 }
 
 // Makes a solid from a closed set of faces. An edge may be met by several shorter ones. A face that

@@ -30,9 +30,10 @@ const least_bulge = 4.0 / F64(grid.steps_per_unit)
 pub fn Rim.new(axis: Vector, radius: F64, sides: Size) -> Rim fails Invalid {
   require not axis.is_zero()
   claim if succeeds { result.axis == axis and result.spokes.size == sides }
+  claim never fails :negative_radius
 
   if sides < 3 { fail :too_few_corners(0) }
-  if radius_in_steps(radius).is_zero() { fail :no_volume }
+  if (grid.to_steps(radius) else fail :not_finite).is_zero() { fail :no_volume }
 
   bits = extra_bits(radius, sides)
   outline = regular_spokes(axis.over(axis.reach()), radius * (2.0).powi(bits), sides)
@@ -46,15 +47,11 @@ pub fn Rim.new(axis: Vector, radius: F64, sides: Size) -> Rim fails Invalid {
   if normal.is_zero() or not normal.cross(axis).is_zero() { panic("the normal is along the axis") }
   if not is_convex_outline(spokes, axis) { panic("the extra bits keep the outline convex") }
   prove normal.value().dot(normal.value()) > 0
+
+  // Leveling made the spokes square to the normal, and so they're square to the axis too.
+  prove every spoke in spokes { normal.value().dot(spoke.value()) == 0 }
   proof parallels_are_square_alike(normal.value(), axis.value())
   Rim { spokes, weight: normal.dot(upward).shl(bits), axis }
-}
-
-// A negative radius would only turn the outline halfway round, which hides the caller's mistake.
-pub fn radius_in_steps(radius: F64) -> Integer fails Invalid {
-  steps = grid.to_steps(radius) else fail :not_finite
-  if steps.sign() < 0 { fail :negative_radius }
-  steps
 }
 
 // Returns the corners of an end, in grid steps times `weight`.
@@ -109,7 +106,7 @@ pub fn regular_spokes(axis: Vec3<F64>, radius: F64, sides: Size) -> List<Vec3<F6
 // Returns how many times to halve the grid's step, so that rounding to it can't dent the outline.
 // That's 0 unless the sides are very short.
 fn extra_bits(radius: F64, sides: Size) -> Size {
-  var bits = 0, bulge = radius * 2.0 * (pi / F64(sides)).sin().powi(2)
+  var bits = 0, bulge = radius.abs() * 2.0 * (pi / F64(sides)).sin().powi(2)
   while bulge < least_bulge { (bits, bulge) = (bits + 1, bulge * 2.0) }
   bits
 }
