@@ -54,7 +54,7 @@ proof fn any_three_turn_left(corners: [Triple], axis: Triple, i: Int, j: Int, k:
 
   // The first corner is the landmark that tells, from b, the earlier corners from the later ones.
   fans_out(corners, axis, i, j)
-  fans_out(corners, axis, j, k)
+  fans_out(corners, axis, j, k)  // The later corners need that as much as the earlier ones.
   if j - i > 1 {
     any_three_turn_left(corners, axis, i, j - 1, j)
     any_three_turn_left(corners, axis, j - 1, j, k)
