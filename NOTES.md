@@ -1,12 +1,5 @@
 # Notes
 
-## Open questions
-- **Should corners be merged when they're about as close together as their own rounding?** That's a
-  few billionths, or a millionth for an outline that's written to six decimals. Rounding can then
-  turn an edge backward, so a convex curve that's drawn that finely may be refused as not convex,
-  despite rule 12. If the outline passes and the prism's other faces fold, the prism is called flat
-  even with a steep offset, to keep rule 13. Merging would take a tolerance, which rule 10 forbids.
-
 ## Rules that must always hold
 1. A result holds just the space that I asked for: what's in either solid, in both, or in the first
    and not the second.
@@ -24,8 +17,13 @@
 10. There's no general tolerance: a real gap stays, and solids that share a face's corners meet.
 11. A negative radius never makes a solid or an outline.
 12. A face with more than a slight dent is refused, however finely it's drawn, and a convex one isn't
-    refused for being finely drawn.
+    refused for being finely drawn, within the limit that README.md gives under Precision.
 13. A prism with a good outline is never said to be inside out, crossing or not convex.
+14. Placing two solids alike and then combining them gives just the space and tags that combining and
+    then placing does. So what was flush stays flush, and a gap stays a gap. To place a solid is to
+    move, turn, mirror or scale it.
+15. Moving, turning and mirroring never change a solid's volume, or any tag's area.
+16. A placing never rounds the solid. Each face stays one face, keeps its tag and looks outward.
 
 ## Other rules
 - A caller's face may be bent or dented by about a ten-thousandth of its width, or by a few
@@ -47,3 +45,13 @@
 - A face that's cut comes back as several convex fragments, and neighbors in one plane aren't merged.
   A face that loses nothing comes back whole.
 - A point that's tested is rounded like a corner. One that isn't finite is outside.
+- Every number that's given to a placing is rounded to nine decimals, even an angle or a factor.
+- Moving, mirroring and scaling are exact. A turn's angle may be off by a trillionth of a degree, but
+  it changes no length, and keeps its axis in place.
+- A turn's angle is exact for a multiple of 180, and for a multiple of 90 about x, y or z. Whole
+  turns make no difference, and the opposite angle or direction undoes a turn exactly.
+- A placing is refused, even for the empty solid, for the first of these that applies: a number isn't
+  finite, a direction rounds to zero, a factor is negative, a factor rounds to zero, or a corner
+  would be too far out for a float.
+- Placing and retagging keep a solid's faces in their order. A rule for retagging is asked once for
+  each face.
