@@ -325,6 +325,18 @@ fn Solid.survivors(
   survivors
 }
 
+// Returns this solid with a new tag on each face, which a rule gives from the old one.
+pub fn Solid.retagged<Tag: Owned + Copy, New: Owned + Copy>(
+  self,
+  tag_for: fn(Tag) -> New,
+) -> Solid<New> {
+  patches = @patches.map(patch => {
+    Patch { polygon: patch.polygon, tag: Frozen.of(tag_for(patch.tag.value)) }
+  })
+
+  Solid { patches, extent: copy @extent }
+}
+
 // Returns the faces, with each corner rounded to the nearest float. They're watertight: a face has
 // a corner wherever a neighbor along its edge does, so three of its corners may be in line.
 pub fn Solid.faces(self) -> List<Face<Tag>> {
