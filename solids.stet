@@ -13,6 +13,7 @@ import ./geometry/grid { Vector }
 import ./geometry/invalid
 import ./geometry/measure
 import ./geometry/outline
+import ./geometry/placing { Placing }
 import ./geometry/plane { Point }
 import ./geometry/polygon { Polygon }
 import ./geometry/rim { Rim }
@@ -28,7 +29,7 @@ part meaning, proofs/solids
 // A position or a direction, which `vectors.vec3(x, y, z)` makes.
 pub type Vec3 = vectors.Vec3<F64>
 
-// Why a solid couldn't be made.
+// Why a solid couldn't be made or placed.
 pub type Invalid = invalid.Invalid
 
 // Where a point is: `:inside`, on the `:boundary` or `:outside`.
@@ -166,9 +167,7 @@ pub fn round_prism_tagged_by<Tag: Owned + Copy>(
   ends = Rim(axis, radius, sides)
   (base, top) = (ends.around(from), ends.around(to))
   extent = Extent.around(base + top).divided_by(ends.weight)
-  if not [extent.low, extent.high].all(corner => Point.on_grid(corner).near().is_finite()) {
-    fail :not_finite
-  }
+  if not extent.is_finite() { fail :not_finite }
 
   patches = prism_outlines(base, top).map(((face, corners)) => {
     Patch { polygon: Frozen.of(Polygon(corners, ends.weight)), tag: Frozen.of(tag_for(face)) }
@@ -323,6 +322,34 @@ fn Solid.survivors(
   }
 
   survivors
+}
+
+// Returns this solid, moved by an offset.
+pub fn Solid.moved(self, offset: Vec3) -> Solid<Tag> fails Invalid {
+  @placed(Placing.move(snapped(offset)))
+}
+
+fn Solid.placed(self, placing: Placing) -> Solid<Tag> fails Invalid {
+  if @is_empty() { return Solid.empty() }
+
+  patches = @patches.map(patch => {
+    Patch { polygon: Frozen.of(patch.polygon.placed(placing)), tag: patch.tag }
+  })
+
+  // The old extent's image would be looser after each turn, so the corners are gone through.
+  polygons = patches.map(patch => patch.polygon)
+  extent = Extent.holding(polygons)
+
+  // An extent can reach a part of a step further than any corner, so it only rules this out.
+  if not extent.is_finite() and not polygons.all(polygon => has_finite_corners(polygon.value)) {
+    fail :not_finite
+  }
+
+  Solid { patches, extent }
+}
+
+fn has_finite_corners(polygon: Polygon) -> Bool {
+  polygon.corners.all(corner => corner.point.near().is_finite())
 }
 
 // Returns this solid with a new tag on each face, which a rule gives from the old one.

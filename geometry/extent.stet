@@ -3,7 +3,7 @@
 import big { Integer }
 import vectors { Axis }
 import ./grid { Vector }
-import ./plane { Plane }
+import ./plane { Fraction, Plane, Point }
 import ./polygon { Polygon }
 import ./space { Form }
 
@@ -14,6 +14,20 @@ pub fn Extent.around(points: [Vector]) -> Extent {
   var extent = Extent { low: points[0], high: points[0] }
   for point in points { extent = extent.joined(Extent { low: point, high: point }) }
   extent
+}
+
+// The smallest box that holds some polygons, of which there has to be at least one.
+pub fn Extent.holding(polygons: [Frozen<Polygon>]) -> Extent {
+  var extent = Extent.at(polygons[0].corners[0].point.exact.value)
+  for polygon in polygons {
+    for corner in polygon.corners { extent = extent.joined(Extent.at(corner.point.exact.value)) }
+  }
+
+  extent
+}
+
+fn Extent.at(point: Fraction) -> Extent {
+  Extent { low: point.scaled, high: point.scaled }.divided_by(point.weight)
 }
 
 // The smallest box that holds both.
@@ -32,6 +46,11 @@ pub fn Extent.divided_by(self, weight: Integer) -> Extent {
     low: @low.map(part => grid.quotient(part, weight)),
     high: @high.map(part => grid.quotient(part.neg(), weight).neg()),
   }
+}
+
+// Whether floats can hold every coordinate in this box.
+pub fn Extent.is_finite(self) -> Bool {
+  [@low, @high].all(corner => Point.on_grid(corner).near().is_finite())
 }
 
 pub fn Extent.has_volume(self) -> Bool {

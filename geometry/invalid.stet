@@ -1,4 +1,4 @@
-// The reasons for refusing to make a solid.
+// The reasons for refusing to make or place a solid.
 
 import vectors { Vec3 }
 

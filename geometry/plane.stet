@@ -109,7 +109,7 @@ pub fn Plane.through_fraction(position: Fraction, take normal: Vector) -> Plane 
   Plane(Equation { normal: normal.scale(position.weight), offset })
 }
 
-fn Plane.new(take exact: Equation) -> Plane {
+pub fn Plane.new(take exact: Equation) -> Plane {
   Plane { rough: RoughPlane(exact.normal, exact.offset), exact }
 }
 

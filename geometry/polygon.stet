@@ -2,6 +2,7 @@
 
 import big { Integer }
 import ./grid { Vector }
+import ./placing { Placing }
 import ./plane { Fraction, Plane, Point, Side, side_at }
 import ./space { Form, Place, Spot, Triple }
 
@@ -160,6 +161,19 @@ pub spec fn Polygon.is_flip_of(self, other: Polygon) -> Bool {
     and every spot: Spot {
       if other.surrounds(spot) { @surrounds(spot.reversed()) }
     }
+}
+
+// This polygon's image.
+pub fn Polygon.placed(self, placing: Placing) -> Polygon {
+  Polygon {
+    plane: Frozen.of(Plane(placing.plane(@plane.exact))),
+    corners: @corners.map(corner => {
+      Corner {
+        point: Point(placing.point(corner.point.exact.value)),
+        edge: Frozen.of(Plane(placing.plane(corner.edge.exact))),
+      }
+    }),
+  }
 }
 
 pub fn Polygon.lie(self, plane: Plane) -> Lie {

@@ -1,6 +1,6 @@
 // Checks that any solid's faces should pass. They use nothing but what a caller can see.
 
-import solids { Face, Vec3 }
+import solids { Face, Solid, Vec3 }
 
 type Corner = (u64, u64, u64)
 
@@ -16,4 +16,9 @@ pub fn is_watertight<Tag: Owned + Copy>(faces: [Face<Tag>]) -> Bool {
   }
 
   counts.all((edge, count) => counts.get((edge.1, edge.0)) == count)
+}
+
+// Whether two solids hold exactly the same space.
+pub fn is_same<Tag: Owned + Copy>(a: Solid<Tag>, b: Solid<Tag>) -> Bool {
+  a.difference(b).is_empty() and b.difference(a).is_empty()
 }
