@@ -329,6 +329,15 @@ pub fn Solid.moved(self, offset: Vec3) -> Solid<Tag> fails Invalid {
   @placed(Placing.move(snapped(offset)))
 }
 
+// Returns this solid, stretched away from a point by a factor for each of x, y and z. They have to
+// be positive, so use `mirrored` to reverse it.
+pub fn Solid.scaled(self, point: Vec3, factors: Vec3) -> Solid<Tag> fails Invalid {
+  (center, steps) = (snapped(point), snapped(factors))
+  if steps.x.negative or steps.y.negative or steps.z.negative { fail :negative_factor }
+  if not steps.is_positive() { fail :no_volume }
+  @placed(Placing.scale(center, steps))
+}
+
 fn Solid.placed(self, placing: Placing) -> Solid<Tag> fails Invalid {
   if @is_empty() { return Solid.empty() }
 

@@ -105,3 +105,27 @@ test "a round prism is sound at any slant, size and distance" (seed: Int) {
 
   expect_sound(rod)
 }
+
+// The length in bits of the longest number that a solid's corners and planes are kept in.
+fn longest_number(solid: Solid<Int>) -> Int {
+  var numbers = List<big.Integer>()
+  for polygon in solid.polygons() {
+    for corner in polygon.corners {
+      point = corner.point.exact
+      numbers.extend([point.scaled.reach(), point.weight])
+      for plane in [polygon.plane, corner.edge] {
+        numbers.extend([plane.exact.normal.reach(), plane.exact.offset])
+      }
+    }
+  }
+
+  numbers.map(number => number.magnitude.bit_length()).max() else 0
+}
+
+test "a solid's numbers don't grow when one placing undoes another" (seed: Int) {
+  var rng = random.new(seed)
+  solid = random_solid(edit rng, 1.0).union(random_solid(edit rng, 1.0))
+  point = random_corner(edit rng) / 7
+  back = solid.scaled(point, vec3(0.1, 2.5, 8.0)).scaled(point, vec3(10.0, 0.4, 0.125))
+  expect longest_number(back) <= longest_number(solid)
+}

@@ -53,10 +53,7 @@ pub fn Extent.is_finite(self) -> Bool {
   [@low, @high].all(corner => Point.on_grid(corner).near().is_finite())
 }
 
-pub fn Extent.has_volume(self) -> Bool {
-  size = @high.sub(@low)
-  size.x.sign() > 0 and size.y.sign() > 0 and size.z.sign() > 0
-}
+pub fn Extent.has_volume(self) -> Bool { @high.sub(@low).is_positive() }
 
 // The planes of the six sides, facing outward.
 pub fn Extent.planes(self) -> List<Frozen<Plane>> {

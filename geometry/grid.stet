@@ -83,6 +83,8 @@ pub fn Vector.simplest_direction(self) -> Vector {
 
 pub fn Vector.is_zero(self) -> Bool { @x.is_zero() and @y.is_zero() and @z.is_zero() }
 
+pub fn Vector.is_positive(self) -> Bool { @x.sign() > 0 and @y.sign() > 0 and @z.sign() > 0 }
+
 pub fn Vector.map(self, change: fn(Integer) -> Integer) -> Vector {
   Vector { x: change(@x), y: change(@y), z: change(@z) }
 }

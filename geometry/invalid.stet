@@ -13,6 +13,7 @@ pub type Invalid =
   | inside_out
   | self_intersecting
   | negative_radius
+  | negative_factor
 
 pub Invalid is Shown {
   fn text(self) -> Text {
@@ -26,6 +27,7 @@ pub Invalid is Shown {
       :inside_out => "the faces look inward, so reverse the order of their corners"
       :self_intersecting => "some faces cross or overlap, or one shell faces the wrong way"
       :negative_radius => "the radius is negative"
+      :negative_factor => "a factor is negative"
     }
   }
 }

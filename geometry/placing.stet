@@ -12,27 +12,60 @@ data Matrix { x: Vector, y: Vector, z: Vector, weight: Integer } where weight.si
 pub type Placing { from: Vector, to: Vector, positions: Matrix, normals: Matrix }
 
 pub fn Placing.move(take offset: Vector) -> Placing {
-  same = Matrix {
-    x: Vector.unit(0),
-    y: Vector.unit(1),
-    z: Vector.unit(2),
-    weight: Integer.from_int(1),
-  }
-
+  same = Matrix.diagonal(Vector(1, 1, 1), Integer.from_int(1))
   Placing { from: Vector(0, 0, 0), to: offset, positions: same, normals: same }
+}
+
+// The factors are in billionths, as coordinates are.
+pub fn Placing.scale(center: Vector, factors: Vector) -> Placing {
+  require factors.is_positive()
+
+  (x, y, z, one) = (factors.x, factors.y, factors.z, Integer.from_int(grid.steps_per_unit))
+  inverses = Vector { x: y.mul(z), y: z.mul(x), z: x.mul(y) }.scale(one)
+  Placing {
+    from: center,
+    to: center,
+    positions: Matrix.diagonal(factors, one),
+    normals: Matrix.diagonal(inverses, x.mul(y).mul(z)),
+  }
 }
 
 pub fn Placing.point(self, point: Fraction) -> Fraction {
   weight = point.weight.mul(@positions.weight)
   way = @positions.times(point.scaled.sub(@from.scale(point.weight)))
-  Fraction { scaled: way.add(@to.scale(weight)), weight }
+  (scaled, least) = @reduced(way.add(@to.scale(weight)), weight)
+  Fraction { scaled, weight: least }
 }
 
 // What was in front of the plane is in front of its image.
 pub fn Placing.plane(self, plane: Equation) -> Equation {
-  normal = @normals.times(plane.normal)
+  turned = @normals.times(plane.normal)
   height = plane.normal.dot(@from).add(plane.offset)
-  Equation { offset: height.mul(@normals.weight).sub(normal.dot(@to)), normal }
+  (normal, offset) = @reduced(turned, height.mul(@normals.weight).sub(turned.dot(@to)))
+  Equation { normal, offset }
+}
+
+// Divides out any factor that this placing has given to all four numbers of a point or a plane.
+// Otherwise they'd grow even when one placing undoes another. Such a factor divides the product of
+// the weights, and starting from that keeps this quick when the numbers are long.
+fn Placing.reduced(self, take vector: Vector, take number: Integer) -> (Vector, Integer) {
+  var common = @positions.weight.magnitude.mul(@normals.weight.magnitude)
+  for axis in 0..3 {
+    if common.to_u64() == 1 { return (vector, number) }
+    common = common.gcd(vector.component(axis).magnitude)
+  }
+
+  divisor = common.gcd(number.magnitude).to_integer()
+  (vector.map(part => grid.quotient(part, divisor)), grid.quotient(number, divisor))
+}
+
+fn Matrix.diagonal(parts: Vector, take weight: Integer) -> Matrix {
+  Matrix {
+    x: Vector.unit(0).scale(parts.x),
+    y: Vector.unit(1).scale(parts.y),
+    z: Vector.unit(2).scale(parts.z),
+    weight,
+  }
 }
 
 // The result is multiplied by `weight`.
