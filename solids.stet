@@ -329,6 +329,13 @@ pub fn Solid.moved(self, offset: Vec3) -> Solid<Tag> fails Invalid {
   @placed(Placing.move(snapped(offset)))
 }
 
+// Returns this solid's image in the plane through a point that's at right angles to a direction.
+pub fn Solid.mirrored(self, point: Vec3, direction: Vec3) -> Solid<Tag> fails Invalid {
+  (center, normal) = (snapped(point), snapped(direction))
+  if normal.is_zero() { fail :no_direction }
+  @placed(Placing.mirror(center, normal))
+}
+
 // Returns this solid, stretched away from a point by a factor for each of x, y and z. They have to
 // be positive, so use `mirrored` to reverse it.
 pub fn Solid.scaled(self, point: Vec3, factors: Vec3) -> Solid<Tag> fails Invalid {

@@ -126,6 +126,11 @@ test "a solid's numbers don't grow when one placing undoes another" (seed: Int) 
   var rng = random.new(seed)
   solid = random_solid(edit rng, 1.0).union(random_solid(edit rng, 1.0))
   point = random_corner(edit rng) / 7
-  back = solid.scaled(point, vec3(0.1, 2.5, 8.0)).scaled(point, vec3(10.0, 0.4, 0.125))
-  expect longest_number(back) <= longest_number(solid)
+  direction = random_corner(edit rng) - 1.0 / 3.0
+  for back in [
+    solid.scaled(point, vec3(0.1, 2.5, 8.0)).scaled(point, vec3(10.0, 0.4, 0.125)),
+    solid.mirrored(point, direction).mirrored(point, direction),
+  ] {
+    expect longest_number(back) <= longest_number(solid)
+  }
 }

@@ -14,6 +14,7 @@ pub type Invalid =
   | self_intersecting
   | negative_radius
   | negative_factor
+  | no_direction
 
 pub Invalid is Shown {
   fn text(self) -> Text {
@@ -28,6 +29,7 @@ pub Invalid is Shown {
       :self_intersecting => "some faces cross or overlap, or one shell faces the wrong way"
       :negative_radius => "the radius is negative"
       :negative_factor => "a factor is negative"
+      :no_direction => "there's no direction, to nine decimal places"
     }
   }
 }

@@ -9,7 +9,13 @@ data Matrix { x: Vector, y: Vector, z: Vector, weight: Integer } where weight.si
 
 // Takes a position p to `to + positions × (p - from)`, in grid steps. `normals` is the inverse of
 // `positions`, transposed, which keeps a normal at right angles to its plane.
-pub type Placing { from: Vector, to: Vector, positions: Matrix, normals: Matrix }
+pub type Placing {
+  from: Vector,
+  to: Vector,
+  positions: Matrix,
+  normals: Matrix,
+  pub readonly is_mirror: Bool = false,
+}
 
 pub fn Placing.move(take offset: Vector) -> Placing {
   same = Matrix.diagonal(Vector(1, 1, 1), Integer.from_int(1))
@@ -28,6 +34,16 @@ pub fn Placing.scale(center: Vector, factors: Vector) -> Placing {
     positions: Matrix.diagonal(factors, one),
     normals: Matrix.diagonal(inverses, x.mul(y).mul(z)),
   }
+}
+
+// The plane is the one through `center` that's at right angles to `direction`.
+pub fn Placing.mirror(center: Vector, direction: Vector) -> Placing {
+  require not direction.is_zero()
+
+  normal = direction.simplest_direction()
+  weight = normal.dot(normal)
+  matrix = Matrix.of(weight, row => row.scale(weight).sub(normal.scale(normal.dot(row).mul_int(2))))
+  Placing { from: center, to: center, positions: matrix, normals: matrix, is_mirror: true }
 }
 
 pub fn Placing.point(self, point: Fraction) -> Fraction {
@@ -59,13 +75,18 @@ fn Placing.reduced(self, take vector: Vector, take number: Integer) -> (Vector, 
   (vector.map(part => grid.quotient(part, divisor)), grid.quotient(number, divisor))
 }
 
-fn Matrix.diagonal(parts: Vector, take weight: Integer) -> Matrix {
+// Works out each row from the same row of the identity.
+fn Matrix.of(weight: Integer, row_for: fn(Vector) -> Vector) -> Matrix {
   Matrix {
-    x: Vector.unit(0).scale(parts.x),
-    y: Vector.unit(1).scale(parts.y),
-    z: Vector.unit(2).scale(parts.z),
+    x: row_for(Vector.unit(0)),
+    y: row_for(Vector.unit(1)),
+    z: row_for(Vector.unit(2)),
     weight,
   }
+}
+
+fn Matrix.diagonal(parts: Vector, weight: Integer) -> Matrix {
+  Matrix.of(weight, row => row.scale(row.dot(parts)))
 }
 
 // The result is multiplied by `weight`.

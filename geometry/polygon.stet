@@ -163,17 +163,22 @@ pub spec fn Polygon.is_flip_of(self, other: Polygon) -> Bool {
     }
 }
 
-// This polygon's image.
+// This polygon's image. What was in front of it is in front of that.
 pub fn Polygon.placed(self, placing: Placing) -> Polygon {
-  Polygon {
-    plane: Frozen.of(Plane(placing.plane(@plane.exact))),
-    corners: @corners.map(corner => {
-      Corner {
-        point: Point(placing.point(corner.point.exact.value)),
-        edge: Frozen.of(Plane(placing.plane(corner.edge.exact))),
-      }
-    }),
+  plane = Plane(placing.plane(@plane.exact))
+  corners = @corners.map(corner => {
+    Corner {
+      point: Point(placing.point(corner.point.exact.value)),
+      edge: Frozen.of(Plane(placing.plane(corner.edge.exact))),
+    }
+  })
+
+  // In a mirror, the corners run counterclockwise as seen from the back.
+  if placing.is_mirror {
+    return Polygon { plane: Frozen.of(plane.flipped()), corners }.flipped()
   }
+
+  Polygon { plane: Frozen.of(plane), corners }
 }
 
 pub fn Polygon.lie(self, plane: Plane) -> Lie {
