@@ -329,6 +329,16 @@ pub fn Solid.moved(self, offset: Vec3) -> Solid<Tag> fails Invalid {
   @placed(Placing.move(snapped(offset)))
 }
 
+// Returns this solid, turned about the axis that runs through a point in some direction. A positive
+// angle is counterclockwise as seen from the direction's tip. The angle may be off by a trillionth
+// of a degree, but no length changes and the axis stays put.
+pub fn Solid.turned(self, point: Vec3, direction: Vec3, degrees: F64) -> Solid<Tag> fails Invalid {
+  (center, axis) = (snapped(point), snapped(direction))
+  angle = grid.to_steps(degrees) else fail :not_finite
+  if axis.is_zero() { fail :no_direction }
+  @placed(Placing.turn(center, axis, angle))
+}
+
 // Returns this solid's image in the plane through a point that's at right angles to a direction.
 pub fn Solid.mirrored(self, point: Vec3, direction: Vec3) -> Solid<Tag> fails Invalid {
   (center, normal) = (snapped(point), snapped(direction))

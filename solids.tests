@@ -130,6 +130,7 @@ test "a solid's numbers don't grow when one placing undoes another" (seed: Int) 
   for back in [
     solid.scaled(point, vec3(0.1, 2.5, 8.0)).scaled(point, vec3(10.0, 0.4, 0.125)),
     solid.mirrored(point, direction).mirrored(point, direction),
+    solid.turned(point, direction, 37.0).turned(point, direction, -37.0),
   ] {
     expect longest_number(back) <= longest_number(solid)
   }

@@ -3,6 +3,7 @@
 import big { Integer }
 import ./grid { Vector }
 import ./plane { Equation, Fraction }
+import ./rotation { Quaternion }
 
 // A matrix of fractions. Each row gives one part of a product, times `weight`.
 data Matrix { x: Vector, y: Vector, z: Vector, weight: Integer } where weight.sign() > 0
@@ -34,6 +35,20 @@ pub fn Placing.scale(center: Vector, factors: Vector) -> Placing {
     positions: Matrix.diagonal(factors, one),
     normals: Matrix.diagonal(inverses, x.mul(y).mul(z)),
   }
+}
+
+// The axis passes through `center`, and the angle is in billionths of a degree.
+pub fn Placing.turn(center: Vector, direction: Vector, angle: Integer) -> Placing {
+  require not direction.is_zero()
+
+  Quaternion { along, rest } = rotation.quaternion(direction, angle)
+  (along_squared, rest_squared) = (along.dot(along), rest.mul(rest))
+  matrix = Matrix.of(rest_squared.add(along_squared), row => {
+    swing = along.scale(along.dot(row)).add(row.cross(along).scale(rest))
+    row.scale(rest_squared.sub(along_squared)).add(swing).add(swing)
+  })
+
+  Placing { from: center, to: center, positions: matrix, normals: matrix }
 }
 
 // The plane is the one through `center` that's at right angles to `direction`.
