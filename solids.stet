@@ -405,23 +405,15 @@ pub fn Solid.face_count(self) -> Size { @patches.size }
 
 pub fn Solid.is_empty(self) -> Bool { @patches.is_empty() }
 
-pub fn Solid.volume(self) -> F64 {
-  var volume = measure.Volume()
-  for patch in @patches { volume.add_face(patch.polygon.value) }
-  volume.total()
-}
+pub fn Solid.volume(self) -> F64 { measure.volume(@polygons()) }
 
 // The area of the whole surface.
 pub fn Solid.area(self) -> F64 { @area_where(_ => true) }
 
 // The area of the faces whose tags pass a test.
 pub fn Solid.area_where(self, is_wanted: fn(Tag) -> Bool) -> F64 {
-  var total = 0.0
-  for patch in @patches {
-    if is_wanted(patch.tag.value) { total += measure.area(patch.polygon.value) }
-  }
-
-  total
+  wanted = @patches.filter(patch => is_wanted(patch.tag.value))
+  measure.area(wanted.map(patch => patch.polygon), @extent)
 }
 
 // Returns the smallest box that holds the solid, or none if it's empty.

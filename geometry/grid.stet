@@ -70,6 +70,9 @@ pub fn Vector.dominant_axis(self) -> Axis {
 // is at most 1.74 times as much.
 pub fn Vector.reach(self) -> Integer { @component(@dominant_axis()).abs() }
 
+// It's rounded down.
+pub fn Vector.length(self) -> Integer { @dot(self).magnitude.sqrt().to_integer() }
+
 // The sign of the first component that isn't 0.
 pub fn Vector.leading_sign(self) -> Int {
   if not @x.is_zero() { @x.sign() } else if not @y.is_zero() { @y.sign() } else { @z.sign() }

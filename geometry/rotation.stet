@@ -46,7 +46,7 @@ data Guess { axes: Integer, rest: Integer, miss: Integer }
 // continued fraction, and stops at the first guess that's close enough.
 fn simplest_guess(axis: Vector, angle: Int) -> Guess {
   (zero, one) = (Integer.from_int(0), Integer.from_int(1))
-  length = axis.dot(axis).magnitude.shl(2 * places).sqrt().to_integer()
+  length = axis.map(part => part.shl(places)).length()
 
   // Taking the cosine as a sine makes it just 0 at 180 degrees, and equal to the sine at 90.
   var guess = Guess { axes: one, rest: zero, miss: sine_of_half(half_turn - angle).mul(length) }

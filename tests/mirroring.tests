@@ -10,7 +10,7 @@ test "a tetrahedron that's mirrored in its slanted face is glued to its image" {
   expect image.faces().any(face => face.corners.has(at(6, 12, 18) / 7))
 
   both = solid.union(image)
-  expect both.face_count() == 6 and both.volume() == 12.0 and both.area().is_near(36.0, 1e-13)
+  expect both.face_count() == 6 and both.volume() == 12.0 and both.area() == 36.0
   expect both.locate(at(1, 1, 1)) == :inside
   expect is_same(image.mirrored(at(6, 0, 0), at(1, 2, 3)), solid)
 }

@@ -7,9 +7,9 @@ test "a box that's moved up to another is glued to it, and a gap of a billionth 
   slab = solids.box(at(0, 0, 0), vec3(0.1, 1.0, 1.0), 0)
   block = solids.box(vec3(0.3, 0.0, 0.0), at(1, 1, 1), 1)
   glued = slab.moved(vec3(0.2, 0.0, 0.0)).union(block)
-  expect glued.volume() == 0.8 and glued.area().is_near(5.2, 1e-14)
+  expect glued.volume() == 0.8 and glued.area() == 5.2
   expect glued.locate(vec3(0.3, 0.5, 0.5)) == :inside
-  expect slab.moved(vec3(0.199999999, 0.0, 0.0)).union(block).area().is_near(7.2, 1e-14)
+  expect slab.moved(vec3(0.199999999, 0.0, 0.0)).union(block).area() == 7.2
 }
 
 test "each face of a moved solid keeps its place in the list, its tag and its way round" {

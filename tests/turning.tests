@@ -51,7 +51,7 @@ test "a cube that's turned on a slab is still glued to it, and can be turned bac
   expect (bounds.high - vec3(1.732050808, 2.732050808, 2.0)).max_abs_component() < 5e-10
 
   both = turned.union(solids.box(at(-5, -5, -1), at(5, 5, 0), 1))
-  expect both.volume() == 108.0 and both.area().is_near(256.0, 1e-12)
+  expect both.volume() == 108.0 and both.area() == 256.0
   expect is_same(turned.turned(origin, up, -30.0), cube)
 }
 
