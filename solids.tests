@@ -90,6 +90,24 @@ test "each solid is sound, however it's made and combined" (seed: Int) {
   expect solid.difference(solid).is_empty()
 }
 
+test "so is one that's placed, and what's made from that" (seed: Int) {
+  var rng = random.new(seed)
+  var solid = random_solid(edit rng, 1.0).union(random_solid(edit rng, 1.0))
+  for _ in 0..2 {
+    (point, direction) = (random_corner(edit rng) / 3, random_corner(edit rng) * 3 - 1.0)
+    solid = match rng.below(4) {
+      0 => solid.moved(point)
+      1 => solid.turned(point, direction, F64(15 * rng.below(24)))
+      2 => solid.mirrored(point, direction)
+      else => solid.scaled(point, random_corner(edit rng) / 2 + 1e-9)
+    }
+
+    expect_sound(solid)
+  }
+
+  expect_sound(solid.difference(random_solid(edit rng, 1.0)))
+}
+
 test "a round prism is sound at any slant, size and distance" (seed: Int) {
   var rng = random.new(seed)
   [start, travel] = List.filled_by(2, _ => {
