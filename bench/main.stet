@@ -48,6 +48,15 @@ fn riddled_block(holes: Int) -> Solid<Int> {
   block
 }
 
+fn tumbled_box(turns: Int) -> Solid<Int> {
+  var box = solids.box(vec3(0.0, 0.0, 0.0), vec3(1.0, 2.0, 3.0), 0)
+  for i in 0..turns {
+    box = box.turned(vec3(0.0, 0.0, 0.0), vec3(F64(i % 3), 1.0, 2.0), 37.0)
+  }
+
+  box
+}
+
 fn random_point(edit rng: random.Rng) -> Vec3 {
   (vec3(rng.float(), rng.float(), rng.float()) - 0.5) * 20
 }
@@ -79,6 +88,14 @@ fn time_queries(solid: Solid<Int>) {
   Console.print("has bounds {solid.bounds() is not none}: {(Clock.monotonic() - start).ms()} ms")
 }
 
+fn time_placings(solid: Solid<Int>) {
+  (point, direction) = (vec3(0.1, 0.2, 0.3), vec3(1.0, (2.0).sqrt(), pi))
+  _ = timed("moved", () => solid.moved(point))
+  _ = timed("turned", () => solid.turned(point, direction, 37.0))
+  _ = timed("mirrored", () => solid.mirrored(point, direction))
+  _ = timed("scaled", () => solid.scaled(point, direction))
+}
+
 fn main() {
   scale = if Env.args() is [arg] { arg.to_int() else panic("the argument is a number") } else { 1 }
   rings = (2500 * scale).isqrt()
@@ -91,6 +108,8 @@ fn main() {
     along => rod(along / -2, along, 4.0, 1000 * scale)
   )
   _ = timed("crossed rods", () => rods[0].difference(rods[1]))
-  _ = timed("perforated plate", () => perforated_plate((400 * scale).isqrt()))
+  time_placings(timed("perforated plate", () => perforated_plate((400 * scale).isqrt())))
+  _ = timed("box turned 100 times", () => tumbled_box(100))
+  _ = timed("box turned 1,000 times", () => tumbled_box(1000))
   _ = timed("riddled block", () => riddled_block(40 * scale))
 }
