@@ -70,8 +70,11 @@ pub fn Vector.dominant_axis(self) -> Axis {
 // is at most 1.74 times as much.
 pub fn Vector.reach(self) -> Integer { @component(@dominant_axis()).abs() }
 
-// It's rounded down.
-pub fn Vector.length(self) -> Integer { @dot(self).magnitude.sqrt().to_integer() }
+// It's rounded down. Most faces of most parts look along an axis, and those need no square root.
+pub fn Vector.length(self) -> Integer {
+  if Int(@x.is_zero()) + Int(@y.is_zero()) + Int(@z.is_zero()) == 2 { return @reach() }
+  @dot(self).magnitude.sqrt().to_integer()
+}
 
 // The sign of the first component that isn't 0.
 pub fn Vector.leading_sign(self) -> Int {

@@ -22,3 +22,8 @@ test "an outline's area points to the side that sees it counterclockwise" {
 test "the dominant axis ignores signs" {
   expect Vector(1, -7, 3).dominant_axis() == 1 and Vector(1, -7, 3).reach() == Integer.from_int(7)
 }
+
+test "a length is rounded down, along an axis or not" {
+  (vector, length) = each((Vector(0, -7, 0), 7), (Vector(3, 0, -4), 5), (Vector(1, 1, 1), 1))
+  expect vector.length() == Integer.from_int(length)
+}
