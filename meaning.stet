@@ -23,6 +23,47 @@ spec fn is_below_zero(length: F64) -> Bool {
   grid.to_steps(length) is some(steps) and steps.value() < 0
 }
 
+// Whether each face is the exact image of a solid's face, with the same tag and the same number.
+spec fn Solid.is_image_of(self, source: Solid<Tag>, placing: Placing) -> Bool {
+  opaque
+
+  @patches.size == source.patches.size and every i, patch in @patches {
+    identical(patch.tag, source.patches[i].tag)
+      and patch.polygon.is_image_of(source.patches[i].polygon.value, placing)
+  }
+}
+
+spec fn Solid.is_move_of(self, source: Solid<Tag>, offset: Vec3) -> Bool {
+  steps = grid.snap(offset) else return false
+  any placing: Placing {
+    @is_image_of(source, placing) and placing.is_move_by(steps.value())
+  }
+}
+
+spec fn Solid.is_turn_of(self, source: Solid<Tag>, point: Vec3, direction: Vec3) -> Bool {
+  center = grid.snap(point) else return false
+  axis = grid.snap(direction) else return false
+  any placing: Placing {
+    @is_image_of(source, placing) and placing.is_turn_about(center.value(), axis.value())
+  }
+}
+
+spec fn Solid.is_mirror_of(self, source: Solid<Tag>, point: Vec3, direction: Vec3) -> Bool {
+  center = grid.snap(point) else return false
+  normal = grid.snap(direction) else return false
+  any placing: Placing {
+    @is_image_of(source, placing) and placing.is_mirror_in(center.value(), normal.value())
+  }
+}
+
+spec fn Solid.is_scale_of(self, source: Solid<Tag>, point: Vec3, factors: Vec3) -> Bool {
+  center = grid.snap(point) else return false
+  steps = grid.snap(factors) else return false
+  any placing: Placing {
+    @is_image_of(source, placing) and placing.is_scale_by(center.value(), steps.value())
+  }
+}
+
 // Whether each face comes from one of two solids. `is_reversed` applies to those from the second.
 spec fn is_traced_to<Tag: Owned + Copy>(
   patches: [Patch<Tag>],

@@ -326,6 +326,8 @@ fn Solid.survivors(
 
 // Returns this solid, moved by an offset.
 pub fn Solid.moved(self, offset: Vec3) -> Solid<Tag> fails Invalid {
+  claim if succeeds { result.is_move_of(self, offset) }
+
   @placed(Placing.move(snapped(offset)))
 }
 
@@ -333,6 +335,8 @@ pub fn Solid.moved(self, offset: Vec3) -> Solid<Tag> fails Invalid {
 // angle is counterclockwise as seen from the direction's tip. The angle may be off by a trillionth
 // of a degree, but no length changes and the axis stays put.
 pub fn Solid.turned(self, point: Vec3, direction: Vec3, degrees: F64) -> Solid<Tag> fails Invalid {
+  claim if succeeds { result.is_turn_of(self, point, direction) }
+
   (center, axis) = (snapped(point), snapped(direction))
   angle = grid.to_steps(degrees) else fail :not_finite
   if axis.is_zero() { fail :no_direction }
@@ -341,6 +345,8 @@ pub fn Solid.turned(self, point: Vec3, direction: Vec3, degrees: F64) -> Solid<T
 
 // Returns this solid's image in the plane through a point that's at right angles to a direction.
 pub fn Solid.mirrored(self, point: Vec3, direction: Vec3) -> Solid<Tag> fails Invalid {
+  claim if succeeds { result.is_mirror_of(self, point, direction) }
+
   (center, normal) = (snapped(point), snapped(direction))
   if normal.is_zero() { fail :no_direction }
   @placed(Placing.mirror(center, normal))
@@ -349,6 +355,8 @@ pub fn Solid.mirrored(self, point: Vec3, direction: Vec3) -> Solid<Tag> fails In
 // Returns this solid, stretched away from a point by a factor for each of x, y and z. They have to
 // be positive, so use `mirrored` to reverse it.
 pub fn Solid.scaled(self, point: Vec3, factors: Vec3) -> Solid<Tag> fails Invalid {
+  claim if succeeds { result.is_scale_of(self, point, factors) }
+
   (center, steps) = (snapped(point), snapped(factors))
   if steps.x.negative or steps.y.negative or steps.z.negative { fail :negative_factor }
   if not steps.is_positive() { fail :no_volume }
@@ -356,6 +364,8 @@ pub fn Solid.scaled(self, point: Vec3, factors: Vec3) -> Solid<Tag> fails Invali
 }
 
 fn Solid.placed(self, placing: Placing) -> Solid<Tag> fails Invalid {
+  claim if succeeds { result.is_image_of(self, placing) }
+
   if @is_empty() { return Solid.empty() }
 
   patches = @patches.map(patch => {
@@ -383,6 +393,11 @@ pub fn Solid.retagged<Tag: Owned + Copy, New: Owned + Copy>(
   self,
   tag_for: fn(Tag) -> New,
 ) -> Solid<New> {
+  claim identical(polygons_of(result.patches), polygons_of(@patches)), result.extent == @extent
+  claim every i, patch in result.patches {
+    identical(patch.tag.value, tag_for(@patches[i].tag.value))
+  }
+
   patches = @patches.map(patch => {
     Patch { polygon: patch.polygon, tag: Frozen.of(tag_for(patch.tag.value)) }
   })

@@ -52,6 +52,16 @@ pub fn quotient(numerator: Integer, denominator: Integer) -> Integer {
   (numerator.div_rem_floor(denominator) else panic("the denominator isn't 0")).quotient
 }
 
+// Divides by a common divisor. Nothing is proved of finding those, so it's checked here.
+pub fn exact_quotient(numerator: Integer, divisor: Integer) -> Integer {
+  require divisor.sign() > 0
+  claim result.value() * divisor.value() == numerator.value()
+
+  division = numerator.div_rem_floor(divisor) else panic("the divisor isn't 0")
+  if not division.remainder.is_zero() { panic("a common divisor leaves no remainder") }
+  division.quotient
+}
+
 pub fn Vector.over(self, denominator: Integer) -> Vec3<F64> {
   vec3(ratio(@x, denominator), ratio(@y, denominator), ratio(@z, denominator))
 }
@@ -83,8 +93,11 @@ pub fn Vector.leading_sign(self) -> Int {
 
 // Gives the same answer for all vectors that are parallel.
 pub fn Vector.simplest_direction(self) -> Vector {
+  claim result.value().is_parallel_to(@value()), result.is_zero() == @is_zero()
+
   divisor = @x.magnitude.gcd(@y.magnitude).gcd(@z.magnitude).to_integer()
-  @map(part => quotient(part.mul_int(@leading_sign()), divisor))
+  simplest = @divided_by(divisor)
+  if @leading_sign() < 0 { simplest.neg() } else { simplest }
 }
 
 pub fn Vector.is_zero(self) -> Bool { @x.is_zero() and @y.is_zero() and @z.is_zero() }
@@ -113,6 +126,15 @@ pub fn Vector.scale(self, factor: Integer) -> Vector {
   claim result.value() == @value().scale(factor.value())
 
   Vector { x: @x.mul(factor), y: @y.mul(factor), z: @z.mul(factor) }
+}
+
+// The divisor has to go into each part.
+pub fn Vector.divided_by(self, divisor: Integer) -> Vector {
+  require divisor.sign() > 0
+  claim result.value().scale(divisor.value()) == @value()
+
+  if divisor.to_int() == 1 { return copy self }
+  @map(part => exact_quotient(part, divisor))
 }
 
 pub fn Vector.dot(self, other: Vector) -> Integer {

@@ -29,7 +29,9 @@ pub spec fn Fraction.place(self) -> Place {
   Place { scaled: @scaled.value(), weight: @weight.value() }
 }
 
-spec fn Equation.form(self) -> Form { Form { normal: @normal.value(), offset: @offset.value() } }
+pub spec fn Equation.form(self) -> Form {
+  Form { normal: @normal.value(), offset: @offset.value() }
+}
 
 pub spec fn Point.place(self) -> Place {
   opaque
@@ -110,6 +112,8 @@ pub fn Plane.through_fraction(position: Fraction, take normal: Vector) -> Plane 
 }
 
 pub fn Plane.new(take exact: Equation) -> Plane {
+  claim result.form() == exact.form()
+
   Plane { rough: RoughPlane(exact.normal, exact.offset), exact }
 }
 

@@ -141,6 +141,9 @@ pub fn Polygon.fenced(plane: Frozen<Plane>, fences: [Frozen<Plane>]) -> Polygon 
 // The same polygon, facing the other way.
 pub fn Polygon.flipped(self) -> Polygon {
   claim result.is_flip_of(self)
+  claim result.corners.size == @corners.size and every i in 0..@corners.size {
+    result.place(i) == @place(if i == 0 { 0 } else { @corners.size - i })
+  }
 
   count = @corners.size
   flipped = Polygon {
@@ -165,13 +168,11 @@ pub spec fn Polygon.is_flip_of(self, other: Polygon) -> Bool {
 
 // This polygon's image. What was in front of it is in front of that.
 pub fn Polygon.placed(self, placing: Placing) -> Polygon {
+  claim result.is_image_of(self, placing)
+
   plane = Plane(placing.plane(@plane.exact))
-  corners = @corners.map(corner => {
-    Corner {
-      point: Point(placing.point(corner.point.exact.value)),
-      edge: Frozen.of(Plane(placing.plane(corner.edge.exact))),
-    }
-  })
+  corners = @corners.map(corner => corner.placed(placing))
+  proof image_is_joined_up(self, placing, plane.form(), corners)
 
   // In a mirror, the corners run counterclockwise as seen from the back.
   if placing.is_mirror {
@@ -179,6 +180,34 @@ pub fn Polygon.placed(self, placing: Placing) -> Polygon {
   }
 
   Polygon { plane: Frozen.of(plane), corners }
+}
+
+// Whether each corner is just where a placing takes another polygon's, and so are the plane and its
+// front. A mirror reverses their order.
+pub spec fn Polygon.is_image_of(self, source: Polygon, placing: Placing) -> Bool {
+  count = source.corners.size
+  placing.carries(source.plane.form(), @plane.form())
+    and @corners.size == count
+    and every i in 0..count {
+      placing.takes(
+        source.place(if placing.is_mirror and i > 0 { count - i } else { i }),
+        @place(i),
+      )
+    }
+}
+
+fn Corner.placed(self, placing: Placing) -> Corner {
+  claim result.is_image_of(self, placing)
+
+  Corner {
+    point: Point(placing.point(@point.exact.value)),
+    edge: Frozen.of(Plane(placing.plane(@edge.exact))),
+  }
+}
+
+spec fn Corner.is_image_of(self, source: Corner, placing: Placing) -> Bool {
+  placing.takes(source.point.place(), @point.place())
+    and placing.carries(source.edge.form(), @edge.form())
 }
 
 pub fn Polygon.lie(self, plane: Plane) -> Lie {

@@ -24,6 +24,7 @@ pub data Quaternion { along: Vector, rest: Integer }
 // Only the angle's size and the axis's line choose its numbers, so opposite turns undo each other.
 pub fn quaternion(direction: Vector, angle: Integer) -> Quaternion {
   require not direction.is_zero()
+  claim result.along.value().is_parallel_to(direction.value())
 
   axis = direction.simplest_direction()
   least = least_angle(angle)

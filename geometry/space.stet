@@ -34,6 +34,10 @@ pub spec fn Triple.cross(self, other: Triple) -> Triple {
 
 pub spec fn Triple.dot(self, other: Triple) -> Int { @x * other.x + @y * other.y + @z * other.z }
 
+pub spec fn Triple.is_parallel_to(self, other: Triple) -> Bool {
+  @cross(other) == Triple { x: 0, y: 0, z: 0 }
+}
+
 // It's positive if three positions run counterclockwise, as seen from the tip of an axis.
 pub spec fn turn(axis: Triple, a: Triple, b: Triple, c: Triple) -> Int {
   opaque
@@ -58,6 +62,11 @@ pub spec fn is_level_outline(corners: [Triple], hub: Triple, axis: Triple) -> Bo
 
 // The position `scaled / weight`, in grid steps.
 pub spec data Place { scaled: Triple, weight: Int }
+
+// Whether two fractions are equal.
+pub spec fn Place.is_same_as(self, other: Place) -> Bool {
+  @weight > 0 and other.weight > 0 and @scaled.scale(other.weight) == other.scaled.scale(@weight)
+}
 
 // The plane on which `normal · p + offset` is 0.
 pub spec data Form { normal: Triple, offset: Int }
@@ -133,4 +142,61 @@ pub spec fn Spot.is_left_of(self, start: Place, end: Place) -> Bool {
   opaque
 
   @form.normal.dot(@toward(start).cross(@toward(end))) > 0
+}
+
+// A matrix, by its rows. It takes the way between two places to `times(way)`, over `weight`.
+pub spec data Linear { x: Triple, y: Triple, z: Triple, weight: Int }
+
+pub spec fn Linear.times(self, way: Triple) -> Triple {
+  Triple { x: @x.dot(way), y: @y.dot(way), z: @z.dot(way) }
+}
+
+pub spec fn Linear.diagonal(parts: Triple, weight: Int) -> Linear {
+  Linear {
+    x: Triple { x: parts.x, y: 0, z: 0 },
+    y: Triple { x: 0, y: parts.y, z: 0 },
+    z: Triple { x: 0, y: 0, z: parts.z },
+    weight,
+  }
+}
+
+// Whether this is another matrix's inverse, transposed. Dot products then don't change.
+pub spec fn Linear.is_dual_of(self, other: Linear) -> Bool {
+  opaque
+
+  every normal: Triple {
+    every way: Triple {
+      @times(normal).dot(other.times(way)) == normal.dot(way) * @weight * other.weight
+    }
+  }
+}
+
+// Whether it makes a right hand into a left one.
+pub spec fn Linear.reverses(self) -> Bool {
+  opaque
+
+  @x.cross(@y).dot(@z) < 0
+}
+
+// A matrix that's its own dual changes no length and no angle.
+pub spec fn Linear.is_rigid(self) -> Bool { @is_dual_of(self) }
+
+// Whether it's rigid, and keeps each place's height along an axis, and the axis's own places.
+pub spec fn Linear.is_turn_about(self, axis: Triple) -> Bool {
+  opaque
+
+  @is_rigid() and not @reverses() and every way: Triple {
+    axis.dot(@times(way)) == axis.dot(way) * @weight
+      and (if axis.is_parallel_to(way) { @times(way) == way.scale(@weight) })
+  }
+}
+
+// Whether it's rigid, and sends each place straight along a normal, to the opposite height.
+pub spec fn Linear.is_mirror_along(self, normal: Triple) -> Bool {
+  opaque
+
+  @is_rigid() and every way: Triple {
+    normal.dot(@times(way)) == -normal.dot(way) * @weight
+      and normal.cross(@times(way)) == normal.cross(way).scale(@weight)
+  }
 }

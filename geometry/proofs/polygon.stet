@@ -286,3 +286,17 @@ pub proof fn a_triangle_surrounds_its_center(triangle: Polygon, a: Triple, b: Tr
   spot = Spot { place: center, form: triangle.plane.form() }
   space.triangle_turns_around_its_center(spot, a, b, c)
 }
+
+// Each corner stays on the planes that it was on.
+proof fn image_is_joined_up(source: Polygon, placing: Placing, plane: Form, corners: [Corner]) {
+  require placing.carries(source.plane.form(), plane), corners.size == source.corners.size
+  require every i, corner in corners { corner.is_image_of(source.corners[i], placing) }
+  claim every i, corner in corners {
+    plane.height(corner.point.place()) == 0
+      and corner.edge.form().height(corner.point.place()) == 0
+      and corner.edge.form().height(corners[after(i, corners.size)].point.place()) == 0
+  } by {
+    unfold placing.carries(source.plane.form(), plane)
+    unfold placing.carries(source.corners[i].edge.form(), corner.edge.form())
+  }
+}

@@ -79,7 +79,7 @@ proof fn meeting_is_unique(meeting: Place, other: Place, a: Form, b: Form, c: Fo
   heights_are_tied(a, b, c, form, mix(meeting, other.weight, other, -meeting.weight))
 }
 
-proof fn sign_is_kept(number: Int, factor: Int) {
+pub proof fn sign_is_kept(number: Int, factor: Int) {
   require factor > 0
   claim sign_of(number * factor) == sign_of(number)
 }
@@ -254,4 +254,29 @@ pub proof fn triangle_turns_around_its_center(spot: Spot, a: Triple, b: Triple, 
   prove spot.toward(p).cross(spot.toward(q)) == normal.scale(3)
   prove spot.toward(q).cross(spot.toward(r)) == normal.scale(3)
   prove spot.toward(r).cross(spot.toward(p)) == normal.scale(3)
+}
+
+pub proof fn same_places_have_one_side(a: Place, b: Place, form: Form) {
+  require a.is_same_as(b)
+  claim sign_of(form.height(a)) == sign_of(form.height(b))
+
+  prove form.height(a) * b.weight == form.height(b) * a.weight
+
+  sign_is_kept(form.height(a), b.weight)
+  sign_is_kept(form.height(b), a.weight)
+}
+
+pub proof fn reducing_keeps_a_place(reduced: Place, place: Place, divisor: Int) {
+  require divisor > 0, reduced.weight > 0
+  require place == Place { scaled: reduced.scaled.scale(divisor), weight: reduced.weight * divisor }
+  claim reduced.is_same_as(place)
+}
+
+pub proof fn parallels_of_a_line_are_parallel(a: Triple, line: Triple, b: Triple) {
+  require a.is_parallel_to(line), line.is_parallel_to(b), line != Triple { x: 0, y: 0, z: 0 }
+  claim a.is_parallel_to(b)
+
+  prove a.cross(b).scale(line.dot(line))
+    == line.cross(b).scale(a.dot(line)).add(line.cross(a.cross(line)).cross(b))
+  prove line.dot(line) > 0
 }
