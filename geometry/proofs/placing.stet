@@ -29,7 +29,6 @@ proof fn quaternion_turns(matrix: Linear, along: Triple, rest: Int, axis: Triple
 
   prove matrix.is_rigid()
   prove matrix.x.cross(matrix.y).dot(matrix.z) == matrix.weight * matrix.weight * matrix.weight
-  prove not matrix.reverses()
   prove every way: Triple {
     axis.dot(matrix.times(way)) == axis.dot(way) * matrix.weight
       and (if axis.is_parallel_to(way) { matrix.times(way) == way.scale(matrix.weight) })
@@ -46,13 +45,6 @@ proof fn turn_keeps_its_axis(along: Triple, rest: Int, axis: Triple, way: Triple
   claim axis.dot(matrix.times(way)) == axis.dot(way) * matrix.weight
   claim if axis.is_parallel_to(way) { matrix.times(way) == way.scale(matrix.weight) }
 
-  // A place only moves at right angles to `along`, and by as much as it's off that line.
-  swing = along.cross(way).add(way.scale(rest))
-  prove axis.dot(matrix.times(way))
-    == axis.dot(way) * matrix.weight - 2 * along.cross(axis).dot(swing)
-  off = along.cross(way)
-  prove matrix.times(way)
-    == way.scale(matrix.weight).add(along.cross(off).add(off.scale(rest)).scale(2))
   if axis.is_parallel_to(way) { space.parallels_of_a_line_are_parallel(along, axis, way) }
 }
 
@@ -72,14 +64,11 @@ proof fn normal_mirrors(matrix: Linear, normal: Triple, direction: Triple) {
 
   prove matrix.is_rigid()
   prove matrix.x.cross(matrix.y).dot(matrix.z) == -matrix.weight * matrix.weight * matrix.weight
-  prove matrix.reverses()
   prove every way: Triple {
     direction.dot(matrix.times(way)) == -direction.dot(way) * matrix.weight
       and direction.cross(matrix.times(way)) == direction.cross(way).scale(matrix.weight)
   } by {
     off = normal.cross(direction)
-    prove direction.dot(matrix.times(way))
-      == -direction.dot(way) * matrix.weight + 2 * off.dot(normal.cross(way))
     prove direction.cross(matrix.times(way))
       == direction.cross(way).scale(matrix.weight).add(off.scale(2 * normal.dot(way)))
   }
@@ -107,7 +96,6 @@ proof fn sides_are_kept(placing: Placing, form: Form, image: Form, divisor: Int)
     exact = placing.image(start)
     height_is_kept(placing, form, start)
     prove placing.form_image(form).height(exact) == image.height(exact) * divisor
-    space.sign_is_kept(image.height(exact), divisor)
     space.same_places_have_one_side(end, exact, image)
   }
 }
@@ -119,22 +107,8 @@ proof fn height_is_kept(placing: Placing, form: Form, place: Place) {
   (normals, positions) = (placing.normals.value(), placing.positions.value())
   way = place.scaled.sub(placing.from.value().scale(place.weight))
   weights = normals.weight * positions.weight
-  unfold normals.is_dual_of(positions)
-  prove normals.times(form.normal).dot(positions.times(way)) == form.normal.dot(way) * weights
-  shift_cancels(
-    normals.times(form.normal),
-    positions.times(way),
-    placing.to.value(),
-    (form.normal.dot(placing.from.value()) + form.offset) * normals.weight,
-    place.weight * positions.weight,
-  )
-  prove after == height * weights
-  space.sign_is_kept(height, weights)
-}
 
-// A plane and a place that are both moved from the origin to somewhere else keep their height.
-proof fn shift_cancels(normal: Triple, way: Triple, to: Triple, offset: Int, weight: Int) {
-  form = Form { normal, offset: offset - normal.dot(to) }
-  claim form.height(Place { scaled: way.add(to.scale(weight)), weight })
-    == normal.dot(way) + offset * weight
+  // The two matrices cancel, and leave only their weights.
+  prove normals.times(form.normal).dot(positions.times(way)) == form.normal.dot(way) * weights
+  prove after == height * weights
 }

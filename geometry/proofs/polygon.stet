@@ -296,7 +296,6 @@ proof fn image_is_joined_up(source: Polygon, placing: Placing, plane: Form, corn
       and corner.edge.form().height(corner.point.place()) == 0
       and corner.edge.form().height(corners[after(i, corners.size)].point.place()) == 0
   } by {
-    unfold placing.carries(source.plane.form(), plane)
     unfold placing.carries(source.corners[i].edge.form(), corner.edge.form())
   }
 }

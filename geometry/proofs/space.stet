@@ -79,7 +79,7 @@ proof fn meeting_is_unique(meeting: Place, other: Place, a: Form, b: Form, c: Fo
   heights_are_tied(a, b, c, form, mix(meeting, other.weight, other, -meeting.weight))
 }
 
-pub proof fn sign_is_kept(number: Int, factor: Int) {
+proof fn sign_is_kept(number: Int, factor: Int) {
   require factor > 0
   claim sign_of(number * factor) == sign_of(number)
 }
@@ -261,9 +261,6 @@ pub proof fn same_places_have_one_side(a: Place, b: Place, form: Form) {
   claim sign_of(form.height(a)) == sign_of(form.height(b))
 
   prove form.height(a) * b.weight == form.height(b) * a.weight
-
-  sign_is_kept(form.height(a), b.weight)
-  sign_is_kept(form.height(b), a.weight)
 }
 
 pub proof fn reducing_keeps_a_place(reduced: Place, place: Place, divisor: Int) {
