@@ -45,13 +45,5 @@
 - A face that's cut comes back as several convex fragments, and neighbors in one plane aren't merged.
   A face that loses nothing comes back whole.
 - A point that's tested is rounded like a corner. One that isn't finite is outside.
-- Every number that's given to a placing is rounded to nine decimals, even an angle or a factor.
-- Moving, mirroring and scaling are exact. A turn's angle may be off by a trillionth of a degree, but
-  it changes no length, and keeps its axis in place.
-- A turn's angle is exact for a multiple of 180, and for a multiple of 90 about x, y or z. Whole
-  turns make no difference, and the opposite angle or direction undoes a turn exactly.
-- A placing is refused, even for the empty solid, for the first of these that applies: a number isn't
-  finite, a direction rounds to zero, a factor is negative, a factor rounds to zero, or a corner
-  would be too far out for a float.
 - Placing and retagging keep a solid's faces in their order. A rule for retagging is asked once for
   each face.

@@ -29,7 +29,12 @@ A tag can be of any type that can be copied. demo/main.stet makes a bracket, and
 | `from_faces(faces)` | Makes a solid from your own convex faces, whose corners run counterclockwise as seen from outside. |
 | `Solid<Tag>.empty()` | The solid with no faces. |
 | `a.union(b)`, `a.intersection(b)`, `a.difference(b)` | Return a new solid, and can't fail. Where faces coincide and one survives, it's `a`'s. |
-| `volume()`, `area()`, `area_where(test)`, `bounds()`, `face_count()`, `is_empty()` | Measure a solid. |
+| `moved(offset)` | Returns a moved copy. This call and the next three are the placings. |
+| `turned(point, direction, degrees)` | Turns a copy about the axis through `point`. A positive angle is counterclockwise as seen from the direction's tip. |
+| `mirrored(point, direction)` | Mirrors a copy in the plane through `point` that's at right angles to `direction`. |
+| `scaled(point, factors)` | Scales a copy about `point`, with a positive factor for each of x, y and z. |
+| `retagged(tag_for)` | Returns a copy whose tags come from your rule, and may be of another type. It can't fail. |
+| `volume()`, `area()`, `area_where(test)`, `bounds()`, `face_count()`, `is_empty()` | Measure a solid. A volume or an area is the float that's nearest to the exact one. |
 | `contains(point)`, `locate(point)`, `locate_all(points)` | Test points. `contains` counts the surface, and `locate` says `:inside`, `:boundary` or `:outside`. |
 | `faces()` | Returns the convex faces and their tags, as a watertight mesh. |
 
@@ -38,6 +43,8 @@ Making a solid fails with an `Invalid` if it's flat or not finite, or if its fac
 A face that's bent or dented by less than about a ten-thousandth of its width, or by a few billionths, becomes triangles instead. A dent's depth is measured from the straight line that bridges the whole of it, however many corners it has.
 
 A prism whose outline is good is refused as flat if its offset lies in or nearly in that outline's plane. But rounding can leave such a prism a true sliver, which can't be told from a thin part that you meant. That one is accepted.
+
+A placing is refused, even for the empty solid, for the first of these that applies: a number isn't finite (`:not_finite`), a direction rounds to zero (`:no_direction`), a factor is below zero once it's rounded (`:negative_factor`), a factor rounds to zero (`:no_volume`), or a corner would be too far out for a float (`:not_finite`).
 
 ## Precision
 Coordinates of any size are rounded to nine decimal places as they come in, and every cut after that is exact. There's no tolerance to choose, and no error builds up as results are combined.
@@ -50,10 +57,33 @@ Coordinates of any size are rounded to nine decimal places as they come in, and 
 - Keep an outline's corners further apart than their rounding. If they're within a few billionths, or a millionth when they're written to six decimals, the face may be refused as not convex, or its prism as flat.
 - `faces()` rounds corners to floats. A result that was cut at a slant often has slivers that are too thin to survive that, and then `from_faces` refuses them. So keep the `Solid` if you'll combine it again.
 
+### Placing
+Every number that you give a placing is rounded to nine decimals, but the solid never is. So solids that are placed alike stay flush, a gap stays a gap, and what's thinner than a billionth survives.
+
+Moving, mirroring and scaling are exact. A turn's angle may be off by a trillionth of a degree, but it changes no length, and keeps its axis in place. The angle is exact for a multiple of 180, and for a multiple of 90 about x, y or z. Whole turns make no difference, and the opposite angle or direction undoes a turn exactly.
+
+Other turns that only add up on paper, as 30 and then 60 against 90, may miss by a hair, and leave a skin or a wall. So may a turned face against one that you write in decimals. To get a flush slanted hole, build the part and its drill along an axis, and turn them afterward:
+
+```stet
+block = solids.box(vec3(0.0, 0.0, 0.0), vec3(10.0, 10.0, 10.0), "block")
+(start, travel) = (vec3(5.0, 5.0, 10.0), vec3(0.0, 0.0, -4.0))
+drill = solids.round_prism(start, travel, radius: 2.0, sides: 32, tag: "bore")
+
+(point, direction) = (vec3(1.0, 1.0, 1.0), vec3(1.0, 2.0, 3.0))
+slanted = block.difference(drill).turned(point, direction, 37.0)
+
+// Turning both alike, and then drilling, gives the same solid.
+same = block.turned(point, direction, 37.0).difference(drill.turned(point, direction, 37.0))
+```
+
 ## Speed
 The union of two balls of 10,000 faces each takes about 0.3 s, and drilling 400 holes in a plate, one by one, about 2 s. Each operation and each `contains` goes through all of a solid's faces, so give many points to `locate_all`, which does 100,000 in those two balls in 0.3 s.
 
 Long, thin faces that cross many others take time that grows with the square of their number. The intersection of two crossed rods takes 0.5 s with 1,000 sides each, and 7 s with 4,000. Making a cylinder whose ends are cut into thin triangles takes 0.2 s with 1,000 sides, and over 10 s with 8,000.
+
+Placing that plate, which has 39,000 faces, takes 0.3 to 0.7 s. A direction whose parts are of wildly different sizes takes longer, since all of its digits count: 1.5 s for (1e50, 1e-9, 3), and 6 s for (1e300, 1e-9, 3e200). Operations on a turned solid take about twice as long.
+
+There's no limit on how often a solid is placed. But each turn that isn't exact adds some 15 to 25 digits to its numbers, so each later step is slower, and a chain's time grows with about the square of its length. Turning a box 100 times takes 0.02 s, 1,000 times 1 s, and 3,000 times 8 s. Drilling it then takes 0.003, 0.08 and 0.4 s. Slanted mirrors and scalings add digits too, and undoing a placing takes them off again. So for a ring of copies, turn the original by each whole angle, and not each copy from the last.
 
 To time your own machine, run `stet build bench/main.stet -o tmp/bench && tmp/bench`.
 
@@ -71,20 +101,30 @@ The proofs are about the exact corners that a `Solid` keeps, and are checked for
 - A round prism's two ends are flat and convex, and have a corner for each side. They're square to its travel, look away from each other, and lie in the planes through `start` and `start + travel`, each as rounded to nine decimals. The corners come from sines, so convexity rests on a check that's made on every call, as does the axis's direction once it's reduced to lowest terms.
 - A radius that's below zero, once it's rounded to nine decimals, is refused as negative by each call that takes one, and no other radius is. The rounding itself is only tested.
 - A prism with a good outline is only ever refused as flat or not finite, and so is never said to be inside out, crossing or not convex. Good means that this package accepts the outline as a face, either way round, and that it doesn't run out along a spike and back. Which outlines those are, and that ordinary prisms aren't called flat, is only tested.
+- A placing keeps each face as one face, with its tag. Its corners and its plane are the exact images of the old ones, and what was in front of it still is. One map takes all of the faces:
+  - For a move, a mirror or a scaling, it's just the one that you asked for, with your numbers as they're rounded.
+  - For a turn, it changes no length and mirrors nothing. Points on the axis stay put, and every point keeps its height along the axis. The angle is only tested.
+
+  Numbers are reduced to lower terms on the way, and that rests on a check that's made on every call.
+- Retagging changes no face, and gives each the tag that your rule returns for its old one.
 - The test of a point against a plane gives the exact answer, shortcuts included. The point that's worked out from three planes is exactly on all three.
 - Every walk down a solid's tree comes to an end, since each cell has fewer faces than its parent. Nothing limits its depth but the number of faces.
 
 ## What's only tested
 - That a solid's tree marks the right cells as inside, and so that a result holds the right space. Random boxes are compared with a model made of unit cubes, and random tetrahedra with one that tests points against each input. Solids that nearly coincide are tried against the laws of sets.
-- That every solid is closed, has convex faces and agrees with its tree. Random boxes, prisms, round prisms and results go through the checks that your own faces get, on their exact corners.
+- That every solid is closed, has convex faces and agrees with its tree. Random boxes, prisms, round prisms, results and placed solids go through the checks that your own faces get, on their exact corners.
 - That a solid minus itself `is_empty()`, and doesn't keep a face with no area.
 - A round prism's sides, radius and tags, that it's centered on its axis, and that good arguments aren't refused.
 - That a flush round hole is open, that a round prism is glued to the face that it stands on, and that a gap of a billionth stays. Slants, radii and numbers of sides are drawn at random.
+- That placing and then combining gives the same space and tags as combining and then placing. Chains of placings are drawn at random, for solids that are flush or a billionth apart.
+- That moving, turning and mirroring change no volume or area, to the last digit.
+- A turn's angle, which angles are exact, and that opposite turns undo each other.
+- Which placings are refused, and why.
 - That a solid's faces cover just the ones that you gave and have their tags, and that a flat face stays in its plane.
 - That a deep dent is refused and a slight one isn't, even if the corners crowd along one side. Dents are drawn at random, and rough outlines are compared with a model that tries every bridge.
 - Rounding coordinates as they come in and go out, and that `faces()` is watertight and gives each face its tag.
-- That trees are shallow, and that making a solid takes about as long as subtracting it.
+- That trees are shallow, that making a solid takes about as long as subtracting it, and that placing the plate is quicker than drilling it.
 - Measuring, locating points, and which sets of faces are refused.
 
 ## What's checked at run time
-Indexes and overflow, that a new face is flat, that a round prism's outline is convex, that three planes meet in one point, and that no cell is divided along its own wall. Only a bug in this package could fail one of those, and the call would then panic.
+Indexes and overflow, that a new face is flat, that a round prism's outline is convex, that three planes meet in one point, that a common divisor leaves no remainder, and that no cell is divided along its own wall. Only a bug in this package could fail one of those, and the call would then panic.

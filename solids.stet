@@ -1,5 +1,5 @@
 // Union, intersection and difference of closed polygon solids, with every resulting face traced to
-// the face that it came from.
+// the face that it came from. A solid can also be moved, turned, mirrored, scaled and retagged.
 //
 // Coordinates are rounded to nine decimal places as they come in. All that follows is exact, so
 // there's no tolerance to choose, and no error builds up as results are combined again.

@@ -3,7 +3,7 @@
 //
 // A cut makes new points, but no plane is made from those until they're rounded, and each point is
 // worked out afresh from three planes. So the numbers don't grow, however many times a solid is
-// combined.
+// combined. Only placing it makes them longer.
 
 import big { Integer }
 import vectors { Axis, Vec3 }
