@@ -1,11 +1,13 @@
 // Union, intersection and difference of closed polygon solids, with every resulting face traced to
-// the face that it came from. A solid can also be moved, turned, mirrored, scaled and retagged.
+// the face that it came from. A solid can also be moved, turned, mirrored, scaled, retagged and
+// repeated in a row.
 //
 // Coordinates are rounded to nine decimal places as they come in. All that follows is exact, so
 // there's no tolerance to choose, and no error builds up as results are combined again.
 
 pub module
 
+import big { Integer }
 import vectors { Axis }
 import ./geometry/clip
 import ./geometry/extent { Extent }
@@ -386,6 +388,33 @@ fn Solid.placed(self, placing: Placing) -> Solid<Tag> fails Invalid {
 
 fn has_finite_corners(polygon: Polygon) -> Bool {
   polygon.corners.all(corner => corner.point.near().is_finite())
+}
+
+// Returns a row of copies of this solid, in which copy i is moved by i times the step. It's their
+// union, and lists the faces of each copy in turn. So copies that overlap or are glued lose what's
+// buried, and where their faces coincide, the earliest one's tag is kept.
+pub fn Solid.repeated(self, step: Vec3, count: Size) -> Solid<Tag> fails Invalid {
+  stride = snapped(step)
+  if count == 0 or @is_empty() { return Solid.empty() }
+
+  // If any copy is too far out, the last one is. Making the rest first could fill memory.
+  _ = @stepped(stride, count - 1)
+  @row(stride, count)
+}
+
+// A union goes through all of the faces so far, so the row is doubled, and not grown copy by copy.
+fn Solid.row(self, stride: Vector, count: Size) -> Solid<Tag> fails Invalid {
+  require count > 0
+  decreases count
+
+  if count == 1 { return copy self }
+  half = @row(stride, count / 2)
+  doubled = half.union(half.stepped(stride, count / 2))
+  if count % 2 == 0 { doubled } else { doubled.union(@stepped(stride, count - 1)) }
+}
+
+fn Solid.stepped(self, stride: Vector, times: Size) -> Solid<Tag> fails Invalid {
+  @placed(Placing.move(stride.scale(Integer.from_int(times))))
 }
 
 // Returns this solid with a new tag on each face, which a rule gives from the old one.

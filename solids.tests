@@ -108,6 +108,15 @@ test "so is one that's placed, and what's made from that" (seed: Int) {
   expect_sound(solid.difference(random_solid(edit rng, 1.0)))
 }
 
+test "so is a row or a grid, whether its copies are apart, touch or overlap" (seed: Int) {
+  var rng = random.new(seed)
+  var solid = random_solid(edit rng, 1.0)
+  for _ in 0..2 {
+    solid = solid.repeated(random_corner(edit rng) - random_corner(edit rng), rng.between(2, 3))
+    expect_sound(solid)
+  }
+}
+
 test "a round prism is sound at any slant, size and distance" (seed: Int) {
   var rng = random.new(seed)
   [start, travel] = List.filled_by(2, _ => {
