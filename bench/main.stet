@@ -96,6 +96,19 @@ fn time_placings(solid: Solid<Int>) {
   _ = timed("scaled", () => solid.scaled(point, direction))
 }
 
+fn time_rows(scale: Int) {
+  drill = rod(vec3(0.5, 0.5, -1.0), vec3(0.0, 0.0, 3.0), 0.3, 32)
+  (across, along) = (vec3(1.0, 0.0, 0.0), vec3(0.0, 1.0, 0.0))
+  _ = timed("row of drills", () => drill.repeated(across, 4000 * scale))
+  _ = timed("row of overlapping drills", () => drill.repeated(across * 0.4, 4000 * scale))
+
+  rows = (400 * scale).isqrt()
+  plate = solids.box(vec3(0.0, 0.0, 0.0), vec3(F64(rows), F64(rows), 1.0), 0)
+  _ = timed("plate minus a grid", () => {
+    plate.difference(drill.repeated(across, rows).repeated(along, rows))
+  })
+}
+
 fn main() {
   scale = if Env.args() is [arg] { arg.to_int() else panic("the argument is a number") } else { 1 }
   rings = (2500 * scale).isqrt()
@@ -109,6 +122,7 @@ fn main() {
   )
   _ = timed("crossed rods", () => rods[0].difference(rods[1]))
   time_placings(timed("perforated plate", () => perforated_plate((400 * scale).isqrt())))
+  time_rows(scale)
   _ = timed("box turned 100 times", () => tumbled_box(100))
   _ = timed("box turned 1,000 times", () => tumbled_box(1000))
   _ = timed("riddled block", () => riddled_block(40 * scale))
