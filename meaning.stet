@@ -35,9 +35,12 @@ spec fn Solid.is_image_of(self, source: Solid<Tag>, placing: Placing) -> Bool {
 
 spec fn Solid.is_move_of(self, source: Solid<Tag>, offset: Vec3) -> Bool {
   steps = grid.snap(offset) else return false
-  any placing: Placing {
-    @is_image_of(source, placing) and placing.is_move_by(steps.value())
-  }
+  @is_shift_of(source, steps.value())
+}
+
+// The same, for an offset in grid steps.
+spec fn Solid.is_shift_of(self, source: Solid<Tag>, offset: Triple) -> Bool {
+  any placing: Placing { @is_image_of(source, placing) and placing.is_move_by(offset) }
 }
 
 spec fn Solid.is_turn_of(self, source: Solid<Tag>, point: Vec3, direction: Vec3) -> Bool {
@@ -61,6 +64,28 @@ spec fn Solid.is_scale_of(self, source: Solid<Tag>, point: Vec3, factors: Vec3) 
   steps = grid.snap(factors) else return false
   any placing: Placing {
     @is_image_of(source, placing) and placing.is_scale_by(center.value(), steps.value())
+  }
+}
+
+// Whether each face is part of one of a row's copies.
+spec fn Solid.is_copied_from(self, source: Solid<Tag>, step: Triple, count: Int) -> Bool {
+  every patch in @patches { source.has_copy_with(patch, step, count) }
+}
+
+spec fn Solid.has_copy_with(self, fragment: Patch<Tag>, step: Triple, count: Int) -> Bool {
+  opaque
+
+  any i in 0..count { @has_original_of(fragment, step, i) }
+}
+
+// Whether a fragment has the tag of one of this solid's faces, and lies on that face once it's
+// moved by some number of steps.
+spec fn Solid.has_original_of(self, fragment: Patch<Tag>, step: Triple, times: Int) -> Bool {
+  opaque
+
+  any original in @patches {
+    identical(fragment.tag, original.tag)
+      and fragment.polygon.lies_on(original.polygon.value, step.scale(times))
   }
 }
 

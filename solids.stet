@@ -394,6 +394,13 @@ fn has_finite_corners(polygon: Polygon) -> Bool {
 // union, and lists the faces of each copy in turn. So copies that overlap or are glued lose what's
 // buried, and where their faces coincide, the earliest one's tag is kept.
 pub fn Solid.repeated(self, step: Vec3, count: Size) -> Solid<Tag> fails Invalid {
+  claim if succeeds {
+    grid.snap(step) is some(steps) and result.is_copied_from(self, steps.value(), count)
+  }
+
+  claim succeeds or fails :not_finite
+  claim if succeeds and count == 1 { identical(result.patches, @patches) }
+
   stride = snapped(step)
   if count == 0 or @is_empty() { return Solid.empty() }
 
@@ -406,14 +413,33 @@ pub fn Solid.repeated(self, step: Vec3, count: Size) -> Solid<Tag> fails Invalid
 fn Solid.row(self, stride: Vector, count: Size) -> Solid<Tag> fails Invalid {
   require count > 0
   decreases count
+  claim if succeeds {
+    result.is_copied_from(self, stride.value(), count)
+  } else {
+    fails :not_finite
+  }
 
+  claim if count == 1 { succeeds and identical(result, self) }
+
+  proof is_its_own_copy(self, stride.value())
   if count == 1 { return copy self }
-  half = @row(stride, count / 2)
-  doubled = half.union(half.stepped(stride, count / 2))
-  if count % 2 == 0 { doubled } else { doubled.union(@stepped(stride, count - 1)) }
+
+  half = count / 2
+  near = @row(stride, half)
+  far = near.stepped(stride, half)
+  doubled = near.union(far)
+  proof rows_join(doubled, near, far, near, self, stride.value(), half, half)
+  if count % 2 == 0 { return doubled }
+
+  last = @stepped(stride, count - 1)
+  whole = doubled.union(last)
+  proof rows_join(whole, doubled, last, self, self, stride.value(), count - 1, 1)
+  whole
 }
 
 fn Solid.stepped(self, stride: Vector, times: Size) -> Solid<Tag> fails Invalid {
+  claim if succeeds { result.is_shift_of(self, stride.value().scale(times)) }
+
   @placed(Placing.move(stride.scale(Integer.from_int(times))))
 }
 

@@ -2,7 +2,7 @@
 
 import big { Integer }
 import ./grid { Vector }
-import ./placing { Placing }
+import ./placing { Placing, move_keeps_a_side, move_takes_a_place }
 import ./plane { Fraction, Plane, Point, Side, side_at }
 import ./space { Form, Place, Spot, Triple }
 
@@ -64,6 +64,22 @@ spec fn Polygon.place(self, i: Int) -> Place {
 pub spec fn Polygon.is_within(self, other: Polygon) -> Bool {
   every form: Form {
     if other.is_ahead_of(form) { @is_ahead_of(form) }
+  }
+}
+
+// Whether this is a part of another polygon once that's moved, and has its plane and its front.
+pub spec fn Polygon.lies_on(self, source: Polygon, offset: Triple) -> Bool {
+  opaque
+
+  is_within = every form: Form {
+    if source.is_ahead_of(form) { @is_ahead_of(form.moved(offset)) }
+  }
+
+  is_within and every place: Place {
+    if place.weight > 0 {
+      space.sign_of(@plane.form().height(place.moved(offset)))
+        == space.sign_of(source.plane.form().height(place))
+    }
   }
 }
 

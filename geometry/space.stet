@@ -68,6 +68,10 @@ pub spec fn Place.is_same_as(self, other: Place) -> Bool {
   @weight > 0 and other.weight > 0 and @scaled.scale(other.weight) == other.scaled.scale(@weight)
 }
 
+pub spec fn Place.moved(self, way: Triple) -> Place {
+  Place { scaled: @scaled.add(way.scale(@weight)), weight: @weight }
+}
+
 // The plane on which `normal · p + offset` is 0.
 pub spec data Form { normal: Triple, offset: Int }
 
@@ -91,6 +95,12 @@ pub spec fn Form.reversed(self) -> Form {
   claim every place: Place { result.height(place) == -@height(place) }
 
   Form { normal: @normal.neg(), offset: -@offset }
+}
+
+pub spec fn Form.moved(self, way: Triple) -> Form {
+  claim every place: Place { result.height(place.moved(way)) == @height(place) }
+
+  Form { normal: @normal, offset: @offset - @normal.dot(way) }
 }
 
 pub spec fn sign_of(number: Int) -> Int {

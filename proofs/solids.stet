@@ -1,5 +1,5 @@
-// Why applying the rules to each face's fragments gives the surface of the result, and why a round
-// prism's ends are level.
+// Why applying the rules to each face's fragments gives the surface of the result, why a round
+// prism's ends are level, and why doubling a row leaves each face on one of its copies.
 
 part of solids
 
@@ -182,4 +182,139 @@ proof fn ends_are_level(
 
   // The top runs the right way as it is.
   polygon.level_outline_makes_an_end(top, grid.values(upper), weight, to, axis)
+}
+
+proof fn is_its_own_copy<Tag: Owned + Copy>(solid: Solid<Tag>, step: Triple) {
+  claim solid.is_copied_from(solid, step, 1)
+
+  prove every patch in solid.patches { solid.has_copy_with(patch, step, 1) } by {
+    polygon.lies_on_itself(patch.polygon.value)
+    prove solid.has_original_of(patch, step, 0)
+  }
+}
+
+// `far` is the row `unmoved`, put where the row `near` ends.
+proof fn rows_join<Tag: Owned + Copy>(
+  joined: Solid<Tag>,
+  near: Solid<Tag>,
+  far: Solid<Tag>,
+  unmoved: Solid<Tag>,
+  source: Solid<Tag>,
+  step: Triple,
+  near_count: Int,
+  far_count: Int,
+) {
+  count = near_count + far_count
+
+  require near_count >= 0, near.is_copied_from(source, step, near_count)
+  require far_count >= 0, unmoved.is_copied_from(source, step, far_count)
+  require far.is_shift_of(unmoved, step.scale(near_count))
+  require is_traced_to(joined.patches, near, far, is_reversed: false)
+
+  claim joined.is_copied_from(source, step, count)
+
+  prove every patch in near.patches { source.has_copy_with(patch, step, count) } by {
+    unfold source.has_copy_with(patch, step, near_count)
+    unfold source.has_copy_with(patch, step, count)
+  }
+
+  prove every placing: Placing {
+    if far.is_image_of(unmoved, placing) and placing.is_move_by(step.scale(near_count)) {
+      far.is_copied_from(source, step, count)
+    }
+  } by {
+    unfold far.is_image_of(unmoved, placing)
+    prove every j, patch in far.patches { source.has_copy_with(patch, step, count) } by {
+      moved_face_is_in_a_later_copy(
+        patch,
+        unmoved.patches[j],
+        source,
+        placing,
+        step,
+        near_count,
+        far_count,
+      )
+    }
+  }
+
+  prove every patch in joined.patches { source.has_copy_with(patch, step, count) } by {
+    row = if near.is_source_of(patch, false) { near } else { far }
+    fragment_stays_in_its_copy(patch, row, source, step, count)
+  }
+}
+
+proof fn moved_face_is_in_a_later_copy<Tag: Owned + Copy>(
+  image: Patch<Tag>,
+  patch: Patch<Tag>,
+  source: Solid<Tag>,
+  placing: Placing,
+  step: Triple,
+  times: Int,
+  count: Int,
+) {
+  require identical(image.tag, patch.tag), image.polygon.is_image_of(patch.polygon.value, placing)
+  require placing.is_move_by(step.scale(times)), times >= 0
+  require source.has_copy_with(patch, step, count)
+  claim source.has_copy_with(image, step, times + count)
+
+  unfold source.has_copy_with(patch, step, count)
+  prove every i in 0..count {
+    if source.has_original_of(patch, step, i) { source.has_copy_with(image, step, times + count) }
+  } by {
+    steps_add_up(image, patch, source, placing, step, i, times)
+    unfold source.has_copy_with(image, step, times + count)
+  }
+}
+
+proof fn steps_add_up<Tag: Owned + Copy>(
+  image: Patch<Tag>,
+  patch: Patch<Tag>,
+  source: Solid<Tag>,
+  placing: Placing,
+  step: Triple,
+  first: Int,
+  second: Int,
+) {
+  require identical(image.tag, patch.tag), image.polygon.is_image_of(patch.polygon.value, placing)
+  require source.has_original_of(patch, step, first), placing.is_move_by(step.scale(second))
+  claim source.has_original_of(image, step, first + second)
+
+  prove step.scale(first).add(step.scale(second)) == step.scale(first + second)
+  prove every original in source.patches {
+    if patch.polygon.lies_on(original.polygon.value, step.scale(first)) {
+      image.polygon.lies_on(original.polygon.value, step.scale(first + second))
+    }
+  } by {
+    polygon.moved_part_lies_on(
+      image.polygon.value,
+      patch.polygon.value,
+      original.polygon.value,
+      placing,
+      step.scale(first),
+      step.scale(second),
+    )
+  }
+}
+
+proof fn fragment_stays_in_its_copy<Tag: Owned + Copy>(
+  fragment: Patch<Tag>,
+  row: Solid<Tag>,
+  source: Solid<Tag>,
+  step: Triple,
+  count: Int,
+) {
+  require row.is_copied_from(source, step, count), row.is_source_of(fragment, false)
+  claim source.has_copy_with(fragment, step, count)
+
+  prove every patch in row.patches {
+    if identical(fragment.tag, patch.tag)
+        and fragment.polygon.is_within(patch.polygon.value)
+        and identical(fragment.polygon.plane, patch.polygon.plane) {
+      every i in 0..count {
+        if source.has_original_of(patch, step, i) { source.has_original_of(fragment, step, i) }
+      }
+    }
+  } by {
+    polygon.part_lies_on(fragment.polygon.value, patch.polygon.value)
+  }
 }

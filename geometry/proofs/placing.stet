@@ -112,3 +112,21 @@ proof fn height_is_kept(placing: Placing, form: Form, place: Place) {
   prove normals.times(form.normal).dot(positions.times(way)) == form.normal.dot(way) * weights
   prove after == height * weights
 }
+
+pub proof fn move_takes_a_place(placing: Placing, offset: Triple, place: Place) {
+  require placing.is_move_by(offset), place.weight > 0
+  claim placing.takes(place, place.moved(offset))
+}
+
+pub proof fn move_keeps_a_side(
+  placing: Placing,
+  offset: Triple,
+  form: Form,
+  start: Place,
+  end: Place,
+) {
+  require placing.is_move_by(offset), placing.takes(start, end)
+  claim space.sign_of(form.moved(offset).height(end)) == space.sign_of(form.height(start))
+
+  space.same_places_have_one_side(end, start.moved(offset), form.moved(offset))
+}

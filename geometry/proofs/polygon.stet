@@ -299,3 +299,62 @@ proof fn image_is_joined_up(source: Polygon, placing: Placing, plane: Form, corn
     unfold placing.carries(source.corners[i].edge.form(), corner.edge.form())
   }
 }
+
+pub proof fn lies_on_itself(polygon: Polygon) {
+  claim polygon.lies_on(polygon, Triple { x: 0, y: 0, z: 0 })
+}
+
+pub proof fn part_lies_on(part: Polygon, whole: Polygon) {
+  require part.is_within(whole), identical(part.plane, whole.plane)
+  claim every source: Polygon {
+    every offset: Triple {
+      if whole.lies_on(source, offset) { part.lies_on(source, offset) }
+    }
+  }
+}
+
+pub proof fn moved_part_lies_on(
+  image: Polygon,
+  part: Polygon,
+  source: Polygon,
+  placing: Placing,
+  first: Triple,
+  second: Triple,
+) {
+  require part.lies_on(source, first), image.is_image_of(part, placing), placing.is_move_by(second)
+  claim image.lies_on(source, first.add(second))
+
+  space.moves_add_up(first, second)
+  prove every form: Form {
+    if source.is_ahead_of(form) { image.is_ahead_of(form.moved(first.add(second))) }
+  } by {
+    moved_polygon_stays_ahead(image, part, placing, second, form.moved(first))
+  }
+
+  prove every place: Place {
+    if place.weight > 0 {
+      space.sign_of(image.plane.form().height(place.moved(first.add(second))))
+        == space.sign_of(source.plane.form().height(place))
+    }
+  } by {
+    move_takes_a_place(placing, second, place.moved(first))
+    unfold placing.carries(part.plane.form(), image.plane.form())
+  }
+}
+
+proof fn moved_polygon_stays_ahead(
+  image: Polygon,
+  source: Polygon,
+  placing: Placing,
+  offset: Triple,
+  form: Form,
+) {
+  require image.is_image_of(source, placing), placing.is_move_by(offset), source.is_ahead_of(form)
+  claim image.is_ahead_of(form.moved(offset))
+
+  count = source.corners.size
+  prove every i in 0..count { form.moved(offset).height(image.place(i)) >= 0 } by {
+    start = source.place(if placing.is_mirror and i > 0 { count - i } else { i })
+    move_keeps_a_side(placing, offset, form, start, image.place(i))
+  }
+}

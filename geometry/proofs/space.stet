@@ -277,3 +277,13 @@ pub proof fn parallels_of_a_line_are_parallel(a: Triple, line: Triple, b: Triple
     == line.cross(b).scale(a.dot(line)).add(line.cross(a.cross(line)).cross(b))
   prove line.dot(line) > 0
 }
+
+pub proof fn moves_add_up(first: Triple, second: Triple) {
+  claim every place: Place {
+    place.moved(first).moved(second) == place.moved(first.add(second))
+  }
+
+  claim every form: Form {
+    form.moved(first).moved(second) == form.moved(first.add(second))
+  }
+}
