@@ -189,7 +189,6 @@ proof fn is_its_own_copy<Tag: Owned + Copy>(solid: Solid<Tag>, step: Triple) {
 
   prove every patch in solid.patches { solid.has_copy_with(patch, step, 1) } by {
     polygon.lies_on_itself(patch.polygon.value)
-    prove solid.has_original_of(patch, step, 0)
   }
 }
 
@@ -213,17 +212,11 @@ proof fn rows_join<Tag: Owned + Copy>(
 
   claim joined.is_copied_from(source, step, count)
 
-  prove every patch in near.patches { source.has_copy_with(patch, step, count) } by {
-    unfold source.has_copy_with(patch, step, near_count)
-    unfold source.has_copy_with(patch, step, count)
-  }
-
   prove every placing: Placing {
     if far.is_image_of(unmoved, placing) and placing.is_move_by(step.scale(near_count)) {
       far.is_copied_from(source, step, count)
     }
   } by {
-    unfold far.is_image_of(unmoved, placing)
     prove every j, patch in far.patches { source.has_copy_with(patch, step, count) } by {
       moved_face_is_in_a_later_copy(
         patch,
@@ -257,12 +250,10 @@ proof fn moved_face_is_in_a_later_copy<Tag: Owned + Copy>(
   require source.has_copy_with(patch, step, count)
   claim source.has_copy_with(image, step, times + count)
 
-  unfold source.has_copy_with(patch, step, count)
   prove every i in 0..count {
     if source.has_original_of(patch, step, i) { source.has_copy_with(image, step, times + count) }
   } by {
     steps_add_up(image, patch, source, placing, step, i, times)
-    unfold source.has_copy_with(image, step, times + count)
   }
 }
 
@@ -279,7 +270,6 @@ proof fn steps_add_up<Tag: Owned + Copy>(
   require source.has_original_of(patch, step, first), placing.is_move_by(step.scale(second))
   claim source.has_original_of(image, step, first + second)
 
-  prove step.scale(first).add(step.scale(second)) == step.scale(first + second)
   prove every original in source.patches {
     if patch.polygon.lies_on(original.polygon.value, step.scale(first)) {
       image.polygon.lies_on(original.polygon.value, step.scale(first + second))

@@ -69,6 +69,8 @@ proof fn normal_mirrors(matrix: Linear, normal: Triple, direction: Triple) {
       and direction.cross(matrix.times(way)) == direction.cross(way).scale(matrix.weight)
   } by {
     off = normal.cross(direction)
+
+    // The two sides differ by a multiple of `off`, which is 0 for parallel vectors.
     prove direction.cross(matrix.times(way))
       == direction.cross(way).scale(matrix.weight).add(off.scale(2 * normal.dot(way)))
   }

@@ -338,7 +338,6 @@ pub proof fn moved_part_lies_on(
     }
   } by {
     move_takes_a_place(placing, second, place.moved(first))
-    unfold placing.carries(part.plane.form(), image.plane.form())
   }
 }
 
