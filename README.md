@@ -33,6 +33,7 @@ A tag can be of any type that can be copied. demo/main.stet makes a bracket, and
 | `turned(point, direction, degrees)` | Turns a copy about the axis through `point`. A positive angle is counterclockwise as seen from the direction's tip. |
 | `mirrored(point, direction)` | Mirrors a copy in the plane through `point` that's at right angles to `direction`. |
 | `scaled(point, factors)` | Scales a copy about `point`, with a positive factor for each of x, y and z. |
+| `repeated(step, count)` | Returns a row of `count` copies as one solid. Copy i is moved by i times `step`, counting from 0. |
 | `retagged(tag_for)` | Returns a copy whose tags come from your rule, and may be of another type. It can't fail. |
 | `volume()`, `area()`, `area_where(test)`, `bounds()`, `face_count()`, `is_empty()` | Measure a solid. A volume or an area is the float that's nearest to the exact one. |
 | `contains(point)`, `locate(point)`, `locate_all(points)` | Test points. `contains` counts the surface, and `locate` says `:inside`, `:boundary` or `:outside`. |
@@ -45,6 +46,25 @@ A face that's bent or dented by less than about a ten-thousandth of its width, o
 A prism whose outline is good is refused as flat if its offset lies in or nearly in that outline's plane. But rounding can leave such a prism a true sliver, which can't be told from a thin part that you meant. That one is accepted.
 
 A placing is refused, even for the empty solid, for the first of these that applies: a number isn't finite (`:not_finite`), a direction rounds to zero (`:no_direction`), a factor is below zero once it's rounded (`:negative_factor`), a factor rounds to zero (`:no_volume`), or a corner would be too far out for a float (`:not_finite`).
+
+## Rows and grids
+A row of a row is a grid. To perforate a plate, subtract one grid of drills:
+
+```stet
+plate = solids.box(vec3(0.0, 0.0, 0.0), vec3(20.0, 20.0, 1.0), "plate")
+(start, travel) = (vec3(0.5, 0.5, 0.0), vec3(0.0, 0.0, 1.0))
+drill = solids.round_prism(start, travel, radius: 0.3, sides: 32, tag: "bore")
+
+row = drill.repeated(vec3(1.0, 0.0, 0.0), count: 20)
+drills = row.repeated(vec3(0.0, 1.0, 0.0), count: 20)
+perforated = plate.difference(drills)
+```
+
+The step is rounded to nine decimals once, and its multiples are exact, so nothing drifts. A row lists copy 0's faces first, in their order and with their tags, then copy 1's, and so on. A count of 0 gives the empty solid.
+
+A row is the union of its copies. Those that are apart, or only touch along an edge or at a point, keep every face whole. Those that overlap or are glued lose what's buried, and where faces coincide, the earliest copy's is kept.
+
+A row is only refused as `:not_finite`: if a part of the step isn't finite, even when there's nothing to copy, or if a copy's corner would be too far out for a float.
 
 ## Precision
 Coordinates of any size are rounded to nine decimal places as they come in, and every cut after that is exact. There's no tolerance to choose, and no error builds up as results are combined.
@@ -85,6 +105,8 @@ Placing that plate, which has 39,000 faces, takes 0.3 to 0.7 s. A direction whos
 
 There's no limit on how often a solid is placed. But each turn that isn't exact adds some 15 to 25 digits to its numbers, so each later step is slower, and a chain's time grows with about the square of its length. Turning a box 100 times takes 0.02 s, 1,000 times 1 s, and 3,000 times 8 s. Drilling it then takes 0.003, 0.08 and 0.4 s. Slanted mirrors and scalings add digits too, and undoing a placing takes them off again. So for a ring of copies, turn the original by each whole angle, and not each copy from the last.
 
+A row takes about as long as moving the solid once for each copy: 1.5 s for 4,000 drills of 32 sides, which need some 450 MB. Copies that overlap closely at a slant can take several times as long. Subtracting one grid drills the plate's 400 holes in 0.4 s, including making the grid.
+
 To time your own machine, run `stet build bench/main.stet -o tmp/bench && tmp/bench`.
 
 ## What's proved
@@ -106,24 +128,26 @@ The proofs are about the exact corners that a `Solid` keeps, and are checked for
   - For a turn, it changes no length and mirrors nothing. Points on the axis stay put, and every point keeps its height along the axis. The angle is only tested.
 
   Numbers are reduced to lower terms on the way, and that rests on a check that's made on every call.
+- Each face of a row lies within one of the solid's faces, once that's moved by exactly i times the rounded step, for some i below the count. It has that face's tag and plane, and looks the same way. A count of 1 gives the very same faces, and a row is never refused except as not finite. That no copy or face is missing, and their order, is only tested.
 - Retagging changes no face, and gives each the tag that your rule returns for its old one.
 - The test of a point against a plane gives the exact answer, shortcuts included. The point that's worked out from three planes is exactly on all three.
 - Every walk down a solid's tree comes to an end, since each cell has fewer faces than its parent. Nothing limits its depth but the number of faces.
 
 ## What's only tested
 - That a solid's tree marks the right cells as inside, and so that a result holds the right space. Random boxes are compared with a model made of unit cubes, and random tetrahedra with one that tests points against each input. Solids that nearly coincide are tried against the laws of sets.
-- That every solid is closed, has convex faces and agrees with its tree. Random boxes, prisms, round prisms, results and placed solids go through the checks that your own faces get, on their exact corners.
+- That every solid is closed, has convex faces and agrees with its tree. Random boxes, prisms, round prisms, results, placed solids and rows go through the checks that your own faces get, on their exact corners.
 - That a solid minus itself `is_empty()`, and doesn't keep a face with no area.
 - A round prism's sides, radius and tags, that it's centered on its axis, and that good arguments aren't refused.
 - That a flush round hole is open, that a round prism is glued to the face that it stands on, and that a gap of a billionth stays. Slants, radii and numbers of sides are drawn at random.
 - That placing and then combining gives the same space and tags as combining and then placing. Chains of placings are drawn at random, for solids that are flush or a billionth apart.
 - That moving, turning and mirroring change no volume or area, to the last digit.
 - A turn's angle, which angles are exact, and that opposite turns undo each other.
-- Which placings are refused, and why.
+- That a row has the space, the tags and the order of faces that moving and adding its copies one by one gives. Steps and counts are drawn at random, for copies that are apart, glued or overlapping.
+- Which placings and rows are refused, and why.
 - That a solid's faces cover just the ones that you gave and have their tags, and that a flat face stays in its plane.
 - That a deep dent is refused and a slight one isn't, even if the corners crowd along one side. Dents are drawn at random, and rough outlines are compared with a model that tries every bridge.
 - Rounding coordinates as they come in and go out, and that `faces()` is watertight and gives each face its tag.
-- That trees are shallow, that making a solid takes about as long as subtracting it, and that placing the plate is quicker than drilling it.
+- That trees are shallow, that making a solid takes about as long as subtracting it, that placing the plate is quicker than drilling it, and that a row takes about as long as moving its copies.
 - Measuring, locating points, and which sets of faces are refused.
 
 ## What's checked at run time
