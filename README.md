@@ -110,28 +110,40 @@ A row takes about as long as moving the solid once for each copy: 1.5 s for 4,00
 To time your own machine, run `stet build bench/main.stet -o tmp/bench && tmp/bench`.
 
 ## What's proved
-The proofs are about the exact corners that a `Solid` keeps, and are checked for tags of Int. They cover the calls that return, and those about trees assume that dividing all of a tree's cells would return too. An input face there is one that the solid keeps, which may be a triangle of the face that you gave. meaning.stet defines their terms.
+The proofs are about the exact faces that a `Solid` keeps. They share these limits:
 
-- Each face of a union, an intersection or a difference lies within one input face, and has that face's tag and plane. It looks the same way as that face, except that the faces exposed by a difference are reversed.
-- **Wherever each input's tree agrees with its own faces,** the result has exactly one face where its inside meets its outside, looking outward, and no face anywhere else. Where the first solid has a face there too, looking the same way, the tag is that one's. So at those places:
-  - At most one copy of coinciding faces survives.
+- **The way in and the way out are only tested.** That's rounding your numbers to nine decimals, turning your faces into the solid's, and reading a solid with `faces()`, a measurement or a test of a point. Below, your numbers are the rounded ones, and an input's face may be one triangle of the face that you gave.
+- **Most say only what a call gives if it succeeds.** That good arguments aren't refused is only tested, and nothing proves that a call won't panic, or run out of memory or stack. The rules that mention a tree assume that the whole tree could be built.
+- They're checked for tags of Int.
+
+meaning.stet defines the terms of the claims.
+
+### Union, intersection and difference
+- Each face of a result lies within one input's face, and has that face's tag and plane. It looks the same way too, except that the faces exposed by a difference are reversed.
+- **Provided that each input's tree is right,** a result has exactly one face, looking outward, wherever its inside meets its outside, and no face anywhere else. So:
+  - At most one copy of coinciding faces survives. If the first solid has a face there that looks the same way, the tag is that one's.
   - A union keeps no wall between solids that are glued face to face.
   - A difference leaves no skin where the cutter is flush with a face.
   - A solid minus itself has no faces.
 
-  A tree agrees with the faces at a place if there's one outward face there when the tree has the solid on just one side, and no face otherwise. That it always does is only tested. These claims also leave out the lines along the edges of faces and of the trees' cells, which have no area.
-- A round prism's two ends are flat and convex, and have a corner for each side. They're square to its travel, look away from each other, and lie in the planes through `start` and `start + travel`, each as rounded to nine decimals. The corners come from sines, so convexity rests on a check that's made on every call, as does the axis's direction once it's reduced to lowest terms.
-- A radius that's below zero, once it's rounded to nine decimals, is refused as negative by each call that takes one, and no other radius is. The rounding itself is only tested.
-- A prism with a good outline is only ever refused as flat or not finite, and so is never said to be inside out, crossing or not convex. Good means that this package accepts the outline as a face, either way round, and that it doesn't run out along a spike and back. Which outlines those are, and that ordinary prisms aren't called flat, is only tested.
-- A placing keeps each face as one face, with its tag. Its corners and its plane are the exact images of the old ones, and what was in front of it still is. One map takes all of the faces:
-  - For a move, a mirror or a scaling, it's just the one that you asked for, with your numbers as they're rounded.
-  - For a turn, it changes no length and mirrors nothing. Points on the axis stay put, and every point keeps its height along the axis. The angle is only tested.
+  The tree is how the package tells a solid's inside from its outside. It's right if the solid has one outward face just where the tree's inside meets its outside. **That it's always right is only tested.** These rules also leave out the lines where faces end or the tree's planes cross them, which have no area.
+- Cuts are exact. A corner is never judged to be on the wrong side of a plane, and a corner that a cut makes is exactly on the three planes that meet there.
+- Every walk down a tree comes to an end. Its depth is limited only by the number of faces.
 
-  Numbers are reduced to lower terms on the way, and that rests on a check that's made on every call.
-- Each face of a row lies within one of the solid's faces, once that's moved by exactly i times the rounded step, for some i below the count. It has that face's tag and plane, and looks the same way. A count of 1 gives the very same faces, and a row is never refused except as not finite. That no copy or face is missing, and their order, is only tested.
+### Making a solid
+- A round prism's two ends are flat and convex, and have a corner for each side. They're square to its travel, look away from each other, and lie in the planes through `start` and the float sum `start + travel`. That they're convex and square is checked on every call.
+- Each call that takes a radius refuses a finite, negative one as negative, and gives that reason for no other.
+- A prism with a good outline is never said to be inside out, crossing or not convex. That's checked on every call: if it's refused for any reason but not being finite, the reason is changed to flat. An outline is good if this package accepts it as a face, either way round, and it doesn't run out along a spike and back. That a convex outline counts as good is only tested.
+
+### Placing, repeating and retagging
+- A placing keeps each face as one face, with its tag. All of the faces are placed alike and exactly, and what was in front of a face still is.
+  - A move, a mirror or a scaling is just the one that you asked for.
+  - A turn changes no length and mirrors nothing. Points on the axis stay put, and every point keeps its height along the axis. How far it turns, and which way, is only tested.
+
+  That reducing a fraction on the way loses nothing is checked on every call.
+- Each face of a row lies within one of the solid's faces, moved by exactly i steps for some i below the count. It has that face's tag and plane, and looks the same way. That every copy is there, with no face missing, doubled or out of order, is only tested.
+- A row with a count of 1 has the solid's very own faces. A row is never refused except as not finite.
 - Retagging changes no face, and gives each the tag that your rule returns for its old one.
-- The test of a point against a plane gives the exact answer, shortcuts included. The point that's worked out from three planes is exactly on all three.
-- Every walk down a solid's tree comes to an end, since each cell has fewer faces than its parent. Nothing limits its depth but the number of faces.
 
 ## What's only tested
 - That a solid's tree marks the right cells as inside, and so that a result holds the right space. Random boxes are compared with a model made of unit cubes, and random tetrahedra with one that tests points against each input. Solids that nearly coincide are tried against the laws of sets.
