@@ -82,3 +82,97 @@ And the rest:
   take 13 s as a row, against 1.6 s to move. Long faces are slow where they cross only as seen from
   above: two layers of 4,000 bars at right angles, a unit apart, take 26 s in `from_faces`, and 40 s
   to subtract from themselves.
+
+## 2027-01-08, a second review, at 3ea1b33
+I found four more bugs. Two give a wrong solid with no warning, and two are in refusals. I saw no
+wrong tag or panic. The code hasn't changed since the review above, so its bug is still open.
+
+### What I tried
+- One round prism made in two ways, some 21,000 times: from either end, with its radius computed or
+  written out, and a few from a `regular_polygon`.
+- The reasons that refusals give, and starting an outline at each of its corners.
+- 5,000 intersections of tetrahedra against exact fractions. Each volume and area was the nearest
+  float. Some 20,000 turns, by up to 1e300 degrees, were all within a trillionth of a degree.
+- 10,000 shuffled meshes of up to 27 sheared cells, some with a cell doubled or inside out. Just the
+  good ones were accepted. Also balls whose corners have six decimals, or are 32-bit floats.
+- Long jobs, for time and growth: milling, cutting a gear, a spring, a torus, a lattice, a Menger
+  sponge, 200 rods from one point, and parting and rejoining a solid 40 times. The slowest was 1,000
+  overlapping cuts of a mill, at 38 s.
+- Tags that are lists or NaN, and 64 tasks that drill one plate.
+
+In the cases below, `origin` is (0, 0, 0) and `up` is (0, 0, 1).
+
+### Bug 1: a round prism that's cut short from its far end keeps a fin
+**Input.** A hexagonal bar, 13 across its flats, has its top half cut off by a prism with the same
+axis, radius and sides. Every number has nine decimals or fewer, and the axis is z.
+
+```stet
+bar = solids.round_prism(origin, up * 10.0, 7.505553499, 6, "bar")
+stub = bar.difference(solids.round_prism(up * 10.0, up * -5.0, 7.505553499, 6, "cut"))
+```
+
+**Right answer.** The stub is 5 high, with 8 faces and an area of 517.883, as it is if the cutter
+starts at z = 5 and travels up. tests/round_prisms.tests expects a round prism to be "cut short by
+one as wide, from either end". README.md does warn that computed corners can miss a slanted face,
+but this caller computes none.
+
+**What it did.** `bounds()` still reaches z = 10. There are 11 faces and the area is 592.939, since
+a fin of about a billionth runs the whole length of the cut. That happens for 51 of the hexagons that
+are 1 to 100 across, with the radius written to nine decimals. Plain radii seldom do it (5 of
+14,000), but 88.6 with 32 sides does.
+
+The same fin is left when both travel up, if the bar's radius is `13.0 / (3.0).sqrt()` and the
+cutter's is 7.505553499. Those are equal once rounded to nine decimals, as README.md says that "your
+numbers" are.
+
+### Bug 2: `round_prism` and `regular_polygon` can disagree by a visible turn
+**Input.** An axis at 45 degrees. (0, 0.3, 0.1 + 0.2) does it too.
+
+```stet
+axis = vec3(0.0, (45.0).to_radians().sin(), (45.0).to_radians().cos())
+rod = solids.round_prism(origin, axis, 1.0, 6, 0)
+swept = solids.prism(solids.regular_polygon(origin, axis, 1.0, 6), axis, 0)
+```
+
+**Right answer.** They're the same to a few billionths, since `round_prism` is documented as "the
+prism that a `regular_polygon` sweeps out". With the axis (0, 0.3, 0.3), `rod.difference(swept)` has
+no volume, and README.md says that 0.1 + 0.2 meets 0.3.
+
+**What it did.** The hexagons are 30 degrees apart. The rod reaches x = 1, and the other x = 0.866.
+Their difference has a volume of 0.1865, of the rod's 2.598. So a caller who uses the polygon to find
+a socket's corners, or its `:side(i)`, gets the wrong place. With 3 sides and the axis (0.3, 0.1 +
+0.2, 0), the triangles point opposite ways.
+
+### Bug 3: a mesh with one half inside out is called flat
+**Input.** A caller mirrors half of a part by hand, and forgets to reverse its corners.
+
+```stet
+right = solids.box(vec3(1.0, 0.0, 0.0), vec3(2.0, 1.0, 1.0), 0).faces()
+left = right.map(f => solids.Face { corners: f.corners.map(p => vec3(-p.x, p.y, p.z)), tag: 1 })
+expect solids.from_faces(right + left) fails :self_intersecting
+```
+
+**Right answer.** It's refused with the reason that says "one shell faces the wrong way", as it is if
+the left box is half as wide.
+
+**What it did.** It fails with `:no_volume`, "the solid is flat, to nine decimal places", for two unit
+cubes. If the left box is twice as wide, it says "the faces look inward, so reverse the order of
+their corners", though half of them look outward.
+
+### Bug 4: a bent outline's fate depends on its first corner, and it may be called face 1
+**Input.** `prism` sweeps (10, 6, 0), (5, 10, 0.002), (0, 6, 0), (0, 0, 0), (10, 0, 0) by `up`.
+
+**Right answer.** The bend is near the allowance, so either accepting or refusing would do, but the
+same from every start. `prism` documents that "a refusal calls it face 0", and the caller gave just
+one face.
+
+**What it did.** It says "the corners of face 1 aren't in one plane". Started at the second, third or
+fourth corner, it says face 0. Started at the fifth, it's accepted, with a volume of 80.
+
+### For the owner to decide
+- **Small parts written to six decimals are refused once they're finely drawn,** as for a file in
+  meters. The allowance shrinks with the face, and the rounding doesn't. A ball of quads with a radius
+  of 0.01 is accepted at 16 by 8, and is "not in one plane" at 32 by 16. One of radius 0.1 is refused
+  at 128 by 64. A circle of radius 0.002 is accepted with 256 corners, and is "not convex" with 360,
+  though they're 35 millionths apart. README.md's ten-thousandth of the width allows all of these, but
+  rule 12 and the limit of a millionth under Precision suggest that they'd work.
