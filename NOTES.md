@@ -33,6 +33,9 @@
 17. Each copy in a row is exactly where moving the solid by the step, that many times over, would put
     it. Nothing drifts along a row.
 18. Every face of a row has the tag of the face that it was copied from.
+19. Round prisms with the same number of sides, whose axes are on one line and whose radii round
+    alike, have sides that coincide exactly, within README.md's limits for flush ends. So one that's
+    cut short by the other keeps nothing along the cut, from either end.
 
 ## Other rules
 - A caller's face may be bent or dented by about a ten-thousandth of its width, or by a few

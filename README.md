@@ -72,6 +72,7 @@ Coordinates of any size are rounded to nine decimal places as they come in, and 
 - `0.1 + 0.2` meets `0.3`, and solids that are given the same corners for a face always meet. A real gap stays, even if it's only a billionth.
 - The end of a `round_prism` coincides with any face that its start and travel, in nine decimals or fewer, put it in the plane of. That holds at any slant, radius and number of sides, within a million of the origin. Much further out, a float can't hold nine decimals.
 - Round prisms with the very same travel also meet if it was computed, so long as they have the same start, or one starts at the other's `start + travel`.
+- Within those limits, round prisms whose axes are on one line have sides that coincide exactly, if they have as many and their radii round alike. Each may travel either way, so one cuts the other short cleanly from either end.
 - Any other corner that was only computed to lie on a slanted face, as by a sine, can miss it by a billionth, and leave a skin or a wall. That includes the corners of a slanted `regular_polygon` that you give to `prism`, and those that `faces()` returns and you didn't give, as for a slanted `round_prism`. To join solids there, let them overlap.
 - From a few million units out, a float sum can be a billionth off, so the far end of any prism can miss a face that's written in decimals.
 - Keep an outline's corners further apart than their rounding. If they're within a few billionths, or a millionth when they're written to six decimals, the face may be refused as not convex, or its prism as flat.
@@ -151,6 +152,7 @@ meaning.stet defines the terms of the claims.
 - That a solid minus itself `is_empty()`, and doesn't keep a face with no area.
 - A round prism's sides, radius and tags, that it's centered on its axis, and that good arguments aren't refused.
 - That a flush round hole is open, that a round prism is glued to the face that it stands on, and that a gap of a billionth stays. Slants, radii and numbers of sides are drawn at random.
+- That round prisms on one line have the same sides. Slants, radii and the way that each travels are drawn at random.
 - That placing and then combining gives the same space and tags as combining and then placing. Chains of placings are drawn at random, for solids that are flush or a billionth apart.
 - That moving, turning and mirroring change no volume or area, to the last digit.
 - A turn's angle, which angles are exact, and that opposite turns undo each other.

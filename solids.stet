@@ -211,7 +211,10 @@ pub fn regular_polygon(center: Vec3, axis: Vec3, radius: F64, sides: Size) -> Li
 
   refuse_if_negative(radius)
   if not (center.is_finite() and axis.is_finite() and radius.is_finite()) { fail :not_finite }
-  rim.regular_spokes(axis, radius, sides).map(spoke => center + spoke)
+
+  // The radius is rounded as a round prism's is, unless it's too short for one.
+  length = rim.rounded_radius(radius) else radius
+  rim.regular_spokes(axis, length, sides).map(spoke => center + spoke)
 }
 
 // A negative radius would only give the outline half a turn, which hides the caller's mistake.

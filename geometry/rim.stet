@@ -26,17 +26,19 @@ pub type Rim {
 // Rounding can take 2.5 steps off how far a corner stands out from the line between its neighbors.
 const least_bulge = 4.0 / F64(grid.steps_per_unit)
 
-// Only the axis's direction matters, so prisms of one radius on one line have the same sides.
+// The corners depend only on the axis's line and the rounded radius, so prisms that share those
+// have the same sides.
 pub fn Rim.new(axis: Vector, radius: F64, sides: Size) -> Rim fails Invalid {
   require not axis.is_zero()
   claim if succeeds { result.axis == axis and result.spokes.size == sides }
   claim never fails :negative_radius
 
   if sides < 3 { fail :too_few_corners(0) }
-  if (grid.to_steps(radius) else fail :not_finite).is_zero() { fail :no_volume }
+  if not radius.is_finite() { fail :not_finite }
+  length = rounded_radius(radius) else fail :no_volume
 
-  bits = extra_bits(radius, sides)
-  outline = regular_spokes(axis.over(axis.reach()), radius * (2.0).powi(bits), sides)
+  bits = extra_bits(length, sides)
+  outline = regular_spokes(axis.over(axis.reach()), length * (2.0).powi(bits), sides)
   normal = axis.simplest_direction()
   steepest = normal.dominant_axis()
   upward = Vector.unit(steepest).map(part => part.mul_int(normal.component(steepest).sign()))
@@ -89,7 +91,14 @@ fn turns_left(axis: Vector, a: Vector, b: Vector, c: Vector) -> Bool {
   axis.dot(b.sub(a).cross(c.sub(a))).sign() > 0
 }
 
+// Rounds a radius to nine decimals. Returns none if that leaves nothing, or if it isn't finite.
+pub fn rounded_radius(radius: F64) -> F64? {
+  steps = try grid.to_steps(radius)
+  if steps.is_zero() { none } else { grid.ratio(steps, Integer.from_int(grid.steps_per_unit)) }
+}
+
 // Returns the offsets from a regular polygon's center to its corners. The axis has to be finite.
+// The opposite one gives the very same floats, from the same first corner and the other way round.
 pub fn regular_spokes(axis: Vec3<F64>, radius: F64, sides: Size) -> List<Vec3<F64>> fails Invalid {
   claim if succeeds { result.size == sides }
 
@@ -98,8 +107,11 @@ pub fn regular_spokes(axis: Vec3<F64>, radius: F64, sides: Size) -> List<Vec3<F6
   first = forward.unit_perpendicular() else panic("a unit vector has a perpendicular")
   second = forward.cross(first)
   List.filled_by(sides, i => {
-    angle = tau * F64(i) / F64(sides)
-    (first * angle.cos() + second * angle.sin()) * radius
+    // Each corner is reached the shorter way round. A sine's last bit could differ the longer way,
+    // and round the corner to another step.
+    angle = tau * F64(min(i, sides - i)) / F64(sides)
+    way = F64((sides - 2 * i).sign())
+    (first * angle.cos() + second * (way * angle.sin())) * radius
   })
 }
 

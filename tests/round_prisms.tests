@@ -140,9 +140,9 @@ test "a radius of any size is refused if it's negative, and not if it's positive
 
 test "along an axis, a round prism has the faces of a regular polygon's prism" {
   (start, travel) = (vec3(0.1, -20.0, 3.5), each(at(3, 0, 0), at(0, -1, 0), at(0, 0, 7)) / 10)
-  sides = each(3, 4, 32)
-  outline = solids.regular_polygon(start, travel, 1.5, sides)
-  expect solids.round_prism_tagged_by(start, travel, 1.5, sides, face => face).faces()
+  (radius, sides) = (each(1.5, (2.0).sqrt()), each(3, 4, 32))
+  outline = solids.regular_polygon(start, travel, radius, sides)
+  expect solids.round_prism_tagged_by(start, travel, radius, sides, face => face).faces()
     == solids.prism_tagged_by(outline, travel, face => face).faces()
 }
 
