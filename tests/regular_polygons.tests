@@ -1,0 +1,40 @@
+// A regular polygon says where the corners of the round prism with the same numbers are.
+
+import solids { Vec3 }
+import vectors { vec3 }
+import ./shapes { at }
+
+// Returns where each of a round prism's sides starts, and expects the polygon's corners there.
+fn matching_corners(start: Vec3, axis: Vec3, radius: F64, sides: Size) -> List<Vec3> {
+  corners = solids.regular_polygon(start, axis, radius, sides)
+  faces = solids.round_prism_tagged_by(start, axis, radius, sides, face => face).faces()
+  List.filled_by(sides, i => {
+    side = faces.first_where(face => face.tag == :side(i)) else panic("each side is a face")
+    expect (side.corners[0] - corners[i]).length() < 4e-9
+    side.corners[0]
+  })
+}
+
+test "a regular polygon matches its round prism, for a computed axis at 45 degrees" {
+  angle = (45.0).to_radians()
+  axis = each(vec3(0.0, angle.sin(), angle.cos()), vec3(0.0, 0.3, 0.1 + 0.2))
+  expect matching_corners(at(0, 0, 0), axis, 1.0, 6).map(corner => corner.x).max() == 1.0
+}
+
+test "a triangle points the way that its round prism does" {
+  corners = matching_corners(at(0, 0, 0), vec3(0.3, 0.1 + 0.2, 0.0), 1.0, 3)
+  expect corners.map(corner => corner.x).min()?.to_fixed(6) == "-0.707107"
+}
+
+test "a round prism's first corner is toward y, or toward x if its axis is within 45 degrees of y" {
+  (axis, toward) = each(
+    (at(1, 0, 0), at(0, 1, 0)),
+    (at(0, 0, 1), at(0, 1, 0)),
+    (at(1, 2, 3), at(-1, 5, -3)),
+    (at(0, 1, 0), at(1, 0, 0)),
+    (at(2, 3, 1), at(5, -3, -1)),
+  )
+
+  corners = matching_corners(at(0, 0, 0), axis * each(1.0, -1.0), toward.length(), 5)
+  expect (corners[0] - toward).length() < 4e-9
+}
