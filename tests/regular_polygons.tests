@@ -1,5 +1,6 @@
 // A regular polygon says where the corners of the round prism with the same numbers are.
 
+import random
 import solids { Vec3 }
 import vectors { vec3 }
 import ./shapes { at }
@@ -37,4 +38,25 @@ test "a round prism's first corner is toward y, or toward x if its axis is withi
 
   corners = matching_corners(at(0, 0, 0), axis * each(1.0, -1.0), toward.length(), 5)
   expect (corners[0] - toward).length() < 4e-9
+}
+
+// Small whole numbers give the slants at which the first corner jumps, and the noise tips an axis
+// to either side of one. Rounding turns a short axis by a lot, and a large radius shows any turn.
+test "a regular polygon matches its round prism, whatever rounding does to the axis" (seed: Int) {
+  var rng = random.new(seed)
+  slant = at(rng.between(-2, 2), rng.between(-2, 2), rng.between(-2, 2))
+  if slant.length() == 0.0 { return }
+
+  noise = (vec3(rng.float(), rng.float(), rng.float()) - 0.5) * each(1e-15, 9e-10)
+  axis = slant * (10.0).powi(rng.between(-9, 3)) + noise
+  radius = (10.0).pow(14.0 * rng.float() - 9.0)
+  _ = matching_corners(at(1, 2, 3) / 7, axis, radius, rng.between(3, 12))
+}
+
+test "a regular polygon takes an axis or a radius that's too short for a round prism" {
+  axis = at(1, 2, 2)
+  corners = solids.regular_polygon(at(0, 0, 0), axis * 1e-10, 1e-10, 5)
+  for i, corner in matching_corners(at(0, 0, 0), axis, 1.0, 5) {
+    expect (corners[i] * 1e10 - corner).length() < 4e-9
+  }
 }
