@@ -36,6 +36,8 @@
 19. Round prisms with the same number of sides, whose axes are on one line and whose radii round
     alike, have sides that coincide exactly, within README.md's limits for flush ends. So one that's
     cut short by the other keeps nothing along the cut, from either end.
+20. A regular polygon's corner i is within a few billionths of where side i starts, on the round
+    prism with the same numbers.
 
 ## Other rules
 - A caller's face may be bent or dented by about a ten-thousandth of its width, or by a few
@@ -51,8 +53,10 @@
 - A round prism's axis is its travel, rounded to nine decimals. Each of its ends and sides is one
   face, however narrow the sides are.
 - A round prism is refused if it has fewer than three sides, or if its radius or travel rounds to 0.
-- A radius is negative if it's below zero once it's rounded to nine decimals. A regular polygon may
-  have one that rounds to 0, from either side.
+- A round prism's first corner is toward y, or toward x if its axis is within 45 degrees of y.
+- A radius is negative if it's below zero once it's rounded to nine decimals.
+- A regular polygon's axis and radius are rounded to nine decimals too. One that would round to 0, from
+  either side, is taken as it is.
 - Solids that only touch have an empty intersection.
 - A face that's cut comes back as several convex fragments, and neighbors in one plane aren't merged.
   A face that loses nothing comes back whole.

@@ -153,6 +153,7 @@ meaning.stet defines the terms of the claims.
 - A round prism's sides, radius and tags, that it's centered on its axis, and that good arguments aren't refused.
 - That a flush round hole is open, that a round prism is glued to the face that it stands on, and that a gap of a billionth stays. Slants, radii and numbers of sides are drawn at random.
 - That round prisms on one line have the same sides. Slants, radii and the way that each travels are drawn at random.
+- That a `regular_polygon`'s corners are within a few billionths of those of the round prism with the same numbers.
 - That placing and then combining gives the same space and tags as combining and then placing. Chains of placings are drawn at random, for solids that are flush or a billionth apart.
 - That moving, turning and mirroring change no volume or area, to the last digit.
 - A turn's angle, which angles are exact, and that opposite turns undo each other.

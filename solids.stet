@@ -203,18 +203,17 @@ fn prism_outlines<T: Owned + Copy>(base: [T], top: [T]) -> List<(PrismFace, List
 }
 
 // Returns the corners of a regular polygon at right angles to `axis`. They're on the circle of that
-// radius, and run counterclockwise as seen from the tip of the axis. To sweep it along that axis,
-// use `round_prism`, since `prism` rounds each corner by itself, which bends a slanted end.
+// radius, and run counterclockwise as seen from the tip of the axis. Corner i is within a few
+// billionths of where side i starts, on the `round_prism` with the same numbers. To sweep it along
+// that axis, use `round_prism`, since `prism` rounds each corner by itself, which bends a slanted
+// end.
 pub fn regular_polygon(center: Vec3, axis: Vec3, radius: F64, sides: Size) -> List<Vec3>
     fails Invalid {
   claim if is_below_zero(radius) { fails :negative_radius } else { never fails :negative_radius }
 
   refuse_if_negative(radius)
   if not (center.is_finite() and axis.is_finite() and radius.is_finite()) { fail :not_finite }
-
-  // The radius is rounded as a round prism's is, unless it's too short for one.
-  length = rim.rounded_radius(radius) else radius
-  rim.regular_spokes(axis, length, sides).map(spoke => center + spoke)
+  rim.float_spokes(axis, radius, sides).map(spoke => center + spoke)
 }
 
 // A negative radius would only give the outline half a turn, which hides the caller's mistake.

@@ -38,7 +38,7 @@ pub fn Rim.new(axis: Vector, radius: F64, sides: Size) -> Rim fails Invalid {
   length = rounded_radius(radius) else fail :no_volume
 
   bits = extra_bits(length, sides)
-  outline = regular_spokes(axis.over(axis.reach()), length * (2.0).powi(bits), sides)
+  outline = regular_spokes(direction_of(axis), length * (2.0).powi(bits), sides)
   normal = axis.simplest_direction()
   steepest = normal.dominant_axis()
   upward = Vector.unit(steepest).map(part => part.mul_int(normal.component(steepest).sign()))
@@ -91,15 +91,31 @@ fn turns_left(axis: Vector, a: Vector, b: Vector, c: Vector) -> Bool {
   axis.dot(b.sub(a).cross(c.sub(a))).sign() > 0
 }
 
+// Returns a rim's spokes as floats, to within a few steps. The axis and the radius have to be
+// finite. They're rounded as a rim's are, since the least change to an axis can make the first
+// corner jump. One that's too short for a rim is taken as it is.
+pub fn float_spokes(axis: Vec3<F64>, radius: F64, sides: Size) -> List<Vec3<F64>> fails Invalid {
+  direction = if grid.snap(axis) is some(steps) and not steps.is_zero() {
+    direction_of(steps)
+  } else {
+    axis
+  }
+
+  regular_spokes(direction, rounded_radius(radius) else radius, sides)
+}
+
+// Gives the same floats for all axes that point the same way.
+fn direction_of(axis: Vector) -> Vec3<F64> { axis.over(axis.reach()) }
+
 // Rounds a radius to nine decimals. Returns none if that leaves nothing, or if it isn't finite.
-pub fn rounded_radius(radius: F64) -> F64? {
+fn rounded_radius(radius: F64) -> F64? {
   steps = try grid.to_steps(radius)
   if steps.is_zero() { none } else { grid.ratio(steps, Integer.from_int(grid.steps_per_unit)) }
 }
 
 // Returns the offsets from a regular polygon's center to its corners. The axis has to be finite.
 // The opposite one gives the very same floats, from the same first corner and the other way round.
-pub fn regular_spokes(axis: Vec3<F64>, radius: F64, sides: Size) -> List<Vec3<F64>> fails Invalid {
+fn regular_spokes(axis: Vec3<F64>, radius: F64, sides: Size) -> List<Vec3<F64>> fails Invalid {
   claim if succeeds { result.size == sides }
 
   // The axis is scaled first, since its length could overflow or underflow.
