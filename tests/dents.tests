@@ -4,7 +4,7 @@ import math { pi, tau }
 import random
 import solids { Vec3 }
 import vectors { vec3 }
-import ./shapes { at, numbered, turned }
+import ./shapes { at, swept_faces, to_six_decimals, turned }
 
 // Returns a closed curve's points at equal angles.
 fn traced(count: Size, point_at: fn(F64) -> Vec3) -> List<Vec3> {
@@ -17,10 +17,6 @@ fn sagging_plate(depth: F64, edges: Size = 200) -> List<Vec3> {
     share = F64(i) / F64(edges)
     vec3(20.0 - 20.0 * share, 10.0 - depth * (1.0 - (2.0 * share - 1.0).powi(2)), 0.0)
   })
-}
-
-fn to_six_decimals(corner: Vec3) -> Vec3 {
-  vec3((corner.x * 1e6).round(), (corner.y * 1e6).round(), (corner.z * 1e6).round()) / 1e6
 }
 
 test "a peanut is refused, however many corners it has" {
@@ -40,14 +36,8 @@ test "a smooth dent is refused unless it's slight" {
 }
 
 test "a face with a smooth dent is named" {
-  base = sagging_plate(0.02)
-  top = base.map(corner => corner + at(0, 0, 1))
-  sides: List<List<Vec3>> = List.filled_by(base.size, i => {
-    next = (i + 1) % base.size
-    [base[i], base[next], top[next], top[i]]
-  })
-
-  expect solids.from_faces(numbered(sides + [base.reversed(), top])) fails :not_convex(203)
+  faces = swept_faces(sagging_plate(0.02), at(0, 0, 1))
+  expect solids.from_faces(faces) fails :not_convex(203)
 }
 
 test "a slanted circle of many corners is accepted, though it's written to six decimals" {

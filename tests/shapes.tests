@@ -34,3 +34,19 @@ pub fn turned(position: Vec3, angle: F64) -> Vec3 {
   y = position.x * sin + position.y * cos
   vec3(position.x * cos - position.y * sin, y * cos - position.z * sin, y * sin + position.z * cos)
 }
+
+pub fn to_six_decimals(corner: Vec3) -> Vec3 {
+  vec3((corner.x * 1e6).round(), (corner.y * 1e6).round(), (corner.z * 1e6).round()) / 1e6
+}
+
+// A prism's sides, and then its ends. They look outward if the base runs counterclockwise around the
+// offset.
+pub fn swept_faces(base: [Vec3], offset: Vec3) -> List<Face<Int>> {
+  top = base.map(corner => corner + offset)
+  sides: List<List<Vec3>> = List.filled_by(base.size, i => {
+    next = (i + 1) % base.size
+    [base[i], base[next], top[next], top[i]]
+  })
+
+  numbered(sides + [base.reversed(), top])
+}
