@@ -23,7 +23,7 @@
 10. There's no general tolerance: a real gap stays, and solids that share a face's corners meet.
 11. A negative radius never makes a solid or an outline.
 12. A face with more than a slight dent is refused, however finely it's drawn, and a convex one isn't
-    refused for being finely drawn, within the limit that README.md gives under Precision.
+    refused for being long or finely drawn, within the limits that README.md gives under Precision.
 13. A prism with a good outline is never said to be inside out, crossing or not convex.
 14. Placing two solids alike and then combining them gives just the space and tags that combining and
     then placing does. So what was flush stays flush, and a gap stays a gap. To place a solid is to
@@ -42,7 +42,7 @@
 ## Other rules
 - A caller's face may be bent or dented by about a ten-thousandth of its width, or by a few
   billionths. It then becomes triangles, which keep its corners and its tag, and stay in its plane if
-  it has one. More is refused, as is a face whose edges can't all be seen from its middle.
+  it has one. More is refused. A long face's triangles may have corners partway along its edges.
 - A caller's face whose corners are all in line is left out. Repeated corners are ignored.
 - A prism's outline isn't good if it runs out along a spike and back. Its sides overlap, and it's
   refused for that.

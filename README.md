@@ -41,7 +41,7 @@ A tag can be of any type that can be copied. demo/main.stet makes a bracket, and
 
 Making a solid fails with an `Invalid` if it's flat or not finite, or if its faces are bent, concave, open, inside out or crossing. A round prism or a `regular_polygon` is also refused if its radius is negative.
 
-A face that's bent or dented by less than about a ten-thousandth of its width, or by a few billionths, becomes triangles instead. A dent's depth is measured from the straight line that bridges the whole of it, however many corners it has.
+A face that's bent or dented by less than about a ten-thousandth of its width, or by a few billionths, becomes triangles instead. A dent's depth is measured from the straight line that bridges the whole of it, however many corners it has. But a notch whose walls are square or overhang may be refused at any depth.
 
 A prism whose outline is good is refused as flat if its offset lies in or nearly in that outline's plane. But rounding can leave such a prism a true sliver, which can't be told from a thin part that you meant. That one is accepted.
 
@@ -75,8 +75,8 @@ Coordinates of any size are rounded to nine decimal places as they come in, and 
 - Within those limits, round prisms whose axes are on one line have sides that coincide exactly, if they have as many and their radii round alike. Each may travel either way, so one cuts the other short cleanly from either end.
 - Any other corner that was only computed to lie on a slanted face, as by a sine, can miss it by a billionth, and leave a skin or a wall. That includes the corners of a slanted `regular_polygon` that you give to `prism`, and those that `faces()` returns and you didn't give, as for a slanted `round_prism`. To join solids there, let them overlap.
 - From a few million units out, a float sum can be a billionth off, so the far end of any prism can miss a face that's written in decimals.
-- Keep an outline's corners further apart than their rounding. If they're within a few billionths, or a millionth when they're written to six decimals, the face may be refused as not convex, or its prism as flat.
-- `faces()` rounds corners to floats. A result that was cut at a slant often has slivers that are too thin to survive that, and then `from_faces` refuses them. So keep the `Solid` if you'll combine it again.
+- Keep an outline's corners further apart than their rounding. If they're within a few billionths, or a millionth when they're written to six decimals, the face may be refused as not convex, or its prism as flat. The same goes for a corner that's so near to the outline's other side, as by a very sharp tip, since rounding can make the two sides cross. Otherwise, a convex outline may be as long and as finely drawn as you like.
+- `faces()` rounds corners to floats. A result that was cut at a slant often has slivers that are too thin to survive that, and then `from_faces` refuses them. The triangles of a bent, needle-thin face can be too. So keep the `Solid` if you'll combine it again.
 
 ### Placing
 Every number that you give a placing is rounded to nine decimals, but the solid never is. So solids that are placed alike stay flush, a gap stays a gap, and what's thinner than a billionth survives.
@@ -161,6 +161,7 @@ meaning.stet defines the terms of the claims.
 - Which placings and rows are refused, and why.
 - That a solid's faces cover just the ones that you gave and have their tags, and that a flat face stays in its plane.
 - That a deep dent is refused and a slight one isn't, even if the corners crowd along one side. Dents are drawn at random, and rough outlines are compared with a model that tries every bridge.
+- That a long, convex outline makes a prism once it's written to six decimals. Its shape, fineness and slant are drawn at random.
 - Rounding coordinates as they come in and go out, and that `faces()` is watertight and gives each face its tag.
 - That trees are shallow, that making a solid takes about as long as subtracting it, that placing the plate is quicker than drilling it, and that a row takes about as long as moving its copies.
 - Measuring, locating points, and which sets of faces are refused.

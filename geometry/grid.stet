@@ -62,6 +62,13 @@ pub fn exact_quotient(numerator: Integer, divisor: Integer) -> Integer {
   division.quotient
 }
 
+// Divides out all that a point's or a plane's four numbers have in common. One has to be nonzero.
+pub fn in_lowest_terms(vector: Vector, number: Integer) -> (Vector, Integer) {
+  common = number.magnitude.gcd(vector.x.magnitude).gcd(vector.y.magnitude).gcd(vector.z.magnitude)
+  divisor = common.to_integer()
+  (vector.divided_by(divisor), exact_quotient(number, divisor))
+}
+
 pub fn Vector.over(self, denominator: Integer) -> Vec3<F64> {
   vec3(ratio(@x, denominator), ratio(@y, denominator), ratio(@z, denominator))
 }

@@ -10,6 +10,7 @@ import ./grid { Vector }
 import ./invalid { Invalid }
 import ./plane { Fraction }
 import ./polygon { Polygon }
+import ./slices
 
 // A face may be bent or dented by its width over this, as by a file with six decimal places.
 const widths_per_flaw = 10_000
@@ -31,11 +32,9 @@ pub fn polygons(outline: [Vector], face: Int) -> List<Polygon> fails Invalid {
   if ring.normal.is_zero() { fail :not_convex(face) }
   if not ring.is_flat_within(ring.tolerance) { fail :not_flat(face) }
 
-  if ring.divided_around(ring.mean()) is some(parts) { return parts }
-
-  // Many corners along one side pull their mean so near to it that a slight dent can hide an edge.
-  if ring.corners.size > 4 and ring.divided_around(ring.middle()) is some(parts) { return parts }
-  fail :not_convex(face)
+  is_convex = ring.turns_by_more_than(Integer.from_int(0))
+  if not is_convex and ring.is_dented_by(ring.tolerance) { fail :not_convex(face) }
+  ring.divided(is_convex) else fail :not_convex(face)
 }
 
 // Whether an outline would do for both ends of a prism, and doesn't run out along a spike and back.
@@ -57,20 +56,24 @@ fn perimeter(corners: [Vector]) -> Integer {
   total
 }
 
-// Returns none if the ring has a deep dent, or doesn't circle the center.
-fn Ring.divided_around(self, center: Fraction) -> List<Polygon>? {
+// Returns none if no way is found to cover the ring just once.
+fn Ring.divided(self, is_convex: Bool) -> List<Polygon>? {
+  is_flat = @is_flat_within(Integer.from_int(0))
+  if is_flat and is_convex and @circles_once(@mean()) { return [Polygon(@corners)] }
+  if @corners.size == 4 and @turns_by_more_than(@tolerance) { return @halves() }
+
+  // Many corners along one side pull their mean so near to it that a slight dent can hide an edge.
+  var fan = @fan_near(@mean(), is_flat)
+  if fan is none and @corners.size > 4 { fan = @fan_near(@middle(), is_flat) }
+  slices.triangles(@corners, @normal, fan)
+}
+
+// Returns none if the ring doesn't circle the center.
+fn Ring.fan_near(self, center: Fraction, is_flat: Bool) -> List<Polygon>? {
   if not @circles_once(center) { return none }
 
-  exactly = Integer.from_int(0)
-  is_convex = @turns_by_more_than(exactly)
-  if not is_convex and @is_dented_by(@tolerance) { return none }
-
-  if @is_flat_within(exactly) {
-    // A slanted plane holds few points of the grid, so rounding the center would bend this face.
-    return if is_convex { [Polygon(@corners)] } else { @fan(center) }
-  }
-
-  if @corners.size == 4 and @turns_by_more_than(@tolerance) { return @halves() }
+  // A slanted plane holds few points of the grid, so rounding the center would bend this face.
+  if is_flat { return @fan(center) }
 
   // This face is bent anyway, and a center that's on the grid comes back unchanged from `faces()`.
   // A very thin ring can miss it.
@@ -159,7 +162,7 @@ fn Ring.turns_by_more_than(self, steps: Integer) -> Bool {
 }
 
 // Whether some corner is at least so many steps behind the line that bridges the whole of its dent.
-// The ring has to circle some center once.
+// It may be wrong about a ring that crosses itself or spirals, but such a ring can't be divided.
 fn Ring.is_dented_by(self, steps: Integer) -> Bool {
   hull = @hull()
   for i in 1..hull.size {
@@ -176,7 +179,7 @@ fn Ring.is_dented_by(self, steps: Integer) -> Bool {
 
 // Returns the positions of the corners that a band around the ring would bend at. They count upward
 // through one whole lap, so the last is the first corner again. This is Graham's scan, which needs
-// no sorting for a ring that circles a center once.
+// no sorting for a ring that doesn't cross itself or spiral.
 fn Ring.hull(self) -> List<Int> {
   first = @outermost()
   var hull = List<Int>()

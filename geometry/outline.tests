@@ -65,9 +65,15 @@ test "a flat outline stays in its plane, at any slant and however it's divided" 
   expect not parts.is_empty() and parts.all(part => part.lie(flat) == :coplanar)
 }
 
-// That's a whole number for the mean of up to six corners.
-fn in_sixtieths(position: Fraction) -> Vector {
-  Fraction { ..position, scaled: position.scaled.scale(Integer.from_int(60)) }.floor()
+// Returns a number that each corner's weight goes into.
+fn common_weight(parts: [Polygon]) -> Integer {
+  var common = Integer.from_int(1)
+  for (_, weight) in points_of(parts) { common = common.mul(weight) }
+  common
+}
+
+fn times(position: Fraction, factor: Integer) -> Vector {
+  position.scaled.scale(factor).divided_by(position.weight)
 }
 
 // The tolerance is wider than these outlines, so it's the later checks that have to sort them out.
@@ -81,10 +87,10 @@ test "a tiny outline is refused, or becomes polygons that fill it without a fold
     parts = polygons(outline, face: 7) catch :not_convex(7) | :not_flat(7) { continue }
 
     area = grid.doubled_area(outline)
-    axis = area.dominant_axis()
+    (axis, scale) = (area.dominant_axis(), common_weight(parts))
     var total = Vector(0, 0, 0)
     for part in parts {
-      corners = part.corners.map(corner => in_sixtieths(corner.point.exact.value))
+      corners = part.corners.map(corner => times(corner.point.exact.value, scale))
       for i, corner in corners {
         turn = grid.doubled_area([
           corner,
@@ -97,7 +103,7 @@ test "a tiny outline is refused, or becomes polygons that fill it without a fold
       total = total.add(grid.doubled_area(corners))
     }
 
-    expect total == area.scale(Integer.from_int(60 * 60))
+    expect total == area.scale(scale.mul(scale))
   }
 }
 
@@ -173,6 +179,26 @@ test "a convex outline is accepted however its corners are spread along its side
   }
 }
 
-fn points_of(parts: [Polygon]) -> Set<Vector> {
-  Set.of(parts.flat_map(part => part.corners.map(corner => in_sixtieths(corner.point.exact.value))))
+fn points_of(parts: [Polygon]) -> Set<(Vector, Integer)> {
+  points = parts.flat_map(part => part.corners.map(corner => corner.point.exact))
+  Set.of(points.map(point => grid.in_lowest_terms(point.scaled, point.weight)))
+}
+
+// The allowance is 9 steps. The bottom wanders in short, steep edges, which the middle can't see.
+test "a long outline is refused just when a corner is too far behind some bridge" (seed: Int) {
+  var rng = random.new(seed), y = 0
+  (start, roughness) = (rng.below(9000), rng.between(1, 4))
+  bottom = List.filled_by(rng.between(3, 30), i => {
+    y += rng.between(-roughness, roughness)
+    (start + 10 * i, y)
+  })
+
+  corners = bottom + [(10_000, 0), (10_000, 200), (-10, 200), (-10, 0)]
+  outline = corners.map(corner => Vector(corner.0, corner.1, 0))
+  if has_dent_of(corners, depth: 9) {
+    expect polygons(outline, face: 7) fails :not_convex(7)
+  } else {
+    expect polygons(outline, face: 7)
+      .all(part => part.lie(Plane.across(2, outline[0])) == :coplanar)
+  }
 }

@@ -39,8 +39,8 @@ pub fn to_six_decimals(corner: Vec3) -> Vec3 {
   vec3((corner.x * 1e6).round(), (corner.y * 1e6).round(), (corner.z * 1e6).round()) / 1e6
 }
 
-// A prism's sides, and then its ends. They look outward if the base runs counterclockwise around the
-// offset.
+// A prism's sides, and then its ends. They look outward if the base runs counterclockwise around
+// the offset.
 pub fn swept_faces(base: [Vec3], offset: Vec3) -> List<Face<Int>> {
   top = base.map(corner => corner + offset)
   sides: List<List<Vec3>> = List.filled_by(base.size, i => {
