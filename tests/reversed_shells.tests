@@ -1,8 +1,9 @@
 // The reasons for refusing closed faces, some or all of which look the wrong way.
 
+import random
 import solids { Face }
 import vectors { vec3 }
-import ./shapes { at, box_faces, numbered, reversed }
+import ./shapes { at, box_faces, moved, numbered, reversed, tetrahedron, turned }
 
 test "one reversed box of two is said to face the wrong way, whichever is larger" {
   right = box_faces(at(1, 0, 0), at(2, 1, 1))
@@ -23,4 +24,41 @@ test "a square that's given each way round is flat, and a cube isn't" {
   square = numbered([[at(0, 0, 0), at(1, 0, 0), at(1, 1, 0), at(0, 1, 0)]])
   expect solids.from_faces(both_ways(square)) fails :no_volume
   expect solids.from_faces(both_ways(box_faces(at(0, 0, 0), at(1, 1, 1)))) fails :self_intersecting
+}
+
+// There are few sizes, so that the volumes often cancel out. Some shells touch along an edge.
+test "shells of any size look inward if all are reversed, and are never called flat" (seed: Int) {
+  var rng = random.new(seed), faces = List<Face<Int>>()
+  height = each(1.0, 1e-9)
+  shell = each(
+    box_faces(at(0, 0, 0), at(1, 1, 1)),
+    tetrahedron(at(0, 0, 0), at(1, 0, 0), at(1, 1, 0), at(0, 0, 1)),
+  )
+
+  is_reversed = List.filled_by(rng.between(1, 3), _ => rng.chance(0.5))
+  for i in 0..is_reversed.size {
+    size = vec3(F64(rng.between(1, 2)), 1.0, height)
+    outward = moved(shell, corner => corner.times(size) + at(2 * i, i, 0))
+    faces.append(if is_reversed[i] { reversed(outward) } else { outward })
+  }
+
+  rng.shuffle(edit faces)
+  match (is_reversed.has(true), is_reversed.has(false)) {
+    (true, true) => expect solids.from_faces(faces) fails :self_intersecting
+    (true, false) => expect solids.from_faces(faces) fails :inside_out
+    (false, _) => expect solids.from_faces(faces) succeeds
+  }
+}
+
+test "a sheet with faces on both sides is flat, though rounding has bent it" (seed: Int) {
+  var rng = random.new(seed), squares = List<List<solids.Vec3>>()
+  (columns, rows, angle) = (rng.between(1, 4), rng.between(1, 4), each(0.0, 6.0) * rng.float())
+  for x in 0..columns {
+    for y in 0..rows {
+      squares.push([at(x, y, 0), at(x + 1, y, 0), at(x + 1, y + 1, 0), at(x, y + 1, 0)])
+    }
+  }
+
+  sheet = moved(numbered(squares), corner => turned(corner, angle))
+  expect solids.from_faces(both_ways(sheet)) fails :no_volume
 }
