@@ -38,6 +38,8 @@
     cut short by the other keeps nothing along the cut, from either end.
 20. A regular polygon's corner i is within a few billionths of where side i starts, on the round
     prism with the same numbers.
+21. I'm only told that my faces look inward if reversing them all would make a good solid. If just
+    some shells are reversed, I'm told that one faces the wrong way, whatever their sizes.
 
 ## Other rules
 - A caller's face may be bent or dented by about a ten-thousandth of its width, or by a few
@@ -50,6 +52,8 @@
 - One list of faces may hold several shells, which may touch along an edge or at a point. Shells that
   share part of a face are refused: make a solid of each, and take their union.
 - An empty list of faces makes the empty solid, but a box or a prism with no volume is refused.
+- A sheet with faces on both sides is refused as flat. A whole shell that's given each way round is
+  refused because its faces overlap.
 - A round prism's axis is its travel, rounded to nine decimals. Each of its ends and sides is one
   face, however narrow the sides are.
 - A round prism is refused if it has fewer than three sides, or if its radius or travel rounds to 0.

@@ -164,7 +164,7 @@ meaning.stet defines the terms of the claims.
 - That a long, convex outline makes a prism once it's written to six decimals. Its shape, fineness and slant are drawn at random.
 - Rounding coordinates as they come in and go out, and that `faces()` is watertight and gives each face its tag.
 - That trees are shallow, that making a solid takes about as long as subtracting it, that placing the plate is quicker than drilling it, and that a row takes about as long as moving its copies.
-- Measuring, locating points, and which sets of faces are refused.
+- Measuring, locating points, and which sets of faces are refused, and why.
 
 ## What's checked at run time
 Indexes and overflow, that a new face is flat, that a round prism's outline is convex, that three planes meet in one point, that a common divisor leaves no remainder, and that no cell is divided along its own wall. Only a bug in this package could fail one of those, and the call would then panic.

@@ -243,10 +243,16 @@ pub fn from_faces<Tag: Owned + Copy>(faces: [Face<Tag>]) -> Solid<Tag> fails Inv
 
   solid = Solid { patches, extent: Extent.around(outlines.join([])) }
   volume = solid.volume()
-  if volume == 0.0 { fail :no_volume }
-  if volume < 0.0 { fail :inside_out }
-  if not validity.is_surface(solid.polygons(), solid.extent) { fail :self_intersecting }
-  solid
+  if volume > 0.0 and validity.is_surface(solid.polygons(), solid.extent) { return solid }
+
+  // The volume alone doesn't say what's wrong, since a reversed shell's counts against the others'.
+  if volume == 0.0 and validity.are_sheets(outlines) { fail :no_volume }
+  if volume < 0.0 and solid.is_surface_when_reversed() { fail :inside_out }
+  fail :self_intersecting
+}
+
+fn Solid.is_surface_when_reversed(self) -> Bool {
+  validity.is_surface(@patches.map(patch => Frozen.of(patch.polygon.flipped())), @extent)
 }
 
 fn snapped(position: Vec3) -> Vector fails Invalid { grid.snap(position) else fail :not_finite }

@@ -13,22 +13,74 @@ import ./tree { Branch, CellId, Tree }
 // whether by one edge or by several shorter ones. That's so just when, on each line, as many edges
 // arrive at each corner as leave it.
 pub fn open_corner(outlines: [List<Vector>]) -> Vector? {
-  var balances = Map<(Vector, Vector), Int>()
+  var balances = Map<Joint, Int>()
   for outline in outlines {
-    for i, start in outline {
-      end = outline[(i + 1) % outline.size]
-      if start == end { continue }
-      line = end.sub(start).simplest_direction()
-      balances.get_or_insert((start, line), 0) -= 1
-      balances.get_or_insert((copy end, line), 0) += 1
+    for (start, end) in take edges_of(outline) {
+      balances.get_or_insert(start, 0) -= 1
+      balances.get_or_insert(end, 0) += 1
     }
   }
 
-  for (corner, _), balance in balances {
-    if balance != 0 { return corner }
+  for joint, balance in balances {
+    if balance != 0 { return joint.corner }
   }
 
   none
+}
+
+// Where edges on one line end.
+data Joint { corner: Vector, line: Vector }
+
+fn edges_of(outline: [Vector]) -> List<(Joint, Joint)> {
+  var edges = List<(Joint, Joint)>()
+  for i, start in outline {
+    end = outline[(i + 1) % outline.size]
+    if start == end { continue }
+    line = end.sub(start).simplest_direction()
+    edges.push((Joint { corner: start, line }, Joint { corner: copy end, line }))
+  }
+
+  edges
+}
+
+// Whether closed outlines are just sheets with faces on both sides, and have no shell among them.
+// Once their loose faces are peeled away, all that can be left of those is flat pieces.
+pub fn are_sheets(outlines: [List<Vector>]) -> Bool {
+  var numbers = Map<Joint, Int>(), normals = Map<List<Int>, Vector>()
+  for outline in outlines {
+    var joints = List<Int>()
+    for (start, end) in take edges_of(outline) {
+      for joint in [start, end] { joints.push(numbers.get_or_insert(joint, numbers.size)) }
+    }
+
+    // A face that's given twice has the same joints, and so is kept once.
+    normal = grid.doubled_area(outline)
+    if not normal.is_zero() { normals[joints.sorted()] = normal.simplest_direction() }
+  }
+
+  directions = normals.values()
+  peeled(normals.keys(), numbers.size)
+    .all(faces => { faces.all(face => directions[face] == directions[faces[0]]) })
+}
+
+// Takes away each face that has a joint to itself, until none has. A shell's faces never do, since
+// it's closed. Each face is given by the numbers of its joints. Returns the positions of those that
+// are left at each joint.
+fn peeled(faces: [List<Int>], joint_count: Size) -> List<List<Int>> {
+  var faces_at = List.filled(joint_count, List<Int>())
+  for i, face in faces {
+    for joint in face { faces_at[joint].push(i) }
+  }
+
+  var waiting = List.filled_by(joint_count, joint => joint)
+  while waiting.pop() is some(next) {
+    if faces_at[next].size != 1 { continue }
+    loose = faces_at[next][0]
+    for joint in faces[loose] { faces_at[joint].retain(i => i != loose) }
+    waiting.extend(faces[loose])
+  }
+
+  faces_at
 }
 
 // Whether closed faces are the surface of a solid. They aren't if they cross or overlap, or if one

@@ -62,3 +62,10 @@ test "a sheet with faces on both sides is flat, though rounding has bent it" (se
   sheet = moved(numbered(squares), corner => turned(corner, angle))
   expect solids.from_faces(both_ways(sheet)) fails :no_volume
 }
+
+test "sheets are flat though they're folded, apart, or cut up differently on each side" {
+  (a, b, c, d) = (at(0, 0, 5), at(1, 0, 5), at(1, 1, 5), at(0, 1, 5))
+  square = numbered([[a, b, c, d], [c, b, a], [a, d, c]])
+  tray = both_ways(box_faces(at(0, 0, 0), at(1, 1, 1))[..each(0..6)])
+  expect solids.from_faces(square + tray) fails :no_volume
+}
