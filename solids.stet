@@ -99,6 +99,7 @@ pub fn box_tagged_by<Tag: Owned + Copy>(
 // nearly in its plane is refused as flat, unless rounding leaves a true sliver.
 pub fn prism<Tag: Owned + Copy>(base: [Vec3], offset: Vec3, tag: Tag) -> Solid<Tag> fails Invalid {
   claim if is_good_outline(base) { succeeds or fails :no_volume | :not_finite }
+  claim never fails :too_few_corners(1..) | :not_flat(1..) | :not_convex(1..)
 
   prism_tagged_by(base, offset, _ => tag)
 }
@@ -110,6 +111,7 @@ pub fn prism_tagged_by<Tag: Owned + Copy>(
   tag_for: fn(PrismFace) -> Tag,
 ) -> Solid<Tag> fails Invalid {
   claim if is_good_outline(base) { succeeds or fails :no_volume | :not_finite }
+  claim never fails :too_few_corners(1..) | :not_flat(1..) | :not_convex(1..)
 
   top = base.map(corner => corner + offset)
   var faces =

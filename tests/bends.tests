@@ -1,8 +1,10 @@
 // Outlines that are bent or dented by about as much as they may be.
 
+import math { tau }
+import random
 import solids { Invalid, Vec3 }
 import vectors { vec3 }
-import ./shapes { at, swept_faces }
+import ./shapes { at, numbered, turned }
 
 // The outline from each of its corners, and each way round.
 fn listings(outline: [Vec3]) -> List<List<Vec3>> {
@@ -33,4 +35,53 @@ test "a bend that's near the allowance gets the same answer from every corner" {
   answer = refusal(outline)
   expect answer is none or answer == :not_flat(0)
   for listing in listings(outline) { expect refusal(listing) == answer }
+}
+
+// The same, for a caller's own face. It's the base of a pyramid.
+fn own_refusal(outline: [Vec3], apex: Vec3) -> Invalid? {
+  sides: List<List<Vec3>> =
+    List.filled_by(outline.size, i => [outline[(i + 1) % outline.size], outline[i], apex])
+  _ = solids.from_faces(numbered([copy outline] + sides)) catch reason {
+    // That's only for the way that the outline runs.
+    return if reason is :inside_out { none } else { reason }
+  }
+
+  none
+}
+
+// A slanted regular polygon, and a way for each corner to stray from it.
+data Flawed { corners: List<Vec3>, flaws: List<Vec3>, normal: Vec3 }
+
+fn random_flawed(edit rng: random.Rng, is_bent: Bool) -> Flawed {
+  normal = turned(at(0, 0, 1), tau * rng.float())
+  var corners = solids.regular_polygon(at(0, 0, 0), normal, 1.0, rng.between(4, 6))
+  var flaws = corners.map(_ => normal * (if is_bent { rng.float() } else { 0.0 }))
+  middle = corners[0].mix(corners[corners.size - 1], 0.1 + 0.8 * rng.float())
+  corners.push(middle * (if is_bent { 1.1 } else { 1.0 }))
+  flaws.push(if is_bent { normal * 9.0 } else { -middle })
+  Flawed { corners, flaws, normal }
+}
+
+fn Flawed.outline(self, depth: F64) -> List<Vec3> {
+  List.filled_by(@corners.size, i => @corners[i] + @flaws[i] * depth)
+}
+
+// The offset isn't a whole number of billionths, so the far end is rounded another way.
+test "on either side of the allowance, every listing gets one answer, about face 0" (seed: Int) {
+  var rng = random.new(seed), slight = 0.0, deep = 0.001
+  is_bent = each(true, false)
+  shape = random_flawed(edit rng, is_bent)
+  while deep - slight > 1e-10 {
+    depth = (slight + deep) / 2.0
+    if refusal(shape.outline(depth), shape.normal) is none { slight = depth } else { deep = depth }
+  }
+
+  reason: Invalid = if is_bent { :not_flat(0) } else { :not_convex(0) }
+  for listing in listings(shape.outline(slight)) {
+    expect refusal(listing, shape.normal) is none and own_refusal(listing, shape.normal) is none
+  }
+
+  for listing in listings(shape.outline(deep)) {
+    expect refusal(listing, shape.normal) == reason and own_refusal(listing, shape.normal) == reason
+  }
 }
