@@ -40,6 +40,8 @@
     prism with the same numbers.
 21. I'm only told that my faces look inward if reversing them all would make a good solid. If just
     some shells are reversed, I'm told that one faces the wrong way, whatever their sizes.
+22. Where an outline starts, and which way it runs, never decide whether it's accepted as flat and
+    convex. A prism's refusal calls its outline face 0, and names no other.
 
 ## Other rules
 - A caller's face may be bent or dented by about a ten-thousandth of its width, or by a few

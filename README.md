@@ -41,7 +41,7 @@ A tag can be of any type that can be copied. demo/main.stet makes a bracket, and
 
 Making a solid fails with an `Invalid` if it's flat or not finite, or if its faces are bent, concave, open, inside out or crossing. A round prism or a `regular_polygon` is also refused if its radius is negative.
 
-A face that's bent or dented by less than about a ten-thousandth of its width, or by a few billionths, becomes triangles instead. A dent's depth is measured from the straight line that bridges the whole of it, however many corners it has. But a notch whose walls are square or overhang may be refused at any depth.
+A face that's bent or dented by less than about a ten-thousandth of its width, or by a few billionths, becomes triangles instead. Where it starts and which way it runs make no difference. A bend is measured from the face's lowest corner to its highest. A dent's depth is measured from the straight line that bridges the whole of it, however many corners it has. But a notch whose walls are square or overhang may be refused at any depth.
 
 A prism whose outline is good is refused as flat if its offset lies in or nearly in that outline's plane. But rounding can leave such a prism a true sliver, which can't be told from a thin part that you meant. That one is accepted.
 
@@ -134,7 +134,8 @@ meaning.stet defines the terms of the claims.
 ### Making a solid
 - A round prism's two ends are flat and convex, and have a corner for each side. They're square to its travel, look away from each other, and lie in the planes through `start` and the float sum `start + travel`. That they're convex and square is checked on every call.
 - Each call that takes a radius refuses a finite, negative one as negative, and gives that reason for no other.
-- A prism with a good outline is never said to be inside out, crossing or not convex. That's checked on every call: if it's refused for any reason but not being finite, the reason is changed to flat. An outline is good if this package accepts it as a face, either way round, and it doesn't run out along a spike and back. That a convex outline counts as good is only tested.
+- A prism with a good outline is never said to be inside out, crossing or not convex. That's checked on every call: if it's refused for any reason but not being finite, the reason is changed to flat. An outline is good if this package accepts it as a face, and it doesn't run out along a spike and back. That a convex outline counts as good is only tested.
+- A prism's refusal never names a face after face 0.
 
 ### Placing, repeating and retagging
 - A placing keeps each face as one face, with its tag. All of the faces are placed alike and exactly, and what was in front of a face still is.
@@ -161,6 +162,7 @@ meaning.stet defines the terms of the claims.
 - Which placings and rows are refused, and why.
 - That a solid's faces cover just the ones that you gave and have their tags, and that a flat face stays in its plane.
 - That a deep dent is refused and a slight one isn't, even if the corners crowd along one side. Dents are drawn at random, and rough outlines are compared with a model that tries every bridge.
+- That an outline gets the same answer from every corner and either way round, on both sides of the depth at which it's first refused.
 - That a long, convex outline makes a prism once it's written to six decimals. Its shape, fineness and slant are drawn at random.
 - Rounding coordinates as they come in and go out, and that `faces()` is watertight and gives each face its tag.
 - That trees are shallow, that making a solid takes about as long as subtracting it, that placing the plate is quicker than drilling it, and that a row takes about as long as moving its copies.

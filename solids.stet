@@ -122,7 +122,7 @@ pub fn prism_tagged_by<Tag: Owned + Copy>(
     for edit face in faces { face.corners.reverse() }
   }
 
-  from_faces(faces) catch reason {
+  enclosed_by(faces, given: 1) catch reason {
     // A good outline only makes bad faces where the prism is too thin to survive their flaws.
     if reason is not :not_finite and is_good_outline(base) { fail :no_volume }
     fail reason
@@ -228,15 +228,29 @@ fn refuse_if_negative(radius: F64) fails Invalid {
 // Makes a solid from a closed set of faces. An edge may be met by several shorter ones. A face that
 // rounding has left slightly bent becomes triangles, which all have its tag.
 pub fn from_faces<Tag: Owned + Copy>(faces: [Face<Tag>]) -> Solid<Tag> fails Invalid {
+  enclosed_by(faces, given: faces.size)
+}
+
+// The caller gave only the first few faces. The rest were made from those, so no refusal names
+// them.
+fn enclosed_by<Tag: Owned + Copy>(faces: [Face<Tag>], given: Size) -> Solid<Tag> fails Invalid {
+  claim if given == 1 {
+    never fails :too_few_corners(1..) | :not_flat(1..) | :not_convex(1..)
+  }
+
   if faces.is_empty() { return Solid.empty() }
 
   outlines = faces.map(face => face.corners.map(corner => snapped(corner)))
   var patches = List<Patch<Tag>>()
   for i, corners in outlines {
     tag = Frozen.of(faces[i].tag)
-    for polygon in take outline.polygons(corners, face: i) {
-      patches.push(Patch { polygon: Frozen.of(polygon), tag })
+    polygons = if i < given {
+      outline.polygons(corners, face: i)
+    } else {
+      outline.derived_polygons(corners) else fail :no_volume
     }
+
+    for polygon in take polygons { patches.push(Patch { polygon: Frozen.of(polygon), tag }) }
   }
 
   if validity.open_corner(outlines) is some(corner) {

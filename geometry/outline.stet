@@ -28,8 +28,7 @@ pub fn polygons(outline: [Vector], face: Int) -> List<Polygon> fails Invalid {
   corners = turning_corners(outline)
   if corners.size < 3 { return [] }
 
-  ring = Ring { normal: grid.doubled_area(corners), tolerance: tolerance_for(corners), corners }
-  if ring.normal.is_zero() { fail :not_convex(face) }
+  ring = Ring.of(corners) else fail :not_convex(face)
   if not ring.is_flat_within(ring.tolerance) { fail :not_flat(face) }
 
   is_convex = ring.turns_by_more_than(Integer.from_int(0))
@@ -37,11 +36,25 @@ pub fn polygons(outline: [Vector], face: Int) -> List<Polygon> fails Invalid {
   ring.divided(is_convex) else fail :not_convex(face)
 }
 
-// Whether an outline would do for both ends of a prism, and doesn't run out along a spike and back.
+// Like `polygons`, for a face that's made from one that was accepted, as a prism's far end is. Its
+// flaws aren't measured, since rounding again can take one a step past the tolerance.
+pub fn derived_polygons(outline: [Vector]) -> List<Polygon>? {
+  corners = turning_corners(outline)
+  if corners.size < 3 { return [] }
+
+  ring = try Ring.of(corners)
+  ring.divided(ring.turns_by_more_than(Integer.from_int(0)))
+}
+
+fn Ring.of(take corners: List<Vector>) -> Ring? {
+  normal = grid.doubled_area(corners)
+  if normal.is_zero() { none } else { Ring { normal, tolerance: tolerance_for(corners), corners } }
+}
+
+// Whether an outline is accepted as a face, and doesn't run out along a spike and back.
 // A face can ignore a spike, but a prism would get two sides that overlap.
 pub fn is_good(outline: [Vector]) -> Bool {
   _ = polygons(outline, face: 0) catch _ { return false }
-  _ = polygons(outline.reversed(), face: 0) catch _ { return false }
   corners = turning_corners(outline)
   corners.size < 3
     or perimeter(outline).sub(perimeter(corners)).compare(tolerance_for(corners)) <= 0
@@ -144,9 +157,22 @@ fn Ring.turn(self, a: Vector, b: Vector) -> Integer {
   a.cross(b).component(axis).mul_int(@normal.component(axis).sign())
 }
 
+// Whether the highest corner is within some steps of the lowest, along the normal.
 fn Ring.is_flat_within(self, steps: Integer) -> Bool {
   limit = steps.mul(@normal.reach())
-  @corners.all(corner => @normal.dot(corner.sub(@corners[0])).abs().compare(limit) <= 0)
+  var lowest = Integer.from_int(0), highest = Integer.from_int(0)
+  for corner in @corners[1..] {
+    height = @normal.dot(corner.sub(@corners[0]))
+    if height.compare(lowest) < 0 {
+      lowest = height
+    } else if height.compare(highest) > 0 {
+      highest = height
+    }
+
+    if highest.sub(lowest).compare(limit) > 0 { return false }
+  }
+
+  true
 }
 
 // Whether each corner stands out from the line between its neighbors by more than some steps.

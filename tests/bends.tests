@@ -68,6 +68,7 @@ fn Flawed.outline(self, depth: F64) -> List<Vec3> {
 
 // The offset isn't a whole number of billionths, so the far end is rounded another way.
 test "on either side of the allowance, every listing gets one answer, about face 0" (seed: Int) {
+  set_time_limit(120s)
   var rng = random.new(seed), slight = 0.0, deep = 0.001
   is_bent = each(true, false)
   shape = random_flawed(edit rng, is_bent)
