@@ -41,7 +41,8 @@ pub fn triangles(outline: [Vector], normal: Vector, take fan: List<Polygon>?) ->
     Corner { point, position: slicer.along.dot(scaled) }
   })
 
-  (try slicer.best_cover(corners, whole)).triangles
+  (low, high) = ends_of(corners)
+  (try slicer.best_cover(corners, low, high, whole)).triangles
 }
 
 fn Cover.new(take parts: List<Polygon>, normal: Vector) -> Cover {
@@ -74,12 +75,20 @@ fn lengthwise(outline: [Vector], normal: Vector) -> Vector {
   forward.map(part => grid.quotient(part.mul_int(16), forward.reach()))
 }
 
-// `known` is a fan of this whole slice, if one has been made.
+// The slice runs from `low` to `high`. `known` is a fan of all of it, if one has been made.
 // allow(deep-input): Each slice is half as long as its parent, and a float has few enough bits.
-fn Slicer.best_cover(self, slice: [Corner], take known: Cover?) -> Cover? {
-  (low, high) = ends_of(slice)
-  middle = low.add(high).shr(1)
-  if middle == low { return known }
+fn Slicer.best_cover(
+  self,
+  slice: [Corner],
+  low: Integer,
+  high: Integer,
+  take known: Cover?,
+) -> Cover? {
+  decreases high.value() - low.value()
+  claim terminates
+
+  middle = grid.quotient(low.add(high), Integer.from_int(2))
+  if middle.compare(low) <= 0 { return known }
   (near, far) = halves(slice, middle) else return known
 
   // The cut runs between these two points.
@@ -91,8 +100,8 @@ fn Slicer.best_cover(self, slice: [Corner], take known: Cover?) -> Cover? {
   if whole is some(cover) and cover.slope <= enough { return whole }
   if slice.all(corner => corner.position == low or corner.position == high) { return whole }
 
-  first = @best_cover(near, none) else return whole
-  second = @best_cover(far, none) else return whole
+  first = @best_cover(near, low, middle, none) else return whole
+  second = @best_cover(far, middle, high, none) else return whole
   slope = max(first.slope, second.slope)
   if whole is some(cover) and cover.slope * worthwhile_share <= slope { return whole }
   Cover { triangles: first.triangles + second.triangles, slope }
