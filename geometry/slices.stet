@@ -20,6 +20,9 @@ const steep_slope = 1.0
 // More triangles are only worth having if they take the slope below this share of what it was.
 const worthwhile_share = 0.8
 
+// A slice has to be over this many grid steps long, or rounding could give it any shape.
+const least_steps = 8
+
 // A point's position along the face is its dot product with `along`.
 type Slicer { normal: Vector, along: Vector }
 
@@ -56,8 +59,7 @@ fn Cover.new(take parts: List<Polygon>, normal: Vector) -> Cover {
 }
 
 // Returns the normal of cuts that run about straight across an outline. It's the same wherever that
-// starts and whichever way it runs. The cuts are seen edge on along the axis that `fan` looks
-// along, so no two slices overlap in that view.
+// starts and whichever way it runs.
 fn lengthwise(outline: [Vector], normal: Vector) -> Vector {
   extent = Extent.around(outline)
   longest = extent.high.sub(extent.low).dominant_axis()
@@ -67,7 +69,7 @@ fn lengthwise(outline: [Vector], normal: Vector) -> Vector {
     end_to_end = end_to_end.add(edge.map(part => part.mul_int(edge.component(longest).sign())))
   }
 
-  exact = normal.cross(end_to_end).cross(Vector.unit(normal.dominant_axis()))
+  exact = normal.cross(end_to_end).cross(normal)
   if exact.is_zero() { return exact }
 
   // Sixteenths are near enough, and keep the cuts' numbers short.
@@ -87,15 +89,16 @@ fn Slicer.best_cover(
   decreases high.value() - low.value()
   claim terminates
 
+  length = high.sub(low)
+  if length.compare(@along.length().add_int(1).mul_int(least_steps)) <= 0 { return known }
   middle = grid.quotient(low.add(high), Integer.from_int(2))
-  if middle.compare(low) <= 0 { return known }
   (near, far) = halves(slice, middle) else return known
 
   // The cut runs between these two points.
   (start, end, one) = (far[0].point, far[far.size - 1].point, Integer.from_int(1))
   whole = known else @fan(slice, center: weighted_mean(start, one, end, one))
   width = end.floor().sub(start.floor()).cross(@along).reach()
-  is_long = high.sub(low).compare(width.mul_int(2)) > 0
+  is_long = length.compare(width.mul_int(2)) > 0
   enough = if is_long { gentle_slope } else { steep_slope }
   if whole is some(cover) and cover.slope <= enough { return whole }
   if slice.all(corner => corner.position == low or corner.position == high) { return whole }
@@ -155,11 +158,9 @@ fn weighted_mean(a: Fraction, a_share: Integer, b: Fraction, b_share: Integer) -
   Fraction { scaled, weight }
 }
 
-// Returns none if an edge is hidden from the center, as seen along the axis that's nearest to the
-// normal. The center is on a cut that's crossed just twice, so the fan can't go round more than
-// once.
+// Returns none if an edge is hidden from the center, as seen along the normal. The center is on a
+// cut that's crossed just twice, so there's no need to count the fan's laps.
 fn Slicer.fan(self, slice: [Corner], center: Fraction) -> Cover? {
-  view = @normal.dominant_axis()
   var parts = List<Polygon>()
   for i, corner in slice {
     (start, end) = (corner.point, slice[(i + 1) % slice.size].point)
@@ -169,8 +170,7 @@ fn Slicer.fan(self, slice: [Corner], center: Fraction) -> Cover? {
       end.scaled.scale(center.weight.mul(start.weight)),
     ]
 
-    turn = grid.doubled_area(triangle).component(view).sign()
-    if turn != @normal.component(view).sign() { return none }
+    if grid.doubled_area(triangle).dot(@normal).sign() <= 0 { return none }
     parts.push(Polygon(triangle, center.weight.mul(start.weight).mul(end.weight)))
   }
 

@@ -53,6 +53,12 @@ test "a slanted strip's thick prism isn't called flat, and is glued to the next"
   expect stack.area_where(tag => tag is (1, :top) | (2, :base)) == 0.0
 }
 
+test "a slanted strip is accepted, though its corners are barely further apart than their rounding" {
+  angle = F64(each(90..100)).to_radians()
+  (u, v) = (turned(at(2, 3, 6) / 7, angle), turned(at(6, 2, -3) / 7, angle))
+  expect solids.prism(laid(strip(64, 1.0, 0.000032), u, v), u.cross(v), 0) succeeds
+}
+
 // A strip, a triangle or a rectangle that's about 1 long and of any slenderness. Its corners are
 // rounded off, by edges that are from 3 to 100 millionths long. Its last edge is its whole bottom.
 fn random_outline(edit rng: random.Rng) -> List<Vec3> {
