@@ -1,11 +1,5 @@
 # Notes
 
-## Open question
-- What should a row be when its copies overlap or share part of a face? The ticket says that each copy
-  has the solid's faces, and that no such row is refused. But keeping all of those faces would break
-  rules 2, 4 and 5. So the row is the union of its copies, as adding them in a loop gave, and they
-  lose what's buried or doubled. Is that what you want?
-
 ## Rules that must always hold
 1. A result holds just the space that I asked for: what's in either solid, in both, or in the first
    and not the second.
@@ -69,5 +63,6 @@
 - A point that's tested is rounded like a corner. One that isn't finite is outside.
 - Placing and retagging keep a solid's faces in their order. A rule for retagging is asked once for
   each face.
-- A row is a result, so rules 1 to 5 hold for it. Where its copies' faces coincide, the earliest
-  copy's tag is kept. A step that rounds to 0 gives the solid as it was, for any count from 1 up.
+- A row is the union of its copies, so rules 1 to 5 hold for it. Where its copies' faces coincide, the
+  earliest copy's tag is kept. A step that rounds to 0 gives the solid as it was, for any count from 1
+  up.

@@ -72,11 +72,12 @@ Coordinates of any size are rounded to nine decimal places as they come in, and 
 - `0.1 + 0.2` meets `0.3`, and solids that are given the same corners for a face always meet. A real gap stays, even if it's only a billionth.
 - The end of a `round_prism` coincides with any face that its start and travel, in nine decimals or fewer, put it in the plane of. That holds at any slant, radius and number of sides, within a million of the origin. Much further out, a float can't hold nine decimals.
 - Round prisms with the very same travel also meet if it was computed, so long as they have the same start, or one starts at the other's `start + travel`.
-- Within those limits, round prisms whose axes are on one line have sides that coincide exactly, if they have as many and their radii round alike. Each may travel either way, so one cuts the other short cleanly from either end.
+- Within those limits, round prisms whose axes are on one line have sides that coincide exactly, if they have the same number of sides and their radii round alike. Each may travel either way, so one cuts the other short cleanly from either end.
 - Any other corner that was only computed to lie on a slanted face, as by a sine, can miss it by a billionth, and leave a skin or a wall. That includes the corners of a slanted `regular_polygon` that you give to `prism`, and those that `faces()` returns and you didn't give, as for a slanted `round_prism`. To join solids there, let them overlap.
 - From a few million units out, a float sum can be a billionth off, so the far end of any prism can miss a face that's written in decimals.
-- Keep an outline's corners further apart than their rounding. If they're within a few billionths, or a millionth when they're written to six decimals, the face may be refused as not convex, or its prism as flat. The same goes for a corner that's so near to the outline's other side, as by a very sharp tip, since rounding can make the two sides cross. Otherwise, a convex outline may be as long and as finely drawn as you like.
-- `faces()` rounds corners to floats. A result that was cut at a slant often has slivers that are too thin to survive that, and then `from_faces` refuses them. The triangles of a bent, needle-thin face can be too. So keep the `Solid` if you'll combine it again.
+- Keep an outline's corners further apart than their rounding. If they're within a few billionths, or a millionth when they're written to six decimals, the face may be refused as not convex, or its prism as flat. The same goes for a corner that comes as close to the outline's other side, as beside a very sharp tip, since rounding can make the two sides cross. Otherwise, a convex outline may be as long and as finely drawn as you like.
+- A small face may need more than six decimals. The flaw that it's allowed shrinks with its width, and rounding doesn't, so one that's less than about 0.04 across may be refused as bent or not convex.
+- `faces()` rounds corners to floats. A result that was cut at a slant often has slivers that are too thin to survive that, and then `from_faces` refuses them. A bent, needle-thin face can have such slivers too. So keep the `Solid` if you'll combine it again.
 
 ### Placing
 Every number that you give a placing is rounded to nine decimals, but the solid never is. So solids that are placed alike stay flush, a gap stays a gap, and what's thinner than a billionth survives.
@@ -135,7 +136,7 @@ meaning.stet defines the terms of the claims.
 - A round prism's two ends are flat and convex, and have a corner for each side. They're square to its travel, look away from each other, and lie in the planes through `start` and the float sum `start + travel`. That they're convex and square is checked on every call.
 - Each call that takes a radius refuses a finite, negative one as negative, and gives that reason for no other.
 - A prism with a good outline is never said to be inside out, crossing or not convex. That's checked on every call: if it's refused for any reason but not being finite, the reason is changed to flat. An outline is good if this package accepts it as a face, and it doesn't run out along a spike and back. That a convex outline counts as good is only tested.
-- A prism's refusal never names a face after face 0.
+- A refusal from `prism` or `prism_tagged_by` never names face 1 or a later one.
 
 ### Placing, repeating and retagging
 - A placing keeps each face as one face, with its tag. All of the faces are placed alike and exactly, and what was in front of a face still is.
