@@ -50,8 +50,17 @@ test "a regular polygon matches its round prism, whatever rounding does to the a
   noise = (vec3(rng.float(), rng.float(), rng.float()) - 0.5) * each(1e-15, 9e-10)
   axis = slant * (10.0).powi(rng.between(-9, 3)) + noise
   radius = (10.0).pow(14.0 * rng.float() - 9.0)
-  _ = matching_corners(at(1, 2, 3) / 7, axis, radius, rng.between(3, 12))
+  (start, sides) = (at(1, 2, 3) / 7, rng.between(3, 12))
+
+  // The two ends of a very short travel can round into one plane.
+  if (in_billionths(start + axis) - in_billionths(start)).dot(in_billionths(axis)) == 0.0 {
+    expect solids.round_prism(start, axis, radius, sides, 0) fails :no_volume
+  } else {
+    _ = matching_corners(start, axis, radius, sides)
+  }
 }
+
+fn in_billionths(point: Vec3) -> Vec3 { point.map(part => (part * 1e9).round()) }
 
 test "a regular polygon takes an axis or a radius that's too short for a round prism" {
   axis = at(1, 2, 2)
