@@ -42,8 +42,8 @@ pub fn Rim.new(axis: Vector, radius: F64, sides: Size) -> Rim fails Invalid {
   normal = axis.simplest_direction()
   steepest = normal.dominant_axis()
   upward = Vector.unit(steepest).map(part => part.mul_int(normal.component(steepest).sign()))
-  spokes =
-    outline.map(spoke => leveled(grid.snap(spoke) else fail Invalid.not_finite, normal, upward))
+  on_grid = outline.map(spoke => grid.snap(spoke) else fail Invalid.not_finite)
+  spokes = on_grid.map(spoke => leveled(spoke, normal, upward))
 
   // Nothing is proved of sines or of common divisors, so what they've led to is checked.
   if normal.is_zero() or not normal.cross(axis).is_zero() { panic("the normal is along the axis") }
