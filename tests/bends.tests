@@ -37,6 +37,16 @@ test "a bend that's near the allowance gets the same answer from every corner" {
   for listing in listings(outline) { expect refusal(listing) == answer }
 }
 
+// It's a thousandth wide, and rises from one corner to the opposite one.
+fn small_slope(halfway: F64, top: F64) -> List<Vec3> {
+  [at(0, 0, 0), vec3(0.001, 0.0, halfway), vec3(0.001, 0.001, top), vec3(0.0, 0.001, halfway)]
+}
+
+test "a small, slanted face is too bent at six decimals, and not at nine" {
+  expect refusal(small_slope(0.000333, 0.000667)) == :not_flat(0)
+  expect solids.prism(small_slope(0.000333333, 0.000666667), at(0, 0, 1), 0).volume() == 0.000001
+}
+
 // The same, for a caller's own face. It's the base of a pyramid.
 fn own_refusal(outline: [Vec3], apex: Vec3) -> Invalid? {
   sides: List<List<Vec3>> =

@@ -35,6 +35,20 @@ test "a smooth dent is refused unless it's slight" {
   expect plate.locate_all([vec3(10.0, 9.9994, 0.5), vec3(10.0, 9.9996, 0.5)]) == [:inside, :outside]
 }
 
+// It's 10 wide, and has a notch with square walls in one side.
+fn notched_square(depth: F64) -> List<Vec3> {
+  notch = [at(1, 0, 0), vec3(1.0, depth, 0.0), vec3(2.0, depth, 0.0), at(2, 0, 0)]
+  [at(10, 0, 0), at(10, 10, 0), at(0, 10, 0), at(0, 0, 0)] + notch
+}
+
+test "a slight notch keeps its shape, and a deep one is refused" {
+  plate = solids.prism(notched_square(0.00001), at(0, 0, 1), 1)
+  expect plate.volume() == 99.99999 and plate.area() == 240.0
+  expect plate.locate(vec3(1.5, 0.000005, 0.5)) == :outside
+  expect plate.locate(vec3(1.5, 0.00001, 0.5)) == :boundary
+  expect solids.prism(notched_square(0.01), at(0, 0, 1), 1) fails :not_convex(0)
+}
+
 test "a face with a smooth dent is named" {
   faces = swept_faces(sagging_plate(0.02), at(0, 0, 1))
   expect solids.from_faces(faces) fails :not_convex(203)

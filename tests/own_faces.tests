@@ -27,6 +27,17 @@ test "an edge may be met by two shorter ones" {
   expect solids.from_faces(faces).volume() == 8.0
 }
 
+test "but their corner has to be on it, to the last billionth" {
+  (o, a, b, c) = (at(0, 0, 0), at(3, 0, 0), at(0, 1, 0), at(0, 0, 2))
+  [met, missed] = [vec3(1.5, 0.5, 0.0), vec3(1.5, 0.500000001, 0.0)].map(m => {
+    numbered([[o, b, a], [o, a, c], [o, c, b], [a, m, c], [m, b, c]])
+  }) else panic("there are 2")
+
+  solid = solids.from_faces(met)
+  expect solid.face_count() == 5 and solid.volume() == 1.0 and solid.area() == 9.0
+  expect solids.from_faces(missed) fails :not_closed(_)
+}
+
 test "corners may be repeated or in line, and a face may be just a line" {
   faces = cube_with_top([
     [
@@ -123,8 +134,27 @@ test "a bad face is named" {
   expect solids.from_faces(moved(cube(), corner => corner / 0.0)) fails :not_finite
 }
 
+test "the first bad face is the one that's named, unless any corner isn't finite" {
+  bent = numbered([[at(0, 0, 0), at(4, 0, 0), at(4, 4, 1), at(0, 4, 0)]])
+  short = numbered([[at(0, 0, 0), at(1, 0, 0)]])
+  endless = numbered([[at(0, 0, 0), at(1, 0, 0), vec3(0.0, F64.infinity(), 0.0)]])
+  expect solids.from_faces(bent + short) fails :not_flat(0)
+  expect solids.from_faces(short + bent) fails :too_few_corners(0)
+  expect solids.from_faces(each(bent + short, short + bent) + endless) fails :not_finite
+}
+
 test "a refusal says where to look" {
   expect "{Invalid.not_convex(5)}" == "face 5 isn't convex"
   expect "{Invalid.not_closed(vec3(0.5, 0.0, 2.0))}"
     == "a face is missing or reversed at (0.5, 0, 2)"
+}
+
+test "a refusal says what's wrong" {
+  expect "{Invalid.not_finite}" == "a coordinate isn't a finite number"
+  expect "{Invalid.no_volume}" == "the solid is flat, to nine decimal places"
+  expect "{Invalid.too_few_corners(0)}" == "face 0 has fewer than three corners"
+  expect "{Invalid.not_flat(0)}" == "the corners of face 0 aren't in one plane"
+  expect "{Invalid.inside_out}" == "the faces look inward, so reverse the order of their corners"
+  expect "{Invalid.self_intersecting}"
+    == "some faces cross or overlap, or one shell faces the wrong way"
 }

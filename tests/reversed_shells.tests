@@ -18,6 +18,16 @@ test "a hollow box is said to look inward if all of its faces are reversed" {
   expect solids.from_faces(reversed(hollow)) fails :inside_out
 }
 
+test "a hollow may have an island in it, which has to look outward" {
+  hollow = box_faces(at(0, 0, 0), at(5, 5, 5)) + reversed(box_faces(at(1, 1, 1), at(4, 4, 4)))
+  island = box_faces(at(2, 2, 2), at(3, 3, 3))
+  solid = solids.from_faces(hollow + island)
+  expect solid.volume() == 99.0 and solid.area() == 210.0
+  expect solid.locate_all([0.5, 1.5, 2.5].map(x => vec3(x, x, x))) == [:inside, :outside, :inside]
+  expect solids.from_faces(hollow + reversed(island)) fails :self_intersecting
+  expect solids.from_faces(reversed(hollow + island)) fails :inside_out
+}
+
 fn both_ways(faces: [Face<Int>]) -> List<Face<Int>> { faces + reversed(faces) }
 
 test "a square that's given each way round is flat, and a cube isn't" {

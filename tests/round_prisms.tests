@@ -234,3 +234,12 @@ test "moving solids any distance changes no measurement, even if only one part m
   expect there.volume().is_near(here.volume(), 1e-12) and there.area().is_near(here.area(), 1e-12)
   expect here.union(there).volume().is_near(2.0 * here.volume(), 1e-12)
 }
+
+test "a round prism is refused for the first reason that applies" {
+  (nowhere, zero, up) = (vec3(F64.nan(), 0.0, 0.0), at(0, 0, 0), at(0, 0, 1))
+  expect solids.round_prism(nowhere, zero, -1.0, 2, 0) fails :negative_radius
+  expect solids.round_prism(nowhere, zero, 1.0, 2, 0) fails :not_finite
+  expect solids.round_prism(zero, zero, 1.0, 2, 0) fails :no_volume
+  expect solids.round_prism(zero, up, 1.0, 2, 0) fails :too_few_corners(0)
+  expect solids.round_prism(zero, up, 1.0, 4, 0).volume() == 2.0
+}

@@ -108,6 +108,14 @@ test "cutters that overlap make one slot" {
   expect slotted.volume() == 48.0 and slotted.area_where(tag => tag < 6) == 36.0
 }
 
+test "where the faces of two copies coincide, the earlier copy's tag is kept" {
+  pair = solids.box(origin, at(1, 1, 1), 1).union(solids.box(at(2, 0, 0), at(3, 1, 1), 2))
+  (step, areas) = each((at(2, 0, 0), (6.0, 18.0)), (at(-2, 0, 0), (18.0, 6.0)))
+  row = pair.repeated(step, 3)
+  expect row.face_count() == 24 and row.volume() == 4.0
+  expect (row.area_where(tag => tag == 1), row.area_where(tag => tag == 2)) == areas
+}
+
 test "a step that rounds to 0 gives the solid as it was" {
   step = each(origin, vec3(4e-10, -4e-10, 0.0))
   expect block().repeated(step, each(2, 3, largest_count - 1)).faces() == block().faces()
