@@ -19,6 +19,7 @@ import ./geometry/placing { Placing }
 import ./geometry/plane { Point }
 import ./geometry/polygon { Polygon }
 import ./geometry/rim { Rim }
+import ./geometry/ring { Ring }
 import ./geometry/rules { Filling, Operand, Operation }
 import ./geometry/seams
 import ./geometry/shape { Shape }
@@ -247,7 +248,8 @@ fn enclosed_by<Tag: Owned + Copy>(faces: [Face<Tag>], given: Size) -> Solid<Tag>
     polygons = if i < given {
       outline.polygons(corners, face: i)
     } else {
-      outline.derived_polygons(corners) else fail :no_volume
+      // Its flaws aren't measured, since rounding again can take one a step past the tolerance.
+      outline.divided(Ring(corners)) else fail :no_volume
     }
 
     for polygon in take polygons { patches.push(Patch { polygon: Frozen.of(polygon), tag }) }
