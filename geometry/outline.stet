@@ -4,7 +4,7 @@
 // gap beside it, so such a face becomes triangles instead. They don't depend on where the outline
 // starts or which way it runs, so two solids that share a face still meet exactly.
 
-import big { Integer }
+import ./cover { Cover }
 import ./grid { Vector }
 import ./invalid { Invalid }
 import ./plane { Fraction }
@@ -29,7 +29,7 @@ pub fn is_good(outline: [Vector]) -> Bool {
   not Ring(outline).omits_spike_of(outline)
 }
 
-// Returns polygons that cover a ring just once, or none if no way is found.
+// Decides which polygons a face becomes. Returns none if no way is found to cover it just once.
 pub fn divided(ring: Ring) -> List<Polygon>? {
   // A line covers nothing. Any other ring with no area crosses itself, as a bow tie does.
   if ring.is_line() { return [] }
@@ -44,10 +44,14 @@ pub fn divided(ring: Ring) -> List<Polygon>? {
   // A bent face with four clear corners becomes two triangles, which need no new corner.
   if ring.corners.size == 4 and ring.has_clear_corners() { return two_triangles(ring) }
 
-  // Many corners along one side pull their mean so near to it that a slight dent can hide an edge.
-  var fan = fan_near(ring, ring.mean(), is_flat)
-  if fan is none and ring.corners.size > 4 { fan = fan_near(ring, ring.middle(), is_flat) }
-  slices.triangles(ring.corners, ring.normal, fan)
+  // Any other face becomes a fan around its center. If an edge is hidden from there, as on a long
+  // face, it's cut into slices that each have their own fan.
+  fan = whole_fan(ring, is_flat) else return (try slices.cover_of(ring)).triangles
+  if fan.is_gentle() { return fan.triangles }
+
+  // A prism's sides could cross a triangle that stands up out of the face. So a fan with one of
+  // those gives way to slices, if they lie flatter.
+  (slices.flatter_than(fan, ring) else fan).triangles
 }
 
 // Cuts a ring of four along the diagonal from its least corner.
@@ -60,24 +64,30 @@ fn two_triangles(ring: Ring) -> List<Polygon> {
   [1, 2].map(i => Polygon([ring.corner(least), ring.corner(least + i), ring.corner(least + i + 1)]))
 }
 
-// Returns none if the ring doesn't circle the center.
-fn fan_near(ring: Ring, center: Fraction, is_flat: Bool) -> List<Polygon>? {
-  if not ring.circles_once(center) { return none }
-
-  // A slanted plane holds few points of the grid, so rounding the center would bend this face.
-  if is_flat { return fan_around(ring, center) }
-
-  // This face is bent anyway, and a center that's on the grid comes back unchanged from `faces()`.
-  // A very thin ring can miss it.
-  rounded = Fraction { scaled: center.floor(), weight: Integer.from_int(1) }
-  if ring.circles_once(rounded) { fan_around(ring, rounded) } else { none }
+// Returns none if an edge is hidden from each center that's tried.
+//
+// This looks along the axis that's nearest to the normal, as all of a ring's turns and dents are
+// measured. On a flat face, any view gives the same answer. On a bent one, a slanting view adds a
+// corner's bend to its dent, which can hide a very short edge. Here that only sends the face on to
+// be sliced. Slices are the last resort, so they look along the normal itself.
+fn whole_fan(ring: Ring, is_flat: Bool) -> Cover? {
+  // Many corners along one side pull their mean so near to it that a slight dent can hide an edge.
+  // They don't move the middle. Three or four are too few to crowd like that.
+  can_crowd = ring.corners.size > 4
+  fan = fan_near(ring, ring.mean(), is_flat)
+  if fan is none and can_crowd { fan_near(ring, ring.middle(), is_flat) } else { fan }
 }
 
-// Joins each edge to a center that the ring circles. Diagonals would make slivers where corners are
-// nearly in line, and a sliver can tilt any way.
-fn fan_around(ring: Ring, center: Fraction) -> List<Polygon> {
-  List.filled_by(ring.corners.size, i => {
-    (start, end) = (ring.corner(i).scale(center.weight), ring.corner(i + 1).scale(center.weight))
-    Polygon([copy center.scaled, start, end], center.weight)
-  })
+fn fan_near(ring: Ring, take center: Fraction, is_flat: Bool) -> Cover? {
+  if not ring.circles_once(center) { return none }
+
+  // A center that's on the grid comes back unchanged from `faces()`, though a very thin ring can
+  // miss it. But a slanted plane holds few points of the grid, so a flat face keeps its exact
+  // center.
+  if not is_flat {
+    center = Fraction.on_grid(center.floor())
+    if not ring.circles_once(center) { return none }
+  }
+
+  Cover.fan(ring.corners.map(Fraction.on_grid), center, ring.normal)
 }

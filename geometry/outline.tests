@@ -1,6 +1,7 @@
+import big { Integer }
 import math { tau }
 import random
-import ./plane { Plane }
+import ./plane { Fraction, Plane }
 
 // A square that's some steps wide, whose corners have this height at one corner and 0 at the rest.
 fn bent_square(width: Int, height: Int) -> List<Vector> {

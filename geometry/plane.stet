@@ -47,6 +47,10 @@ pub spec fn Plane.form(self) -> Form {
   @exact.form()
 }
 
+pub fn Fraction.on_grid(position: Vector) -> Fraction {
+  Fraction { scaled: position, weight: Integer.from_int(1) }
+}
+
 // Rounds each coordinate down onto the grid.
 pub fn Fraction.floor(self) -> Vector { @scaled.map(part => grid.quotient(part, @weight)) }
 
@@ -59,9 +63,7 @@ pub fn Point.new(take exact: Fraction) -> Point {
 // The nearest floats, in the caller's units. They aren't stored, since most cuts are thrown away.
 pub fn Point.near(self) -> Vec3<F64> { @exact.scaled.over(@exact.weight.mul_int(steps_per_unit)) }
 
-pub fn Point.on_grid(position: Vector) -> Point {
-  Point(Fraction { scaled: position, weight: Integer.from_int(1) })
-}
+pub fn Point.on_grid(position: Vector) -> Point { Point(Fraction.on_grid(position)) }
 
 // Returns the one point that three planes share. No line can be parallel to all three.
 pub fn Point.meeting(a: Plane, b: Plane, c: Plane) -> Point {

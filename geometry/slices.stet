@@ -5,17 +5,11 @@
 // prism's sides would cross it. From the middle of a short slice, the edge is seen from the side.
 
 import big { Integer }
+import ./cover { Cover }
 import ./extent { Extent }
 import ./grid { Vector }
 import ./plane { Fraction }
-import ./polygon { Polygon }
-
-// A triangle's slope is roughly the tangent of its angle to the face. This one is about a degree,
-// which only matters to a prism whose offset is nearly in the face's plane.
-const gentle_slope = 0.02
-
-// Halving a slice that's already short seldom helps, so that's only tried beyond this slope.
-const steep_slope = 1.0
+import ./ring { Ring }
 
 // More triangles are only worth having if they take the slope below this share of what it was.
 const worthwhile_share = 0.8
@@ -26,36 +20,35 @@ const least_steps = 8
 // A point's position along the face is its dot product with `along`.
 type Slicer { normal: Vector, along: Vector }
 
+// The part of a face from one position to another.
+data Slice { corners: List<SliceCorner>, low: Integer, high: Integer }
+
 // A cut's corners are exactly on the face's edges, so its neighbors still meet it.
-data Corner { point: Fraction, position: Integer }
+data SliceCorner { point: Fraction, position: Integer }
 
-// Triangles that cover a slice once. `slope` is that of the steepest.
-data Cover { triangles: List<Polygon>, slope: F64 }
-
-// Returns triangles that cover an outline once, or none if no slices will do, as when it crosses
-// itself. `fan` covers the whole outline, and is kept unless slices lie flatter.
-pub fn triangles(outline: [Vector], normal: Vector, take fan: List<Polygon>?) -> List<Polygon>? {
-  whole = if take fan is some(parts) { Cover(parts, normal) } else { none }
-  if whole is some(cover) and cover.slope <= gentle_slope { return cover.triangles }
-
-  slicer = Slicer { normal, along: lengthwise(outline, normal) }
-  corners = outline.map(scaled => {
-    point = Fraction { scaled, weight: Integer.from_int(1) }
-    Corner { point, position: slicer.along.dot(scaled) }
-  })
-
-  (low, high) = ends_of(corners)
-  (try slicer.best_cover(corners, low, high, whole)).triangles
+// A slice that's been cut in two. Each part starts at one end of the cut, and finishes at the
+// other.
+data Cut {
+  near: Slice,
+  far: Slice,
+  has_inner_corner: Bool,  // Whether the slice had a corner that wasn't at either of its ends.
 }
 
-fn Cover.new(take parts: List<Polygon>, normal: Vector) -> Cover {
-  slopes = parts.map(triangle => {
-    facing = triangle.plane.exact.normal
-    run = facing.dot(normal)
-    if run.sign() > 0 { grid.ratio(facing.cross(normal).reach(), run) } else { F64.infinity() }
-  })
+// Returns none if no slices will do, as when the ring crosses itself.
+pub fn cover_of(ring: Ring) -> Cover? {
+  slicer = Slicer(ring)
+  slicer.cover(slicer.whole(ring))
+}
 
-  Cover { triangles: parts, slope: slopes.max() else panic("a fan has triangles") }
+// Returns none unless slices lie flatter than a fan of the whole ring, by enough to be worth
+// having.
+pub fn flatter_than(fan: Cover, ring: Ring) -> Cover? {
+  slicer = Slicer(ring)
+  slicer.flatter_than(fan, try slicer.cut_midway(slicer.whole(ring)))
+}
+
+fn Slicer.new(ring: Ring) -> Slicer {
+  Slicer { normal: ring.normal, along: lengthwise(ring.corners, ring.normal) }
 }
 
 // Returns the normal of cuts that run about straight across an outline. It's the same wherever that
@@ -77,61 +70,105 @@ fn lengthwise(outline: [Vector], normal: Vector) -> Vector {
   forward.map(part => grid.quotient(part.mul_int(16), forward.reach()))
 }
 
-// The slice runs from `low` to `high`. `known` is a fan of all of it, if one has been made.
-// allow(deep-input): Each slice is half as long as its parent, and a float has few enough bits.
-fn Slicer.best_cover(
-  self,
-  slice: [Corner],
-  low: Integer,
-  high: Integer,
-  take known: Cover?,
-) -> Cover? {
-  decreases high.value() - low.value()
-  claim terminates
+// Returns all of a ring as one slice.
+fn Slicer.whole(self, ring: Ring) -> Slice {
+  corners = ring.corners.map(corner => {
+    SliceCorner { point: Fraction.on_grid(corner), position: @along.dot(corner) }
+  })
 
-  length = high.sub(low)
-  if length.compare(@along.length().add_int(1).mul_int(least_steps)) <= 0 { return known }
-  middle = grid.quotient(low.add(high), Integer.from_int(2))
-  (near, far) = halves(slice, middle) else return known
-
-  // The cut runs between these two points.
-  (start, end, one) = (far[0].point, far[far.size - 1].point, Integer.from_int(1))
-  whole = known else @fan(slice, center: weighted_mean(start, one, end, one))
-  width = end.floor().sub(start.floor()).cross(@along).reach()
-  is_long = length.compare(width.mul_int(2)) > 0
-  enough = if is_long { gentle_slope } else { steep_slope }
-  if whole is some(cover) and cover.slope <= enough { return whole }
-  if slice.all(corner => corner.position == low or corner.position == high) { return whole }
-
-  first = @best_cover(near, low, middle, none) else return whole
-  second = @best_cover(far, middle, high, none) else return whole
-  slope = max(first.slope, second.slope)
-  if whole is some(cover) and cover.slope * worthwhile_share <= slope { return whole }
-  Cover { triangles: first.triangles + second.triangles, slope }
-}
-
-// Returns a slice's lowest and highest positions.
-fn ends_of(slice: [Corner]) -> (Integer, Integer) {
-  var low = slice[0].position, high = slice[0].position
-  for corner in slice {
+  var low = corners[0].position, high = corners[0].position
+  for corner in corners {
     if corner.position.compare(low) < 0 { low = corner.position }
     if corner.position.compare(high) > 0 { high = corner.position }
   }
 
-  (low, high)
+  Slice { corners, low, high }
 }
 
-// Returns a slice's parts up to a position and beyond it, or none unless its outline crosses there
-// just twice. Each part starts at one end of the cut, and finishes at the other.
-fn halves(slice: [Corner], position: Integer) -> (List<Corner>, List<Corner>)? {
-  is_far = slice.map(corner => corner.position.compare(position) > 0)
+// A slice is a fan around the middle of its cut, unless there's no such fan or its parts do better.
+// allow(deep-input): Each slice is half as long as its parent, and a float has few enough bits.
+fn Slicer.cover(self, slice: Slice) -> Cover? {
+  decreases (slice.length(), 0)
+  claim terminates
+
+  cut = try @cut_midway(slice)
+  (points, center) = (slice.corners.map(corner => corner.point), cut.middle())
+  if not @sees_every_edge(center, points) { return @cover_parts(cut) }
+
+  fan = Cover.fan(points, center, @normal)
+  @flatter_than(fan, cut) else fan
+}
+
+fn Slicer.flatter_than(self, fan: Cover, cut: Cut) -> Cover? {
+  decreases (cut.longer_part(), 2)
+
+  // Cutting a slice that's already short seldom helps, so that's only tried if its fan is steep.
+  if fan.is_gentle() or not (fan.is_steep() or @is_long(cut)) { return none }
+
+  parts = try @cover_parts(cut)
+  if parts.slope < fan.slope * worthwhile_share { parts } else { none }
+}
+
+fn Slicer.cover_parts(self, cut: Cut) -> Cover? {
+  decreases (cut.longer_part(), 1)
+
+  // With no corner between its ends, the slice's sides are straight, and it's cut no further.
+  if not cut.has_inner_corner { return none }
+
+  (near, far) = (try @cover(cut.near), try @cover(cut.far))
+  slope = max(near.slope, far.slope)
+  Cover { triangles: near.triangles + far.triangles, slope }
+}
+
+// This looks along the normal. The center is on a cut that's crossed just twice, so there's no need
+// to count laps.
+fn Slicer.sees_every_edge(self, center: Fraction, corners: [Fraction]) -> Bool {
+  spokes = corners.map(corner => {
+    corner.scaled.scale(center.weight).sub(center.scaled.scale(corner.weight))
+  })
+
+  for i, spoke in spokes {
+    if spoke.cross(spokes[(i + 1) % spokes.size]).dot(@normal).sign() <= 0 { return false }
+  }
+
+  true
+}
+
+// Whether the slice is over twice as long as the cut across it.
+fn Slicer.is_long(self, cut: Cut) -> Bool {
+  width = cut.end().floor().sub(cut.start().floor()).cross(@along).reach()
+  cut.far.high.sub(cut.near.low).compare(width.mul_int(2)) > 0
+}
+
+// Returns none if the slice is too short, or wouldn't fall into just two parts.
+fn Slicer.cut_midway(self, slice: Slice) -> Cut? {
+  claim if result is some(cut) { 0 <= cut.longer_part() < slice.length() }
+
+  (low, high) = (slice.low, slice.high)
+  if high.sub(low).compare(@along.length().add_int(1).mul_int(least_steps)) <= 0 { return none }
+
+  midway = grid.quotient(low.add(high), Integer.from_int(2))
+  prove low.value() < midway.value() < high.value()
+
+  (near, far) = try parted_at(slice.corners, midway)
+  Cut {
+    near: Slice { corners: near, low, high: midway },
+    far: Slice { corners: far, low: midway, high },
+    has_inner_corner: slice.corners.any(each => each.position != low and each.position != high),
+  }
+}
+
+// Returns an outline's parts up to a position and beyond it, or none unless it crosses there just
+// twice.
+fn parted_at(corners: [SliceCorner], position: Integer) -> (List<SliceCorner>, List<SliceCorner>)? {
+  is_far = corners.map(corner => corner.position.compare(position) > 0)
   var starts = List<Int>()
-  for i in 0..slice.size {
-    if is_far[i] != is_far[(i + slice.size - 1) % slice.size] { starts.push(i) }
+  for i in 0..corners.size {
+    if is_far[i] != is_far[(i + corners.size - 1) % corners.size] { starts.push(i) }
   }
 
   [first, second] = starts else return none
-  var near = copy slice[first..second], far = slice[second..] + slice[..first]
+  var near = copy corners[first..second], far = corners[second..] + corners[..first]
   if is_far[first] { swap(edit near, edit far) }
 
   out = crossing(near[near.size - 1], far[0], position)
@@ -144,9 +181,23 @@ fn halves(slice: [Corner], position: Integer) -> (List<Corner>, List<Corner>)? {
   (near, far)
 }
 
-fn crossing(near: Corner, far: Corner, position: Integer) -> Corner {
+fn Cut.start(self) -> read Fraction { @far.corners[0].point }
+
+fn Cut.end(self) -> read Fraction { @far.corners[@far.corners.size - 1].point }
+
+fn Cut.middle(self) -> Fraction {
+  one = Integer.from_int(1)
+  weighted_mean(@start(), one, @end(), one)
+}
+
+spec fn Slice.length(self) -> Int { @high.value() - @low.value() }
+
+// The length of the longer part.
+spec fn Cut.longer_part(self) -> Int { max(@near.length(), @far.length()) }
+
+fn crossing(near: SliceCorner, far: SliceCorner, position: Integer) -> SliceCorner {
   (before, after) = (position.sub(near.position), far.position.sub(position))
-  Corner { point: weighted_mean(near.point, after, far.point, before), position }
+  SliceCorner { point: weighted_mean(near.point, after, far.point, before), position }
 }
 
 fn weighted_mean(a: Fraction, a_share: Integer, b: Fraction, b_share: Integer) -> Fraction {
@@ -156,23 +207,4 @@ fn weighted_mean(a: Fraction, a_share: Integer, b: Fraction, b_share: Integer) -
   )
 
   Fraction { scaled, weight }
-}
-
-// Returns none if an edge is hidden from the center, as seen along the normal. The center is on a
-// cut that's crossed just twice, so there's no need to count the fan's laps.
-fn Slicer.fan(self, slice: [Corner], center: Fraction) -> Cover? {
-  var parts = List<Polygon>()
-  for i, corner in slice {
-    (start, end) = (corner.point, slice[(i + 1) % slice.size].point)
-    triangle = [
-      center.scaled.scale(start.weight.mul(end.weight)),
-      start.scaled.scale(end.weight.mul(center.weight)),
-      end.scaled.scale(center.weight.mul(start.weight)),
-    ]
-
-    if grid.doubled_area(triangle).dot(@normal).sign() <= 0 { return none }
-    parts.push(Polygon(triangle, center.weight.mul(start.weight).mul(end.weight)))
-  }
-
-  Cover(parts, @normal)
 }
