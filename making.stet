@@ -66,11 +66,31 @@ pub fn prism_tagged_by<Tag: Owned + Copy>(
     for edit face in faces { face.corners.reverse() }
   }
 
-  enclosed_by(faces, given: 1) catch reason {
-    // A good outline only makes bad faces where the prism is too thin to survive their flaws.
-    if reason is not :not_finite and is_good_outline(base) { fail :no_volume }
+  outlines = snapped_outlines(faces)
+  enclosed_by(outlines, prism_patches(outlines, faces)) catch reason {
+    // The caller only gave face 0. If another is at fault, or that one is good, then the prism is
+    // too thin to survive the flaws that rounding left.
+    if reason is :not_convex(1..) or is_good_outline(base) { fail :no_volume }
     fail reason
   }
+}
+
+// Only the base's flaws are measured. The other faces are made from it, and rounding them again can
+// take a flaw just past what's allowed.
+fn prism_patches<Tag: Owned + Copy>(
+  outlines: [List<Vector>],
+  faces: [Face<Tag>],
+) -> List<Patch<Tag>> fails Invalid {
+  claim never fails :too_few_corners(1..) | :not_flat(1..)
+
+  var patches = List<Patch<Tag>>()
+  add_patches(edit patches, outline.polygons(outlines[0], face: 0), faces[0].tag)
+  for i in 1..faces.size {
+    polygons = outline.divided(Ring(outlines[i])) else fail :not_convex(i)
+    add_patches(edit patches, polygons, faces[i].tag)
+  }
+
+  patches
 }
 
 fn is_good_outline(base: [Vec3]) -> Bool {
@@ -172,46 +192,44 @@ fn refuse_if_negative(radius: F64) fails Invalid {
 // Makes a solid from a closed set of faces. An edge may be met by several shorter ones. A face that
 // rounding has left slightly bent becomes triangles, which all have its tag.
 pub fn from_faces<Tag: Owned + Copy>(faces: [Face<Tag>]) -> Solid<Tag> fails Invalid {
-  enclosed_by(faces, given: faces.size)
-}
-
-// The caller gave only the first few faces. The rest were made from those, so no refusal names
-// them.
-fn enclosed_by<Tag: Owned + Copy>(faces: [Face<Tag>], given: Size) -> Solid<Tag> fails Invalid {
-  claim if given == 1 {
-    never fails :too_few_corners(1..) | :not_flat(1..) | :not_convex(1..)
-  }
-
   if faces.is_empty() { return Solid.empty() }
 
-  outlines = faces.map(face => face.corners.map(corner => snapped(corner)))
+  outlines = snapped_outlines(faces)
   var patches = List<Patch<Tag>>()
   for i, corners in outlines {
-    tag = Frozen.of(faces[i].tag)
-    polygons = if i < given {
-      outline.polygons(corners, face: i)
-    } else {
-      // Its flaws aren't measured, since rounding again can take one a step past the tolerance.
-      outline.divided(Ring(corners)) else fail :no_volume
-    }
-
-    for polygon in take polygons { patches.push(Patch { polygon: Frozen.of(polygon), tag }) }
+    add_patches(edit patches, outline.polygons(corners, face: i), faces[i].tag)
   }
 
-  if validity.open_corner(outlines) is some(corner) {
-    fail :not_closed(Point.on_grid(corner).near())
-  }
-
-  solid = Solid { patches, extent: Extent.around(outlines.join([])) }
-  volume = solid.volume()
-  if volume > 0.0 and validity.is_surface(solid.polygons(), solid.extent) { return solid }
-
-  // The volume alone doesn't say what's wrong, since a reversed shell's counts against the others'.
-  if volume == 0.0 and validity.are_sheets(outlines) { fail :no_volume }
-  if volume < 0.0 and solid.is_surface_when_reversed() { fail :inside_out }
-  fail :self_intersecting
+  enclosed_by(outlines, patches)
 }
 
-fn Solid.is_surface_when_reversed(self) -> Bool {
-  validity.is_surface(@patches.map(patch => Frozen.of(patch.polygon.flipped())), @extent)
+fn snapped_outlines<Tag: Owned + Copy>(faces: [Face<Tag>]) -> List<List<Vector>> fails Invalid {
+  claim succeeds or fails :not_finite
+
+  faces.map(face => face.corners.map(corner => snapped(corner)))
+}
+
+// Adds the polygons that one face became, which share its tag.
+fn add_patches<Tag: Owned + Copy>(
+  edit patches: List<Patch<Tag>>,
+  take polygons: List<Polygon>,
+  tag: Tag,
+) {
+  shared_tag = Frozen.of(tag)
+  for polygon in take polygons {
+    patches.push(Patch { polygon: Frozen.of(polygon), tag: shared_tag })
+  }
+}
+
+// Returns the solid that some outlines enclose, given the patches that they were divided into.
+fn enclosed_by<Tag: Owned + Copy>(
+  outlines: [List<Vector>],
+  take patches: List<Patch<Tag>>,
+) -> Solid<Tag> fails Invalid {
+  claim never fails :too_few_corners(_) | :not_flat(_) | :not_convex(_)
+
+  validity.check_closed(outlines)
+  solid = Solid { patches, extent: Extent.around(outlines.join([])) }
+  validity.check_surface(outlines, solid.polygons(), solid.extent)
+  solid
 }

@@ -3,16 +3,18 @@
 import ./clip
 import ./extent { Extent }
 import ./grid { Vector }
-import ./plane { Plane }
+import ./invalid { Invalid }
+import ./measure
+import ./plane { Plane, Point }
 import ./polygon { Polygon }
 import ./tree { Branch, CellId, Tree }
 
-// Returns a corner where the outlines fail to close up, if there is one.
+// Refuses outlines that don't close up, and names a corner where they're open.
 //
 // They're closed if every stretch of every line is run along equally often in each direction,
 // whether by one edge or by several shorter ones. That's so just when, on each line, as many edges
 // arrive at each corner as leave it.
-pub fn open_corner(outlines: [List<Vector>]) -> Vector? {
+pub fn check_closed(outlines: [List<Vector>]) fails Invalid {
   var balances = Map<Joint, Int>()
   for outline in outlines {
     for (start, end) in take edges_of(outline) {
@@ -22,10 +24,23 @@ pub fn open_corner(outlines: [List<Vector>]) -> Vector? {
   }
 
   for joint, balance in balances {
-    if balance != 0 { return joint.corner }
+    if balance != 0 { fail :not_closed(Point.on_grid(joint.corner).near()) }
+  }
+}
+
+// Refuses closed outlines whose polygons aren't the surface of a solid, and says why.
+pub fn check_surface(outlines: [List<Vector>], polygons: [Frozen<Polygon>], extent: Extent)
+    fails Invalid {
+  volume = measure.volume(polygons)
+  if volume > 0.0 and is_surface(polygons, extent) { return }
+
+  // The volume alone doesn't say what's wrong, since a reversed shell's counts against the others'.
+  if volume == 0.0 and are_sheets(outlines) { fail :no_volume }
+  if volume < 0.0 and is_surface(polygons.map(polygon => Frozen.of(polygon.flipped())), extent) {
+    fail :inside_out
   }
 
-  none
+  fail :self_intersecting
 }
 
 // Where edges on one line end.
@@ -45,7 +60,7 @@ fn edges_of(outline: [Vector]) -> List<(Joint, Joint)> {
 
 // Whether closed outlines are just sheets with faces on both sides, and have no shell among them.
 // Once their loose faces are peeled away, all that can be left of those is flat pieces.
-pub fn are_sheets(outlines: [List<Vector>]) -> Bool {
+fn are_sheets(outlines: [List<Vector>]) -> Bool {
   var numbers = Map<Joint, Int>(), normals = Map<List<Int>, Vector>()
   for outline in outlines {
     var joints = List<Int>()
