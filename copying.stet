@@ -70,18 +70,16 @@ fn has_finite_corners(polygon: Polygon) -> Bool {
 // union, and lists the faces of each copy in turn. So copies that overlap or are glued lose what's
 // buried, and where their faces coincide, the earliest one's tag is kept.
 pub fn Solid.repeated(self, step: Vec3, count: Size) -> Solid<Tag> fails Invalid {
-  claim if succeeds {
-    grid.snap(step) is some(steps) and result.is_copied_from(self, steps.value(), count)
-  }
-
+  claim if succeeds { result.is_row_of(self, step, count) }
   claim succeeds or fails :not_finite
   claim if succeeds and count == 1 { identical(result.patches, @patches) }
 
+  // The stride is the caller's step, rounded to the grid. Below here, a step means a billionth.
   stride = snapped(step)
   if count == 0 or @is_empty() { return Solid.empty() }
 
   // If any copy is too far out, the last one is. Making the rest first could fill memory.
-  _ = @stepped(stride, count - 1)
+  _ = @advanced(stride, count - 1)
   @row(stride, count)
 }
 
@@ -102,18 +100,18 @@ fn Solid.row(self, stride: Vector, count: Size) -> Solid<Tag> fails Invalid {
 
   half = count / 2
   near = @row(stride, half)
-  far = near.stepped(stride, half)
+  far = near.advanced(stride, half)
   doubled = near.union(far)
   proof rows_join(doubled, near, far, near, self, stride.value(), half, half)
   if count % 2 == 0 { return doubled }
 
-  last = @stepped(stride, count - 1)
+  last = @advanced(stride, count - 1)
   whole = doubled.union(last)
   proof rows_join(whole, doubled, last, self, self, stride.value(), count - 1, 1)
   whole
 }
 
-fn Solid.stepped(self, stride: Vector, times: Size) -> Solid<Tag> fails Invalid {
+fn Solid.advanced(self, stride: Vector, times: Size) -> Solid<Tag> fails Invalid {
   claim if succeeds { result.is_shift_of(self, stride.value().scale(times)) }
 
   @placed(Placing.move(stride.scale(Integer.from_int(times))))

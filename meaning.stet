@@ -67,25 +67,30 @@ spec fn Solid.is_scale_of(self, source: Solid<Tag>, point: Vec3, factors: Vec3) 
   }
 }
 
-// Whether each face is part of one of a row's copies.
-spec fn Solid.is_copied_from(self, source: Solid<Tag>, step: Triple, count: Int) -> Bool {
-  every patch in @patches { source.has_copy_with(patch, step, count) }
+spec fn Solid.is_row_of(self, source: Solid<Tag>, step: Vec3, count: Int) -> Bool {
+  stride = grid.snap(step) else return false
+  @is_copied_from(source, stride.value(), count)
 }
 
-spec fn Solid.has_copy_with(self, fragment: Patch<Tag>, step: Triple, count: Int) -> Bool {
+// Whether each face is part of one of a row's copies.
+spec fn Solid.is_copied_from(self, source: Solid<Tag>, stride: Triple, count: Int) -> Bool {
+  every patch in @patches { source.has_copy_with(patch, stride, count) }
+}
+
+spec fn Solid.has_copy_with(self, fragment: Patch<Tag>, stride: Triple, count: Int) -> Bool {
   opaque
 
-  any i in 0..count { @has_original_of(fragment, step, i) }
+  any i in 0..count { @has_original_of(fragment, stride, i) }
 }
 
 // Whether a fragment has the tag of one of this solid's faces, and lies on that face once it's
-// moved by some number of steps.
-spec fn Solid.has_original_of(self, fragment: Patch<Tag>, step: Triple, times: Int) -> Bool {
+// moved by some number of strides.
+spec fn Solid.has_original_of(self, fragment: Patch<Tag>, stride: Triple, times: Int) -> Bool {
   opaque
 
   any original in @patches {
     identical(fragment.tag, original.tag)
-      and fragment.polygon.lies_on(original.polygon.value, step.scale(times))
+      and fragment.polygon.lies_on(original.polygon.value, stride.scale(times))
   }
 }
 

@@ -184,10 +184,10 @@ proof fn ends_are_level(
   polygon.level_outline_makes_an_end(top, grid.values(upper), weight, to, axis)
 }
 
-proof fn is_its_own_copy<Tag: Owned + Copy>(solid: Solid<Tag>, step: Triple) {
-  claim solid.is_copied_from(solid, step, 1)
+proof fn is_its_own_copy<Tag: Owned + Copy>(solid: Solid<Tag>, stride: Triple) {
+  claim solid.is_copied_from(solid, stride, 1)
 
-  prove every patch in solid.patches { solid.has_copy_with(patch, step, 1) } by {
+  prove every patch in solid.patches { solid.has_copy_with(patch, stride, 1) } by {
     polygon.lies_on_itself(patch.polygon.value)
   }
 }
@@ -199,40 +199,40 @@ proof fn rows_join<Tag: Owned + Copy>(
   far: Solid<Tag>,
   unmoved: Solid<Tag>,
   source: Solid<Tag>,
-  step: Triple,
+  stride: Triple,
   near_count: Int,
   far_count: Int,
 ) {
   count = near_count + far_count
 
-  require near_count >= 0, near.is_copied_from(source, step, near_count)
-  require far_count >= 0, unmoved.is_copied_from(source, step, far_count)
-  require far.is_shift_of(unmoved, step.scale(near_count))
+  require near_count >= 0, near.is_copied_from(source, stride, near_count)
+  require far_count >= 0, unmoved.is_copied_from(source, stride, far_count)
+  require far.is_shift_of(unmoved, stride.scale(near_count))
   require is_traced_to(joined.patches, near, far, is_reversed: false)
 
-  claim joined.is_copied_from(source, step, count)
+  claim joined.is_copied_from(source, stride, count)
 
   prove every placing: Placing {
-    if far.is_image_of(unmoved, placing) and placing.is_move_by(step.scale(near_count)) {
-      far.is_copied_from(source, step, count)
+    if far.is_image_of(unmoved, placing) and placing.is_move_by(stride.scale(near_count)) {
+      far.is_copied_from(source, stride, count)
     }
   } by {
-    prove every j, patch in far.patches { source.has_copy_with(patch, step, count) } by {
+    prove every j, patch in far.patches { source.has_copy_with(patch, stride, count) } by {
       moved_face_is_in_a_later_copy(
         patch,
         unmoved.patches[j],
         source,
         placing,
-        step,
+        stride,
         near_count,
         far_count,
       )
     }
   }
 
-  prove every patch in joined.patches { source.has_copy_with(patch, step, count) } by {
+  prove every patch in joined.patches { source.has_copy_with(patch, stride, count) } by {
     row = if near.is_source_of(patch, false) { near } else { far }
-    fragment_stays_in_its_copy(patch, row, source, step, count)
+    fragment_stays_in_its_copy(patch, row, source, stride, count)
   }
 }
 
@@ -241,38 +241,40 @@ proof fn moved_face_is_in_a_later_copy<Tag: Owned + Copy>(
   patch: Patch<Tag>,
   source: Solid<Tag>,
   placing: Placing,
-  step: Triple,
+  stride: Triple,
   times: Int,
   count: Int,
 ) {
   require identical(image.tag, patch.tag), image.polygon.is_image_of(patch.polygon.value, placing)
-  require placing.is_move_by(step.scale(times)), times >= 0
-  require source.has_copy_with(patch, step, count)
-  claim source.has_copy_with(image, step, times + count)
+  require placing.is_move_by(stride.scale(times)), times >= 0
+  require source.has_copy_with(patch, stride, count)
+  claim source.has_copy_with(image, stride, times + count)
 
   prove every i in 0..count {
-    if source.has_original_of(patch, step, i) { source.has_copy_with(image, step, times + count) }
+    if source.has_original_of(patch, stride, i) {
+      source.has_copy_with(image, stride, times + count)
+    }
   } by {
-    steps_add_up(image, patch, source, placing, step, i, times)
+    strides_add_up(image, patch, source, placing, stride, i, times)
   }
 }
 
-proof fn steps_add_up<Tag: Owned + Copy>(
+proof fn strides_add_up<Tag: Owned + Copy>(
   image: Patch<Tag>,
   patch: Patch<Tag>,
   source: Solid<Tag>,
   placing: Placing,
-  step: Triple,
+  stride: Triple,
   first: Int,
   second: Int,
 ) {
   require identical(image.tag, patch.tag), image.polygon.is_image_of(patch.polygon.value, placing)
-  require source.has_original_of(patch, step, first), placing.is_move_by(step.scale(second))
-  claim source.has_original_of(image, step, first + second)
+  require source.has_original_of(patch, stride, first), placing.is_move_by(stride.scale(second))
+  claim source.has_original_of(image, stride, first + second)
 
   prove every original in source.patches {
-    if patch.polygon.lies_on(original.polygon.value, step.scale(first)) {
-      image.polygon.lies_on(original.polygon.value, step.scale(first + second))
+    if patch.polygon.lies_on(original.polygon.value, stride.scale(first)) {
+      image.polygon.lies_on(original.polygon.value, stride.scale(first + second))
     }
   } by {
     polygon.moved_part_lies_on(
@@ -280,8 +282,8 @@ proof fn steps_add_up<Tag: Owned + Copy>(
       patch.polygon.value,
       original.polygon.value,
       placing,
-      step.scale(first),
-      step.scale(second),
+      stride.scale(first),
+      stride.scale(second),
     )
   }
 }
@@ -290,18 +292,18 @@ proof fn fragment_stays_in_its_copy<Tag: Owned + Copy>(
   fragment: Patch<Tag>,
   row: Solid<Tag>,
   source: Solid<Tag>,
-  step: Triple,
+  stride: Triple,
   count: Int,
 ) {
-  require row.is_copied_from(source, step, count), row.is_source_of(fragment, false)
-  claim source.has_copy_with(fragment, step, count)
+  require row.is_copied_from(source, stride, count), row.is_source_of(fragment, false)
+  claim source.has_copy_with(fragment, stride, count)
 
   prove every patch in row.patches {
     if identical(fragment.tag, patch.tag)
         and fragment.polygon.is_within(patch.polygon.value)
         and identical(fragment.polygon.plane, patch.polygon.plane) {
       every i in 0..count {
-        if source.has_original_of(patch, step, i) { source.has_original_of(fragment, step, i) }
+        if source.has_original_of(patch, stride, i) { source.has_original_of(fragment, stride, i) }
       }
     }
   } by {
