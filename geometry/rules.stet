@@ -27,12 +27,22 @@ pub table keeps(operation: Operation, operand: Operand, contact: Contact) -> Boo
   _             | _       | _                    => false
 }
 
+// Where faces coincide, the claims on the operations only say whose tag survives, and suppose that
+// both solids' trees are right. This adds that it's never the second's face, whatever the trees
+// are.
+pub proof fn at_most_one_copy_survives(operation: Operation, contact: Contact) {
+  require contact is :aligned | :opposed
+
+  claim not keeps(operation, :second, contact)
+}
+
 // The wall of a hole looks the opposite way from the drill that made it.
 pub fn flips(operation: Operation, operand: Operand) -> Bool {
   operation == :difference and operand == :second
 }
 
-// The rest says what the rules are for, in terms of the space on each side of a fragment.
+// The rest says what the rules are for, in terms of the space on each side of a fragment. The
+// claims on `union`, `intersection` and `difference` hold them to it.
 
 // Whether a place is in the result, given which solids it's in.
 spec fn holds(operation: Operation, in_first: Bool, in_second: Bool) -> Bool {
@@ -56,54 +66,4 @@ pub spec fn Filling.combined(self, operation: Operation, second: Filling) -> Fil
     above: holds(operation, @above, second.above),
     below: holds(operation, @below, second.below),
   }
-}
-
-// How many faces looking upward, or downward, the result gets at a spot from one of the solids.
-spec fn yielded(
-  operation: Operation,
-  operand: Operand,
-  own: Filling,
-  other: Filling,
-  upward: Bool,
-) -> Int {
-  looks_up = own.below
-  meeting = if looks_up {
-    contact(other.above, other.below)
-  } else {
-    contact(other.below, other.above)
-  }
-
-  is_kept = own.above != own.below and keeps(operation, operand, meeting)
-  if is_kept and (looks_up != flips(operation, operand)) == upward { 1 } else { 0 }
-}
-
-spec fn face_count(operation: Operation, first: Filling, second: Filling, upward: Bool) -> Int {
-  yielded(operation, :first, first, second, upward)
-    + yielded(operation, :second, second, first, upward)
-}
-
-// The result has one face wherever its inside meets its outside, looking outward, and no others.
-pub proof fn faces_bound_the_result(operation: Operation, first: Filling, second: Filling) {
-  spec above = holds(operation, first.above, second.above)
-  spec below = holds(operation, first.below, second.below)
-
-  claim face_count(operation, first, second, upward: true)
-    == if below and not above { 1 } else { 0 }
-  claim face_count(operation, first, second, upward: false)
-    == if above and not below { 1 } else { 0 }
-}
-
-pub proof fn at_most_one_copy_survives(operation: Operation, contact: Contact) {
-  require contact is :aligned | :opposed
-
-  claim not keeps(operation, :second, contact)
-}
-
-pub proof fn glued_solids_keep_no_wall(operand: Operand) {
-  claim not keeps(:union, operand, :opposed)
-}
-
-// Each face of a solid is aligned with that same solid.
-pub proof fn a_solid_minus_itself_keeps_nothing(operand: Operand) {
-  claim not keeps(:difference, operand, :aligned)
 }
