@@ -149,8 +149,11 @@ test "a heap of tetrahedra is accepted, unless any one of them is inside out" (s
   var rng = random.new(seed)
   shells = random_heap(edit rng)
   expect solids.from_faces(shells.join([])).face_count() == 4 * shells.size
+  expect solids.from_faces(shapes.reversed(shells.join([]))) fails :inside_out
+  if shells.size == 1 { return }  // Reversing the only one is reversing them all.
+
   for i, shell in shells {
     faces = shells[..i].join([]) + shapes.reversed(shell) + shells[i + 1..].join([])
-    expect solids.from_faces(faces) fails :self_intersecting | :inside_out | :no_volume
+    expect solids.from_faces(faces) fails :self_intersecting
   }
 }

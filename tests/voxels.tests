@@ -146,11 +146,15 @@ test "a heap of boxes' faces is accepted just when it's the surface of a solid" 
 
     for square, _ in model.surface { new_covers.increment(square) }
 
-    if new_windings.all((_, count) => count is 0 | 1) and new_covers.all((_, count) => count == 1) {
+    is_covered_once = new_covers.all((_, count) => count == 1)
+    if is_covered_once and new_windings.all((_, count) => count is 0 | 1) {
       expect solids.from_faces(new_faces).volume() == F64(new_windings.values().sum())
       (faces, windings, covers) = (new_faces, new_windings, new_covers)
+    } else if is_covered_once and new_windings.all((_, count) => count is 0 | -1) {
+      // Reversing every face would make these a solid.
+      expect solids.from_faces(new_faces) fails :inside_out
     } else {
-      expect solids.from_faces(new_faces) fails :self_intersecting | :inside_out | :no_volume
+      expect solids.from_faces(new_faces) fails :self_intersecting
     }
   }
 }
