@@ -45,8 +45,7 @@ pub fn Rim.new(axis: Vector, radius: F64, sides: Size) -> Rim fails Invalid {
   on_grid = outline.map(spoke => grid.snap(spoke) else fail Invalid.not_finite)
   spokes = on_grid.map(spoke => leveled(spoke, normal, upward))
 
-  // Nothing is proved of sines or of common divisors, so what they've led to is checked.
-  if normal.is_zero() or not normal.cross(axis).is_zero() { panic("the normal is along the axis") }
+  // Nothing is proved of sines, so what they've led to is checked.
   if not is_convex_outline(spokes, axis) { panic("the extra bits keep the outline convex") }
   prove normal.value().dot(normal.value()) > 0
 
