@@ -125,14 +125,14 @@ pub fn round_prism_tagged_by<Tag: Owned + Copy>(
   claim if succeeds { result.has_round_ends(start, travel, sides) }
   claim if is_below_zero(radius) { fails :negative_radius } else { never fails :negative_radius }
 
-  refuse_if_negative(radius)
+  rim_radius = Radius(radius)  // A negative one is refused before anything else.
 
   // The sum is rounded after it's added up, as it will be if another prism starts there. It can
   // then be a step off the axis, which leans the sides by that much, but doesn't tilt the ends.
   (from, to, axis) = (snapped(start), snapped(start + travel), snapped(travel))
   if to.sub(from).dot(axis).sign() <= 0 { fail :no_volume }
 
-  ends = Rim(axis, radius, sides)
+  ends = Rim(axis, rim_radius, sides)
   (base, top) = (ends.around(from), ends.around(to))
   extent = Extent.around(base + top).divided_by(ends.weight)
   if not extent.is_finite() { fail :not_finite }
@@ -177,16 +177,9 @@ pub fn regular_polygon(center: Vec3, axis: Vec3, radius: F64, sides: Size) -> Li
     fails Invalid {
   claim if is_below_zero(radius) { fails :negative_radius } else { never fails :negative_radius }
 
-  refuse_if_negative(radius)
-  if not (center.is_finite() and axis.is_finite() and radius.is_finite()) { fail :not_finite }
-  rim.float_spokes(axis, radius, sides).map(spoke => center + spoke)
-}
-
-// A negative radius would only give the outline half a turn, which hides the caller's mistake.
-fn refuse_if_negative(radius: F64) fails Invalid {
-  claim if is_below_zero(radius) { fails :negative_radius } else { succeeds }
-
-  if grid.to_steps(radius) is some(steps) and steps.sign() < 0 { fail :negative_radius }
+  length = Radius(radius).for_polygon()
+  if not (center.is_finite() and axis.is_finite()) { fail :not_finite }
+  regular.spokes(regular.rounded_direction(axis), length, sides).map(spoke => center + spoke)
 }
 
 // Makes a solid from a closed set of faces. An edge may be met by several shorter ones. A face that

@@ -18,11 +18,6 @@ spec fn Solid.has_round_ends(self, start: Vec3, travel: Vec3, sides: Int) -> Boo
     and to.value().sub(from.value()).dot(axis.value()) > 0
 }
 
-// Whether a length is negative once it's rounded to nine decimals.
-spec fn is_below_zero(length: F64) -> Bool {
-  grid.to_steps(length) is some(steps) and steps.value() < 0
-}
-
 // Whether each face is the exact image of a solid's face, with the same tag and the same number.
 spec fn Solid.is_image_of(self, source: Solid<Tag>, placing: Placing) -> Bool {
   opaque

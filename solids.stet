@@ -18,6 +18,8 @@ import ./geometry/outline
 import ./geometry/placing { Placing }
 import ./geometry/plane { Point }
 import ./geometry/polygon { Polygon }
+import ./geometry/radius { Radius, is_below_zero }
+import ./geometry/regular
 import ./geometry/rim { Rim }
 import ./geometry/ring { Ring }
 import ./geometry/rules { Filling, Operand, Operation }

@@ -5,10 +5,11 @@
 // instead, and are exactly in the plane.
 
 import big { Integer }
-import math { pi, tau }
-import vectors { Vec3 }
+import math { pi }
 import ./grid { Vector }
 import ./invalid { Invalid }
+import ./radius { Radius }
+import ./regular
 import ./space { Triple }
 
 part proofs/rim
@@ -28,17 +29,16 @@ const least_bulge = 4.0 / F64(grid.steps_per_unit)
 
 // The corners depend only on the axis's line and the rounded radius, so prisms that share those
 // have the same sides.
-pub fn Rim.new(axis: Vector, radius: F64, sides: Size) -> Rim fails Invalid {
+pub fn Rim.new(axis: Vector, radius: Radius, sides: Size) -> Rim fails Invalid {
   require not axis.is_zero()
   claim if succeeds { result.axis == axis and result.spokes.size == sides }
   claim never fails :negative_radius
 
   if sides < 3 { fail :too_few_corners(0) }
-  if not radius.is_finite() { fail :not_finite }
-  length = rounded_radius(radius) else fail :no_volume
+  length = radius.for_prism()
 
   bits = extra_bits(length, sides)
-  outline = regular_spokes(direction_of(axis), length * (2.0).powi(bits), sides)
+  outline = regular.spokes(regular.direction_of(axis), length * (2.0).powi(bits), sides)
   normal = axis.simplest_direction()
   steepest = normal.dominant_axis()
   upward = Vector.unit(steepest).map(part => part.mul_int(normal.component(steepest).sign()))
@@ -88,46 +88,6 @@ fn turns_left(axis: Vector, a: Vector, b: Vector, c: Vector) -> Bool {
   claim result == (space.turn(axis.value(), a.value(), b.value(), c.value()) > 0)
 
   axis.dot(b.sub(a).cross(c.sub(a))).sign() > 0
-}
-
-// Returns a rim's spokes as floats, to within a few steps. The axis and the radius have to be
-// finite. They're rounded as a rim's are, since the least change to an axis can make the first
-// corner jump. One that's too short for a rim is taken as it is.
-pub fn float_spokes(axis: Vec3<F64>, radius: F64, sides: Size) -> List<Vec3<F64>> fails Invalid {
-  direction = if grid.snap(axis) is some(steps) and not steps.is_zero() {
-    direction_of(steps)
-  } else {
-    axis
-  }
-
-  regular_spokes(direction, rounded_radius(radius) else radius, sides)
-}
-
-// Gives the same floats for all axes that point the same way.
-fn direction_of(axis: Vector) -> Vec3<F64> { axis.over(axis.reach()) }
-
-// Rounds a radius to nine decimals. Returns none if that leaves nothing, or if it isn't finite.
-fn rounded_radius(radius: F64) -> F64? {
-  steps = try grid.to_steps(radius)
-  if steps.is_zero() { none } else { grid.ratio(steps, Integer.from_int(grid.steps_per_unit)) }
-}
-
-// Returns the offsets from a regular polygon's center to its corners. The axis has to be finite.
-// The opposite one gives the very same floats, from the same first corner and the other way round.
-fn regular_spokes(axis: Vec3<F64>, radius: F64, sides: Size) -> List<Vec3<F64>> fails Invalid {
-  claim if succeeds { result.size == sides }
-
-  // The axis is scaled first, since its length could overflow or underflow.
-  forward = (axis / axis.max_abs_component()).normalize() else fail :no_volume
-  first = forward.unit_perpendicular() else panic("a unit vector has a perpendicular")
-  second = forward.cross(first)
-  List.filled_by(sides, i => {
-    // Each corner is reached the shorter way round. A sine's last bit could differ the longer way,
-    // and round the corner to another step.
-    angle = tau * F64(min(i, sides - i)) / F64(sides)
-    way = F64((sides - 2 * i).sign())
-    (first * angle.cos() + second * (way * angle.sin())) * radius
-  })
 }
 
 // Returns how many times to halve the grid's step, so that rounding to it can't dent the outline.
