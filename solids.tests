@@ -4,7 +4,7 @@
 import big
 import random
 import vectors { vec3 }
-import ./tests/shapes { at }
+import ./tests/helpers/shapes { at }
 
 fn expect_sound(solid: Solid<Int>) {
   polygons = solid.polygons()

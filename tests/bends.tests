@@ -4,7 +4,7 @@ import math { tau }
 import random
 import solids { Invalid, Vec3 }
 import vectors { vec3 }
-import ./shapes { at, numbered, turned }
+import ./helpers/shapes { at, numbered, tilted }
 
 // The outline from each of its corners, and each way round.
 fn listings(outline: [Vec3]) -> List<List<Vec3>> {
@@ -63,7 +63,7 @@ fn own_refusal(outline: [Vec3], apex: Vec3) -> Invalid? {
 data Flawed { corners: List<Vec3>, flaws: List<Vec3>, normal: Vec3 }
 
 fn random_flawed(edit rng: random.Rng, is_bent: Bool) -> Flawed {
-  normal = turned(at(0, 0, 1), tau * rng.float())
+  normal = tilted(at(0, 0, 1), tau * rng.float())
   var corners = solids.regular_polygon(at(0, 0, 0), normal, 1.0, rng.between(4, 6))
   var flaws = corners.map(_ => normal * (if is_bent { rng.float() } else { 0.0 }))
   middle = corners[0].mix(corners[corners.size - 1], 0.1 + 0.8 * rng.float())

@@ -1,5 +1,6 @@
 import solids { Bounds, BoxFace, Solid }
 import vectors { vec3 }
+import ./helpers/shapes { origin }
 
 test "a box is measured" {
   box = solids.box(vec3(0.1, 0.1, 0.1), vec3(0.2, 0.3, 0.4), "box")
@@ -30,7 +31,6 @@ test "a thin box far from the origin keeps its volume" {
 }
 
 test "a box that's flat or endless is refused" {
-  origin = vec3(0.0, 0.0, 0.0)
   expect solids.box(origin, vec3(1.0, each(0.0, 1e-10), 1.0), 1) fails :no_volume
   expect solids.box(origin, vec3(1.0, each(F64.nan(), F64.infinity()), 1.0), 1) fails :not_finite
 }

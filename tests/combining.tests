@@ -1,6 +1,6 @@
 import solids { Solid }
 import vectors { vec3 }
-import ./checks
+import ./helpers/checks
 
 fn cube(x: F64, y: F64, z: F64, size: F64, tag: Str) -> Solid<Text> {
   solids.box<Text>(vec3(x, y, z), vec3(x + size, y + size, z + size), tag)

@@ -4,7 +4,7 @@ import math { pi, tau }
 import random
 import solids { Vec3 }
 import vectors { vec3 }
-import ./shapes { at, swept_faces, to_six_decimals, turned }
+import ./helpers/shapes { at, swept_faces, tilted, to_six_decimals }
 
 // Returns a closed curve's points at equal angles.
 fn traced(count: Size, point_at: fn(F64) -> Vec3) -> List<Vec3> {
@@ -62,10 +62,10 @@ test "a slanted circle of many corners is accepted, though it's written to six d
 
 test "a thin plate is accepted, though nearly all of its corners are on one side" {
   strip = sagging_plate(0.0, edges: each(20, 1000)).map(corner => {
-    to_six_decimals(turned(vec3(corner.x, corner.y / 1000.0, 0.0), 0.6))
+    to_six_decimals(tilted(vec3(corner.x, corner.y / 1000.0, 0.0), 0.6))
   })
 
-  expect solids.prism(strip, turned(at(0, 0, 1), 0.6), 1).volume().is_near(0.2, 1e-4)
+  expect solids.prism(strip, tilted(at(0, 0, 1), 0.6), 1).volume().is_near(0.2, 1e-4)
 }
 
 // A regular polygon of width 2, with a dent in one side. Ripples give the dent convex corners of
@@ -84,23 +84,24 @@ fn dented_polygon(edit rng: random.Rng, depth: F64, edges: Size) -> List<Vec3> {
 }
 
 // Gives an outline any slant, size, first corner and direction. Returns it with its normal.
-fn placed(edit rng: random.Rng, outline: [Vec3]) -> (List<Vec3>, Vec3) {
+fn scrambled(edit rng: random.Rng, outline: [Vec3]) -> (List<Vec3>, Vec3) {
   (first, second) = (tau * rng.float(), tau * rng.float())
   (size, start) = ((10.0).powi(rng.between(-2, 6)), rng.below(outline.size))
   var corners = (outline[start..] + outline[..start]).map(corner => {
-    turned(turned(corner, first), second) * size
+    tilted(tilted(corner, first), second) * size
   })
 
   if rng.chance(0.5) { corners.reverse() }
-  (corners, turned(turned(at(0, 0, 1), first), second) * size)
+  (corners, tilted(tilted(at(0, 0, 1), first), second) * size)
 }
 
 test "only a dent's depth decides whether it's refused, at any slant and size" (seed: Int) {
   var rng = random.new(seed)
   edges = 2 + rng.below(each(5, 100))
-  (deep, normal) = placed(edit rng, dented_polygon(edit rng, 4e-4 * (10.0).pow(rng.float()), edges))
+  (deep, normal) =
+    scrambled(edit rng, dented_polygon(edit rng, 4e-4 * (10.0).pow(rng.float()), edges))
   expect solids.prism(deep, normal, 1) fails :not_convex(0)
 
-  (slight, offset) = placed(edit rng, dented_polygon(edit rng, 5e-5 * rng.float(), edges))
+  (slight, offset) = scrambled(edit rng, dented_polygon(edit rng, 5e-5 * rng.float(), edges))
   expect solids.prism(slight, offset, 1) succeeds
 }

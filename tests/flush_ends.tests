@@ -4,8 +4,8 @@
 import math { pi, tau }
 import random
 import solids { PrismFace, Solid, Vec3 }
-import ./checks
-import ./shapes { at }
+import ./helpers/checks
+import ./helpers/shapes { at }
 
 // A solid's name, and which of its faces.
 type Tag = (Text, PrismFace)
@@ -65,7 +65,7 @@ fn random_decimals(edit rng: random.Rng, most: Int = 9) -> Vec3 {
 
 // Returns a vector that nine decimals can't hold.
 fn random_computed(edit rng: random.Rng) -> Vec3 {
-  shapes.turned(random_decimals(edit rng), rng.float() * tau)
+  shapes.tilted(random_decimals(edit rng), rng.float() * tau)
 }
 
 // Returns two vectors at right angles to a third, which need no more decimals than it does. They're

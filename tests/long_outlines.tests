@@ -4,8 +4,8 @@ import math { pi, tau }
 import random
 import solids { Vec3 }
 import vectors { vec3 }
-import ./checks
-import ./shapes { at, swept_faces, to_six_decimals, turned }
+import ./helpers/checks
+import ./helpers/shapes { at, swept_faces, tilted, to_six_decimals }
 
 // It runs along x, and has half-round ends of some number of edges.
 fn strip(edges: Size, length: F64, radius: F64) -> List<Vec3> {
@@ -55,7 +55,7 @@ test "a slanted strip's thick prism isn't called flat, and is glued to the next"
 
 test "a slanted strip is accepted, though its corners are barely further apart than their rounding" {
   angle = F64(each(90..100)).to_radians()
-  (u, v) = (turned(at(2, 3, 6) / 7, angle), turned(at(6, 2, -3) / 7, angle))
+  (u, v) = (tilted(at(2, 3, 6) / 7, angle), tilted(at(6, 2, -3) / 7, angle))
   expect solids.prism(laid(strip(64, 1.0, 0.000032), u, v), u.cross(v), 0) succeeds
 }
 
@@ -91,7 +91,7 @@ fn random_outline(edit rng: random.Rng) -> List<Vec3> {
 fn random_slant(edit rng: random.Rng) -> (Vec3, Vec3) {
   (angle, tilt) = (tau * rng.float(), if rng.chance(0.5) { 0.0 } else { tau * rng.float() })
   u = vec3(angle.cos(), angle.sin(), 0.0)
-  (turned(u, tilt), turned(at(0, 0, 1).cross(u), tilt))
+  (tilted(u, tilt), tilted(at(0, 0, 1).cross(u), tilt))
 }
 
 test "a convex outline makes a prism, however long, finely drawn and slanted it is" (seed: Int) {

@@ -2,7 +2,7 @@
 
 import random
 import solids { Solid, Vec3 }
-import ./shapes { at }
+import ./helpers/shapes { at }
 
 fn height_of(solid: Solid<Int>) -> F64? { solid.bounds().map(bounds => bounds.high.z) }
 

@@ -3,9 +3,7 @@
 import random
 import solids { Solid, Vec3 }
 import vectors { vec3 }
-import ./shapes { at }
-
-const origin = at(0, 0, 0)
+import ./helpers/shapes { at, origin }
 
 fn random_point(edit rng: random.Rng) -> Vec3 { vec3(rng.float(), rng.float(), rng.float()) - 0.5 }
 

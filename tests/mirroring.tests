@@ -1,7 +1,7 @@
 import solids { Solid }
 import vectors { vec3 }
-import ./checks { is_same }
-import ./shapes { at }
+import ./helpers/checks { is_same }
+import ./helpers/shapes { at }
 
 test "a tetrahedron that's mirrored in its slanted face is glued to its image" {
   solid = solids.from_faces(shapes.tetrahedron(at(0, 0, 0), at(6, 0, 0), at(0, 3, 0), at(0, 0, 2)))

@@ -1,7 +1,7 @@
 import solids { Solid }
 import vectors { vec3 }
-import ./checks { is_same }
-import ./shapes { at }
+import ./helpers/checks { is_same }
+import ./helpers/shapes { at }
 
 test "a box that's moved up to another is glued to it, and a gap of a billionth stays" {
   slab = solids.box(at(0, 0, 0), vec3(0.1, 1.0, 1.0), 0)
@@ -15,7 +15,7 @@ test "a box that's moved up to another is glued to it, and a gap of a billionth 
 test "each face of a moved solid keeps its place in the list, its tag and its way round" {
   faces = shapes.tetrahedron(at(0, 0, 0), at(6, 0, 0), at(0, 3, 0), at(0, 0, 2))
   expect solids.from_faces(faces).moved(at(1, -2, 3)).faces()
-    == shapes.moved(faces, corner => corner + at(1, -2, 3))
+    == shapes.map_corners(faces, corner => corner + at(1, -2, 3))
 }
 
 test "an offset is rounded to nine decimals" {

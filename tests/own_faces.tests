@@ -1,7 +1,7 @@
 import solids { Face, Invalid, Vec3 }
 import vectors { vec3 }
-import ./checks
-import ./shapes { at, box_faces, moved, numbered, tetrahedron, turned }
+import ./helpers/checks
+import ./helpers/shapes { at, box_faces, map_corners, numbered, tetrahedron, tilted }
 
 fn cube() -> List<Face<Int>> { box_faces(at(0, 0, 0), at(2, 2, 2)) }
 
@@ -58,8 +58,10 @@ test "corners may be repeated or in line, and a face may be just a line" {
 
 test "turned solids that share a face are glued, though rounding has bent it" (degrees: u8) {
   angle = F64(degrees).to_radians()
-  a = solids.from_faces(moved(cube(), corner => turned(corner, angle)))
-  b = solids.from_faces(moved(box_faces(at(2, 0, 0), at(3, 2, 2)), corner => turned(corner, angle)))
+  a = solids.from_faces(map_corners(cube(), corner => tilted(corner, angle)))
+  b = solids.from_faces(
+    map_corners(box_faces(at(2, 0, 0), at(3, 2, 2)), corner => tilted(corner, angle))
+  )
   expect a.union(b).volume().is_near(12.0, 1e-7) and a.union(b).area().is_near(32.0, 1e-7)
   expect a.intersection(b).is_empty()
 }
@@ -67,17 +69,17 @@ test "turned solids that share a face are glued, though rounding has bent it" (d
 test "a result can be turned and made into a solid again" (degrees: u8) {
   pocket = solids.box(at(1, 1, 2), at(2, 2, 3), 9)
   faces = solids.box(at(0, 0, 0), at(3, 3, 3), 1).difference(pocket).faces()
-  solid = solids.from_faces(moved(faces, corner => turned(corner, F64(degrees).to_radians())))
+  solid = solids.from_faces(map_corners(faces, corner => tilted(corner, F64(degrees).to_radians())))
   expect solid.volume().is_near(26.0, 1e-7) and solid.area_where(tag => tag == 9).is_near(5.0, 1e-7)
   expect checks.is_watertight(solid.faces())
 }
 
 test "any finite size will do" {
   size = each(1e-6, 1e12, 1e200, 1e307)
-  solid = solids.from_faces(moved(cube(), corner => turned(corner, 0.3) * size))
+  solid = solids.from_faces(map_corners(cube(), corner => tilted(corner, 0.3) * size))
   half = solid.difference(solids.box(at(0, -4, -4) * size, at(4, 4, 4) * size, 9))
   expect checks.is_watertight(half.faces())
-  points = [vec3(0.1, 1.8, 1.0), vec3(1.8, 0.1, 1.0)].map(point => turned(point, 0.3) * size)
+  points = [vec3(0.1, 1.8, 1.0), vec3(1.8, 0.1, 1.0)].map(point => tilted(point, 0.3) * size)
   expect half.locate_all(points) == [:inside, :outside]
 }
 
@@ -131,7 +133,7 @@ test "a bad face is named" {
   expect solids.from_faces(cube_with_top([bow_tie])) fails :not_convex(5)
   expect solids.from_faces(cube_with_top([star])) fails :not_convex(5)
   expect solids.from_faces(cube_with_top([[at(0, 0, 2), at(2, 0, 2)]])) fails :too_few_corners(5)
-  expect solids.from_faces(moved(cube(), corner => corner / 0.0)) fails :not_finite
+  expect solids.from_faces(map_corners(cube(), corner => corner / 0.0)) fails :not_finite
 }
 
 test "the first bad face is the one that's named, unless any corner isn't finite" {

@@ -3,11 +3,8 @@
 import random
 import solids { Solid, Vec3 }
 import vectors { vec3 }
-import ./checks { is_same }
-import ./shapes { at }
-
-const origin = at(0, 0, 0)
-const up = at(0, 0, 1)
+import ./helpers/checks { is_same }
+import ./helpers/shapes { at, origin, up }
 
 type Step = move(Vec3) | turn(Vec3, Vec3, F64) | mirror(Vec3, Vec3) | scale(Vec3, Vec3)
 

@@ -2,8 +2,8 @@ import math { tau }
 import random
 import solids { PrismFace, Solid, Vec3 }
 import vectors { vec3 }
-import ./checks
-import ./shapes { at }
+import ./helpers/checks
+import ./helpers/shapes { at }
 
 fn triangle() -> List<Vec3> { [at(0, 0, 0), at(4, 0, 0), at(0, 3, 0)] }
 

@@ -3,7 +3,7 @@
 import random
 import solids { Vec3 }
 import vectors { vec3 }
-import ./shapes { at }
+import ./helpers/shapes { at }
 
 // Returns where each of a round prism's sides starts, and expects the polygon's corners there.
 fn matching_corners(start: Vec3, axis: Vec3, radius: F64, sides: Size) -> List<Vec3> {

@@ -1,5 +1,5 @@
 import solids { Face, Solid }
-import ./shapes { at }
+import ./helpers/shapes { at }
 
 test "retagging changes each tag, even to another type, and nothing else" {
   block = solids.box_tagged_by(at(0, 0, 0), at(3, 2, 1), face => Int(face))

@@ -3,7 +3,7 @@
 import random
 import solids { Face }
 import vectors { vec3 }
-import ./shapes { at, box_faces, moved, numbered, reversed, tetrahedron, turned }
+import ./helpers/shapes { at, box_faces, map_corners, numbered, reversed, tetrahedron, tilted }
 
 test "one reversed box of two is said to face the wrong way, whichever is larger" {
   right = box_faces(at(1, 0, 0), at(2, 1, 1))
@@ -48,7 +48,7 @@ test "shells of any size look inward if all are reversed, and are never called f
   is_reversed = List.filled_by(rng.between(1, 3), _ => rng.chance(0.5))
   for i in 0..is_reversed.size {
     size = vec3(F64(rng.between(1, 2)), 1.0, height)
-    outward = moved(shell, corner => corner.times(size) + at(2 * i, i, 0))
+    outward = map_corners(shell, corner => corner.times(size) + at(2 * i, i, 0))
     faces.append(if is_reversed[i] { reversed(outward) } else { outward })
   }
 
@@ -69,7 +69,7 @@ test "a sheet with faces on both sides is flat, though rounding has bent it" (se
     }
   }
 
-  sheet = moved(numbered(squares), corner => turned(corner, angle))
+  sheet = map_corners(numbered(squares), corner => tilted(corner, angle))
   expect solids.from_faces(both_ways(sheet)) fails :no_volume
 }
 

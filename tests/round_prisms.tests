@@ -3,8 +3,8 @@
 import random
 import solids { Invalid, PrismFace, Solid, Vec3 }
 import vectors { vec3 }
-import ./checks
-import ./shapes { at }
+import ./helpers/checks
+import ./helpers/shapes { at }
 
 // A solid's name, and which of its faces.
 type Tag = (Text, PrismFace)

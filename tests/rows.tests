@@ -1,11 +1,9 @@
 import random
 import solids { Bounds, Face, Solid, Vec3 }
 import vectors { vec3 }
-import ./checks { is_same }
-import ./shapes { at }
+import ./helpers/checks { is_same }
+import ./helpers/shapes { at, origin, up }
 
-const origin = at(0, 0, 0)
-const up = at(0, 0, 1)
 const largest_count = 1 << 56
 
 fn block() -> Solid<Int> { solids.box_tagged_by(origin, at(1, 2, 3), face => Int(face)) }

@@ -1,9 +1,7 @@
 import solids { Face, Solid }
 import vectors { vec3 }
-import ./checks { is_same }
-import ./shapes { at }
-
-const origin = at(0, 0, 0)
+import ./helpers/checks { is_same }
+import ./helpers/shapes { at, origin }
 
 test "a box is scaled about a point, by a factor for each axis" {
   cube = solids.box(at(1, 1, 1), at(2, 2, 2), 0)
@@ -23,7 +21,7 @@ test "what's scaled to be thinner than a billionth stays" {
 
 test "a slanted face is stretched with its corners, and keeps its tag" {
   faces = shapes.tetrahedron(at(1, 0, 0), at(6, 1, 0), at(0, 3, 1), at(1, 1, 4))
-  stretched = shapes.moved(faces, corner => {
+  stretched = shapes.map_corners(faces, corner => {
     vec3(corner.x * 2.0 - 1.0, corner.y * 3.0 - 4.0, corner.z * 0.5 + 1.5)
   })
 

@@ -4,8 +4,8 @@
 import random
 import solids { Face, Solid, Vec3 }
 import vectors { vec3 }
-import ./checks
-import ./shapes { at }
+import ./helpers/checks
+import ./helpers/shapes { at }
 
 // A tetrahedron's number, and which of its faces.
 type Tag = (Int, Int)
@@ -112,7 +112,10 @@ test "the laws of sets hold exactly, even for faces that nearly coincide" (seed:
   var rng = random.new(seed)
   angle = rng.float()
   parts = List.filled_by(3, i => {
-    solid_of(shapes.moved(random_tetrahedron(edit rng), corner => shapes.turned(corner, angle)), i)
+    solid_of(
+      shapes.map_corners(random_tetrahedron(edit rng), corner => shapes.tilted(corner, angle)),
+      i,
+    )
   })
 
   (a, b) = (parts[0].union(parts[1]), parts[2])
@@ -134,7 +137,7 @@ fn random_heap(edit rng: random.Rng) -> List<List<Face<Int>>> {
   var shells = List<List<Face<Int>>>(), heap = Solid<Int>.empty()
   for _ in 0..8 {
     shift = at(rng.below(3), rng.below(3), rng.below(3))
-    shell = shapes.moved(random_tetrahedron(edit rng), corner => corner + shift)
+    shell = shapes.map_corners(random_tetrahedron(edit rng), corner => corner + shift)
     part = solids.from_faces(shell)
     larger = heap.union(part)
     if not larger.area().is_near(heap.area() + part.area(), 1e-9) { continue }

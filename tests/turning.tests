@@ -1,11 +1,8 @@
 import random
 import solids { Solid, Vec3 }
 import vectors { vec3 }
-import ./checks { is_same }
-import ./shapes { at }
-
-const origin = at(0, 0, 0)
-const up = at(0, 0, 1)
+import ./helpers/checks { is_same }
+import ./helpers/shapes { at, origin, up }
 
 fn lump() -> Solid<Int> {
   solids.from_faces(shapes.tetrahedron(at(1, 0, 0), at(6, 1, 0), at(0, 3, 1), at(1, 1, 4)))
@@ -59,7 +56,7 @@ test "the angle is within a trillionth of a degree, and counterclockwise" (seed:
   var rng = random.new(seed)
   (direction, degrees) = (random_direction(edit rng), random_angle(edit rng))
   (axis, angle) = (direction / direction.length(), degrees.to_radians())
-  expected = shapes.moved(lump().faces(), corner => {
+  expected = shapes.map_corners(lump().faces(), corner => {
     way = corner - at(1, 1, 1)
     level = way - axis * axis.dot(way)
     corner + level * (angle.cos() - 1.0) + axis.cross(level) * angle.sin()

@@ -4,8 +4,8 @@
 import random
 import solids { Location, Solid }
 import vectors { vec3 }
-import ./checks
-import ./shapes
+import ./helpers/checks
+import ./helpers/shapes
 
 const world = 4
 

@@ -1,7 +1,10 @@
-// Faces for other tests to build from.
+// Points and faces for tests to build from.
 
 import solids { Face, Vec3 }
 import vectors { vec3 }
+
+pub const origin = at(0, 0, 0)
+pub const up = at(0, 0, 1)
 
 pub fn at(x: Int, y: Int, z: Int) -> Vec3 { vec3(F64(x), F64(y), F64(z)) }
 
@@ -24,12 +27,12 @@ pub fn reversed(faces: [Face<Int>]) -> List<Face<Int>> {
   faces.map(face => Face { corners: face.corners.reversed(), tag: face.tag })
 }
 
-pub fn moved(faces: [Face<Int>], move: fn(Vec3) -> Vec3) -> List<Face<Int>> {
-  faces.map(face => Face { corners: face.corners.map(move), tag: face.tag })
+pub fn map_corners(faces: [Face<Int>], change: fn(Vec3) -> Vec3) -> List<Face<Int>> {
+  faces.map(face => Face { corners: face.corners.map(change), tag: face.tag })
 }
 
-// Turns a position about the z axis and then the x axis.
-pub fn turned(position: Vec3, angle: F64) -> Vec3 {
+// Turns a position about the z axis and then the x axis. It works in floats, so it isn't exact.
+pub fn tilted(position: Vec3, angle: F64) -> Vec3 {
   (sin, cos) = (angle.sin(), angle.cos())
   y = position.x * sin + position.y * cos
   vec3(position.x * cos - position.y * sin, y * cos - position.z * sin, y * sin + position.z * cos)
