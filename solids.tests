@@ -4,7 +4,7 @@
 import big
 import random
 import vectors { vec3 }
-import ./tests/helpers/shapes { at }
+import ./tests/helpers/draws { random_corner, random_point, random_solid }
 
 fn expect_sound(solid: Solid<Int>) {
   polygons = solid.polygons()
@@ -58,30 +58,13 @@ fn in_lowest_terms(point: Point) -> (Vector, big.Integer) {
   (scaled.map(part => grid.quotient(part, divisor)), grid.quotient(weight, divisor))
 }
 
-fn random_corner(edit rng: random.Rng) -> Vec3 { at(rng.below(3), rng.below(3), rng.below(3)) }
-
-// The corners come from a small lattice, so that many faces share a plane, an edge or a corner.
-fn random_solid(edit rng: random.Rng, scale: F64) -> Solid<Int> {
-  loop {
-    [a, b, c, d] = List.filled_by(4, _ => random_corner(edit rng) * scale) else panic("there are 4")
-    solid = match rng.below(4) {
-      0 => box(a, b, 0) catch :no_volume { continue }
-      1 => prism([a, b, c], d - a, 1) catch :no_volume { continue }
-      2 => round_prism(a, b - a, scale, rng.between(3, 6), 2) catch :no_volume { continue }
-      else => from_faces(shapes.tetrahedron(a, b, c, d)) catch :no_volume { continue }
-    }
-
-    return solid
-  }
-}
-
 test "each solid is sound, however it's made and combined" (seed: Int) {
   var rng = random.new(seed)
   scale = [1.0, 1.0, 1e-9, 1e12][rng.below(4)]
-  var solid = random_solid(edit rng, scale)
+  var solid = random_solid(edit rng, scale: scale)
   expect_sound(solid)
   for _ in 0..2 {
-    other = random_solid(edit rng, scale)
+    other = random_solid(edit rng, scale: scale)
     results = [solid.union(other), solid.difference(other), solid.intersection(other)]
     for result in results { expect_sound(result) }
     solid = results[rng.below(2)]
@@ -92,7 +75,7 @@ test "each solid is sound, however it's made and combined" (seed: Int) {
 
 test "so is one that's placed, and what's made from that" (seed: Int) {
   var rng = random.new(seed)
-  var solid = random_solid(edit rng, 1.0).union(random_solid(edit rng, 1.0))
+  var solid = random_solid(edit rng).union(random_solid(edit rng))
   for _ in 0..2 {
     (point, direction) = (random_corner(edit rng) / 3, random_corner(edit rng) * 3 - 1.0)
     solid = match rng.below(4) {
@@ -105,12 +88,12 @@ test "so is one that's placed, and what's made from that" (seed: Int) {
     expect_sound(solid)
   }
 
-  expect_sound(solid.difference(random_solid(edit rng, 1.0)))
+  expect_sound(solid.difference(random_solid(edit rng)))
 }
 
 test "so is a row or a grid, whether its copies are apart, touch or overlap" (seed: Int) {
   var rng = random.new(seed)
-  var solid = random_solid(edit rng, 1.0)
+  var solid = random_solid(edit rng)
   for _ in 0..2 {
     solid = solid.repeated(random_corner(edit rng) - random_corner(edit rng), rng.between(2, 3))
     expect_sound(solid)
@@ -120,7 +103,7 @@ test "so is a row or a grid, whether its copies are apart, touch or overlap" (se
 test "a round prism is sound at any slant, size and distance" (seed: Int) {
   var rng = random.new(seed)
   [start, travel] = List.filled_by(2, _ => {
-    (vec3(rng.float(), rng.float(), rng.float()) - 0.5) * (10.0).powi(rng.between(-10, 9))
+    random_point(edit rng, -0.5, 0.5) * (10.0).powi(rng.between(-10, 9))
   }) else panic("there are 2")
 
   (radius, sides) = ((10.0).pow(rng.float() * 18.0 - 9.0), rng.between(3, 12))
@@ -151,7 +134,7 @@ fn longest_number(solid: Solid<Int>) -> Int {
 
 test "a solid's numbers don't grow when one placing undoes another" (seed: Int) {
   var rng = random.new(seed)
-  solid = random_solid(edit rng, 1.0).union(random_solid(edit rng, 1.0))
+  solid = random_solid(edit rng).union(random_solid(edit rng))
   point = random_corner(edit rng) / 7
   direction = random_corner(edit rng) - 1.0 / 3.0
   for back in [

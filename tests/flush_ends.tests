@@ -5,6 +5,7 @@ import math { pi, tau }
 import random
 import solids { PrismFace, Solid, Vec3 }
 import ./helpers/checks
+import ./helpers/draws { random_vector }
 import ./helpers/shapes { at }
 
 // A solid's name, and which of its faces.
@@ -53,19 +54,14 @@ fn area_of(solid: Solid<Tag>, name: Text) -> F64 { solid.area_where(tag => tag.0
 
 fn random_sides(edit rng: random.Rng) -> Size { rng.between(3, 12) }
 
-// Returns a vector of up to 3 each way, that has from none to `most` decimals and isn't zero.
-fn random_decimals(edit rng: random.Rng, most: Int = 9) -> Vec3 {
-  scale = (10).pow(rng.between(0, most))
-  loop {
-    parts = List.filled_by(3, _ => rng.between(-3 * scale, 3 * scale))
-    vector = at(parts[0], parts[1], parts[2]) / F64(scale)
-    if vector.length() > 0.5 { return vector }
-  }
+// Returns a vector that a caller could write out exactly.
+fn random_written(edit rng: random.Rng, most_decimals: Int = 9) -> Vec3 {
+  random_vector(edit rng, most: 3, decimals: rng.between(0, most_decimals), longer_than: 0.5)
 }
 
 // Returns a vector that nine decimals can't hold.
 fn random_computed(edit rng: random.Rng) -> Vec3 {
-  shapes.tilted(random_decimals(edit rng), rng.float() * tau)
+  shapes.tilted(random_written(edit rng), rng.float() * tau)
 }
 
 // Returns two vectors at right angles to a third, which need no more decimals than it does. They're
@@ -82,8 +78,8 @@ data Slab { solid: Solid<Tag>, start: Vec3, step: Vec3, room: F64 }
 
 fn random_slab(edit rng: random.Rng) -> Slab {
   is_dented = rng.chance(0.3)
-  center = random_decimals(edit rng)
-  step = random_decimals(edit rng, most: if is_dented { 4 } else { 9 })
+  center = random_written(edit rng)
+  step = random_written(edit rng, most_decimals: if is_dented { 4 } else { 9 })
   (u, v) = across(step)
   var outline = [u + v, v - u, -u - v, u - v].map(spoke => center + spoke * 2)
 

@@ -2,6 +2,7 @@
 
 import random
 import solids { Solid, Vec3 }
+import ./helpers/draws { random_vector }
 import ./helpers/shapes { at }
 
 fn height_of(solid: Solid<Int>) -> F64? { solid.bounds().map(bounds => bounds.high.z) }
@@ -35,26 +36,18 @@ test "a computed radius matches one that's written to nine decimals" {
   expect stub.volume().to_fixed(3) == "731.791" and stub.area().to_fixed(3) == "517.883"
 }
 
-// Returns a vector that isn't zero, whose parts are whole numbers of up to `most` each way.
-fn random_whole(edit rng: random.Rng, most: Int) -> Vec3 {
-  loop {
-    vector = at(rng.between(-most, most), rng.between(-most, most), rng.between(-most, most))
-    if vector.length() > 0.0 { return vector }
-  }
-}
-
 // A plain slant puts many corners halfway between two billionths, where a float's last bit decides
 // how they round. So does a large radius, at any slant.
 test "round prisms on one line have the same sides, if their radii round alike" (seed: Int) {
   var rng = random.new(seed)
-  origin = random_whole(edit rng, (10).pow(rng.below(15))) / 1e9
-  step = random_whole(edit rng, each(1, 5, 10_000)) / F64((10).pow(rng.below(10)))
+  start = random_vector(edit rng, (10).pow(rng.below(15))) / 1e9
+  step = random_vector(edit rng, each(1, 5, 10_000)) / F64((10).pow(rng.below(10)))
   billionths = F64(rng.between(1, (10).pow(rng.between(1, 15))))
   sides = rng.between(1, 4) * rng.between(3, 6)
   [bar, cutter] = [(0, 2), (1, 2)].map(((low, high)) => {
     (from, to) = if rng.chance(0.5) { (low, high) } else { (high, low) }
     radius = (billionths + F64(rng.between(-1, 1)) * 0.3) / 1e9
-    solids.round_prism(origin + step * F64(from), step * F64(to - from), radius, sides, low)
+    solids.round_prism(start + step * F64(from), step * F64(to - from), radius, sides, low)
   }) else panic("there are 2")
 
   // The cutter is just one half of the bar, and what's left is the other.

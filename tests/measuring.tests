@@ -3,9 +3,8 @@
 import random
 import solids { Solid, Vec3 }
 import vectors { vec3 }
+import ./helpers/draws { random_point }
 import ./helpers/shapes { at, origin }
-
-fn random_point(edit rng: random.Rng) -> Vec3 { vec3(rng.float(), rng.float(), rng.float()) - 0.5 }
 
 // Returns the volume, the whole area and each tag's area.
 fn measures(solid: Solid<Int>) -> List<F64> {
@@ -13,8 +12,8 @@ fn measures(solid: Solid<Int>) -> List<F64> {
 }
 
 fn expect_same_measures_anywhere(edit rng: random.Rng, solid: Solid<Int>) {
-  point = random_point(edit rng) * (10.0).powi(rng.between(0, 40))
-  direction = random_point(edit rng)
+  point = random_point(edit rng, -0.5, 0.5) * (10.0).powi(rng.between(0, 40))
+  direction = random_point(edit rng, -0.5, 0.5)
   for placed in [
     solid.moved(point),
     solid.turned(point, direction, rng.float() * 360.0),
@@ -26,11 +25,12 @@ fn expect_same_measures_anywhere(edit rng: random.Rng, solid: Solid<Int>) {
 
 test "moving, turning and mirroring change no measure, at any size or thinness" (seed: Int) {
   var rng = random.new(seed)
-  drill = solids.round_prism(random_point(edit rng) / 2, random_point(edit rng) * 9, 0.4, 5, 6)
+  (start, travel) = (random_point(edit rng, -0.25, 0.25), random_point(edit rng, -4.5, 4.5))
+  drill = solids.round_prism(start, travel, 0.4, 5, 6)
   var solid = solids.box_tagged_by(at(-1, -1, -1), at(1, 1, 1), face => Int(face)).difference(drill)
   for _ in 0..rng.below(8) {
     [x, y, z] = List.filled_by(3, _ => [1e-9, 1e-9, 0.7, 3e8][rng.below(4)]) else panic("3 of them")
-    solid = solid.scaled(random_point(edit rng), vec3(x, y, z))
+    solid = solid.scaled(random_point(edit rng, -0.5, 0.5), vec3(x, y, z))
   }
 
   expect solid.volume() > 0.0

@@ -4,6 +4,7 @@ import random
 import solids { Solid, Vec3 }
 import vectors { vec3 }
 import ./helpers/checks { is_same }
+import ./helpers/draws { random_point, random_solid }
 import ./helpers/shapes { at, origin, up }
 
 type Step = move(Vec3) | turn(Vec3, Vec3, F64) | mirror(Vec3, Vec3) | scale(Vec3, Vec3)
@@ -22,34 +23,24 @@ fn placed(solid: Solid<Int>, steps: [Step]) -> Solid<Int> {
   result
 }
 
-fn random_point(edit rng: random.Rng) -> Vec3 { vec3(rng.float(), rng.float(), rng.float()) }
-
 fn random_steps(edit rng: random.Rng) -> List<Step> {
   List.filled_by(rng.between(1, 3), _ => {
-    (point, direction) = (random_point(edit rng) * 9 - 4.5, random_point(edit rng) - 0.5)
+    (point, direction) = (random_point(edit rng, -4.5, 4.5), random_point(edit rng, -0.5, 0.5))
     match rng.below(4) {
       0 => Step.move(point * [1.0, 1e20][rng.below(2)])
       1 => :turn(point, direction, rng.float() * 360.0)
       2 => :mirror(point, direction)
-      else => :scale(point, random_point(edit rng) * [1e-8, 3.0, 1e9][rng.below(3)] + 1e-9)
+      else =>
+        :scale(point, random_point(edit rng, 0.0, 1.0) * [1e-8, 3.0, 1e9][rng.below(3)] + 1e-9)
     }
   })
 }
 
-// The corners come from a small lattice, so that many faces are flush, and some miss by a
-// billionth. Each face has its own tag, of the six from `first_tag` on.
-fn random_part(edit rng: random.Rng, first_tag: Int) -> Solid<Int> {
-  loop {
-    corners = List.filled_by(4, _ => at(rng.below(3), rng.below(3), rng.below(3)))
-    [a, b, c, d] = corners else panic("there are 4")
-    part = if rng.below(2) == 0 {
-      solids.box_tagged_by(a, b, face => Int(face)) catch :no_volume { continue }
-    } else {
-      solids.from_faces(shapes.tetrahedron(a, b, c, d)) catch :no_volume { continue }
-    }
-
-    return part.moved(vec3([0.0, 0.0, 1e-9][rng.below(3)], 0.0, 0.0)).retagged(i => first_tag + i)
-  }
+// Many faces of these are flush, and some miss by a billionth. Each has its own tag, of the six
+// from `first_tag` on.
+fn nudged_solid(edit rng: random.Rng, first_tag: Int) -> Solid<Int> {
+  solid = random_solid(edit rng, [:box, :tetrahedron])
+  solid.moved(vec3([0.0, 0.0, 1e-9][rng.below(3)], 0.0, 0.0)).retagged(i => first_tag + i)
 }
 
 fn combinations(a: Solid<Int>, b: Solid<Int>) -> List<Solid<Int>> {
@@ -64,7 +55,8 @@ test "it makes no difference whether solids are placed before or after they're c
   seed: Int,
 ) {
   var rng = random.new(seed)
-  (a, b) = (random_part(edit rng, 0).union(random_part(edit rng, 6)), random_part(edit rng, 12))
+  a = nudged_solid(edit rng, 0).union(nudged_solid(edit rng, 6))
+  b = nudged_solid(edit rng, 12)
   steps = random_steps(edit rng)
   placed_first = combinations(placed(a, steps), placed(b, steps))
   for i, combined in combinations(a, b) {

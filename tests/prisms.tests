@@ -3,6 +3,7 @@ import random
 import solids { PrismFace, Solid, Vec3 }
 import vectors { vec3 }
 import ./helpers/checks
+import ./helpers/draws { random_point }
 import ./helpers/shapes { at }
 
 fn triangle() -> List<Vec3> { [at(0, 0, 0), at(4, 0, 0), at(0, 3, 0)] }
@@ -70,12 +71,12 @@ test "a slanted outline that's swept along its own plane is called flat" {
 
 test "a good outline makes a prism or is called flat, however it's swept" (seed: Int) {
   var rng = random.new(seed)
-  (center, axis) = (random_point(edit rng), random_point(edit rng))
+  (center, axis) = (random_point(edit rng, -5.0, 5.0), random_point(edit rng, -5.0, 5.0))
   (radius, sides) = (0.1 + rng.float(), rng.between(3, 8))
   outline = solids.regular_polygon(center, axis, radius, sides)
 
   // Along an edge, a side has no width either.
-  along = each(outline[1] - outline[0], axis.cross(random_point(edit rng)) / 10)
+  along = each(outline[1] - outline[0], axis.cross(random_point(edit rng, -5.0, 5.0)) / 10)
   height = each(0.0, 1e-9, 1e-8, 1e-3) * (rng.float() + 0.5)
   offset = along + axis / axis.length() * (if rng.chance(0.5) { height } else { -height })
   prism = solids.prism(outline, offset, 1) catch :no_volume {
@@ -144,11 +145,11 @@ test "a block is glued to part of a slope, when its corners are on the slope in 
 test "a block stays sound while many slanted holes are drilled through each other" {
   set_time_limit(120s)
   var rng = random.new(7), block = solids.box<Text>(at(-5, -5, -5), at(5, 5, 5), "block")
-  points = List.filled_by(500, _ => random_point(edit rng))
+  points = List.filled_by(500, _ => random_point(edit rng, -5.0, 5.0))
   var is_left = List.filled(points.size, true), removed = 0.0
   for _ in 0..12 {
-    along = random_point(edit rng) * 4
-    drill = rod(random_point(edit rng) / 3 - along, along * 2, 1.0, 12)
+    along = random_point(edit rng, -5.0, 5.0) * 4
+    drill = rod(random_point(edit rng, -5.0, 5.0) / 3 - along, along * 2, 1.0, 12)
     for i, location in drill.locate_all(points) {
       if location != :outside { is_left[i] = false }
     }
@@ -161,8 +162,4 @@ test "a block stays sound while many slanted holes are drilled through each othe
   expect block.volume().is_near(1000.0 - removed, 1e-10)
   expect block.locate_all(points).map(location => location == :inside) == is_left
   expect block.difference(block).is_empty()
-}
-
-fn random_point(edit rng: random.Rng) -> Vec3 {
-  (vec3(rng.float(), rng.float(), rng.float()) - 0.5) * 10
 }

@@ -3,6 +3,7 @@
 import random
 import solids { Vec3 }
 import vectors { vec3 }
+import ./helpers/draws { random_point }
 import ./helpers/shapes { at }
 
 // Returns where each of a round prism's sides starts, and expects the polygon's corners there.
@@ -47,7 +48,7 @@ test "a regular polygon matches its round prism, whatever rounding does to the a
   slant = at(rng.between(-2, 2), rng.between(-2, 2), rng.between(-2, 2))
   if slant.length() == 0.0 { return }
 
-  noise = (vec3(rng.float(), rng.float(), rng.float()) - 0.5) * each(1e-15, 9e-10)
+  noise = random_point(edit rng, -0.5, 0.5) * each(1e-15, 9e-10)
   axis = slant * (10.0).powi(rng.between(-9, 3)) + noise
   radius = (10.0).pow(14.0 * rng.float() - 9.0)
   (start, sides) = (at(1, 2, 3) / 7, rng.between(3, 12))

@@ -5,6 +5,7 @@ import random
 import solids { Face, Solid, Vec3 }
 import vectors { vec3 }
 import ./helpers/checks
+import ./helpers/draws { random_corner, random_point, random_tetrahedron }
 import ./helpers/shapes { at }
 
 // A tetrahedron's number, and which of its faces.
@@ -32,15 +33,6 @@ fn area_vector(corners: [Vec3]) -> Vec3 {
   }
 
   total / 2
-}
-
-fn random_tetrahedron(edit rng: random.Rng) -> List<Face<Int>> {
-  loop {
-    corners = List.filled_by(4, _ => at(rng.below(3), rng.below(3), rng.below(3)))
-    if area_vector(corners[..3]).dot(corners[3] - corners[0]) != 0.0 {
-      return shapes.tetrahedron(corners[0], corners[1], corners[2], corners[3])
-    }
-  }
 }
 
 fn solid_of(faces: [Face<Int>], number: Int) -> Solid<Tag> {
@@ -100,7 +92,7 @@ test "tetrahedra combine as the model says, and each face lies on the one it's t
 
     expect solid.bounds() == bounds_of(faces.flat_map(face => face.corners))
 
-    points = List.filled_by(40, _ => vec3(rng.float(), rng.float(), rng.float()) * 2)
+    points = List.filled_by(40, _ => random_point(edit rng, 0.0, 2.0))
     expect solid.locate_all(points)
       == points.map(point => if formula.holds(point) { solids.Location.inside } else { :outside })
     made.push((solid, formula))
@@ -136,7 +128,7 @@ test "the laws of sets hold exactly, even for faces that nearly coincide" (seed:
 fn random_heap(edit rng: random.Rng) -> List<List<Face<Int>>> {
   var shells = List<List<Face<Int>>>(), heap = Solid<Int>.empty()
   for _ in 0..8 {
-    shift = at(rng.below(3), rng.below(3), rng.below(3))
+    shift = random_corner(edit rng)
     shell = shapes.map_corners(random_tetrahedron(edit rng), corner => corner + shift)
     part = solids.from_faces(shell)
     larger = heap.union(part)

@@ -2,6 +2,7 @@ import random
 import solids { Solid, Vec3 }
 import vectors { vec3 }
 import ./helpers/checks { is_same }
+import ./helpers/draws { random_vector }
 import ./helpers/shapes { at, origin, up }
 
 fn lump() -> Solid<Int> {
@@ -9,12 +10,8 @@ fn lump() -> Solid<Int> {
 }
 
 // Its parts are whole, so that it can be multiplied exactly, and have up to 12 digits.
-fn random_direction(edit rng: random.Rng) -> Vec3 {
-  limit = (10).pow(rng.below(13))
-  loop {
-    [x, y, z] = List.filled_by(3, _ => rng.between(-limit, limit)) else panic("there are 3")
-    if (x, y, z) != (0, 0, 0) { return at(x, y, z) }
-  }
+fn random_axis(edit rng: random.Rng) -> Vec3 {
+  random_vector(edit rng, most: (10).pow(rng.below(13)))
 }
 
 // It has nine decimals, and is often very close to a multiple of 90.
@@ -54,7 +51,7 @@ test "a cube that's turned on a slab is still glued to it, and can be turned bac
 
 test "the angle is within a trillionth of a degree, and counterclockwise" (seed: Int) {
   var rng = random.new(seed)
-  (direction, degrees) = (random_direction(edit rng), random_angle(edit rng))
+  (direction, degrees) = (random_axis(edit rng), random_angle(edit rng))
   (axis, angle) = (direction / direction.length(), degrees.to_radians())
   expected = shapes.map_corners(lump().faces(), corner => {
     way = corner - at(1, 1, 1)
@@ -73,7 +70,7 @@ test "the angle is within a trillionth of a degree, and counterclockwise" (seed:
 
 test "a direction's length and whole turns make no difference, and opposites undo" (seed: Int) {
   var rng = random.new(seed)
-  (point, direction, degrees) = (at(1, 2, 3), random_direction(edit rng), random_angle(edit rng))
+  (point, direction, degrees) = (at(1, 2, 3), random_axis(edit rng), random_angle(edit rng))
   turned = lump().turned(point, direction, degrees)
   for same in [
     lump().turned(point, direction * F64(rng.between(2, 999)), degrees),
@@ -90,7 +87,7 @@ test "a direction's length and whole turns make no difference, and opposites und
 
 test "a multiple of 180 is exact about any direction" (seed: Int) {
   var rng = random.new(seed)
-  (point, direction) = (at(1, 2, 3), random_direction(edit rng))
+  (point, direction) = (at(1, 2, 3), random_axis(edit rng))
   whole_turns = 360.0 * F64(rng.between(-3, 3))
   expect is_same(lump().turned(point, direction, whole_turns), lump())
 
@@ -114,7 +111,7 @@ test "a direction can be as long and as lopsided as floats allow" {
 
 test "points on the axis stay put, and a face that's square to it stays flush" (seed: Int) {
   var rng = random.new(seed)
-  (start, travel) = (at(1, 2, 3), random_direction(edit rng))
+  (start, travel) = (at(1, 2, 3), random_axis(edit rng))
   degrees = random_angle(edit rng)
   peg = solids.round_prism(start, travel, 1.0, 4, 1).turned(start, travel, degrees)
   base = solids.round_prism(start, -travel, 2.0, 4, 0)
