@@ -1,22 +1,101 @@
-// Draws round prisms of any slant, radius and number of sides, whose ends are flush with other
-// faces. A skin or a wall has next to no volume, so these look at the area that each tag has.
+// Round prisms whose ends are flush with other faces, at a slant. A skin or a wall has next to no
+// volume, so these tests look at areas and tags too.
 
 import math { pi, tau }
 import random
 import solids { PrismFace, Solid, Vec3 }
-import ./helpers/checks
+import vectors { vec3 }
+import ./helpers/checks { expect_closed }
 import ./helpers/draws { random_vector }
+import ./helpers/named { Tag, has_face, rod, round }
 import ./helpers/shapes { at }
 
-// A solid's name, and which of its faces.
-type Tag = (Text, PrismFace)
+fn wedge() -> Solid<Tag> {
+  triangle = [at(0, 0, 0), at(4, 0, 0), at(0, 3, 0)]
+  solids.prism_tagged_by<Tag>(triangle, at(0, 0, 3), face => ("wedge", face))
+}
+
+test "a slanted tube is open at both ends" {
+  tube = rod().difference(round("bore", at(0, 0, 0), at(1, 2, 3), 4.0))
+  expect_closed(tube, area: 267.432030, volume: 105.114405)
+  expect tube.locate_all([at(0, 0, 0), at(1, 2, 3)]) == [:outside, :outside]
+  expect not has_face(tube, "bore", :base) and not has_face(tube, "bore", :top)
+}
+
+test "a tube at 30 degrees is open at both ends" {
+  angle = (30.0).to_radians()
+  (start, travel) = (at(0, 0, 0), vec3(10.0 * angle.cos(), 0.0, 10.0 * angle.sin()))
+  tube = round("rod", start, travel, 5.0).difference(round("bore", start, travel, 4.0))
+  expect_closed(tube, area: 620.764741, volume: 280.930064)
+  expect tube.locate_all([start, start + travel]) == [:outside, :outside]
+}
+
+test "a slanted tube is open far from the origin too" {
+  (start, travel) = (vec3(999_990.123456789, -999_990.7, 0.000000001), vec3(0.1, -0.7, 2.000000003))
+  tube = round("rod", start, travel * 2, 5.0).difference(round("bore", start + travel, travel, 4.0))
+  expect has_face(tube, "bore", :base) and not has_face(tube, "bore", :top)
+}
+
+test "a stepped shaft has no wall at its step" {
+  step = round("step", at(1, 2, 3), at(1, 2, 3), 4.0)
+  shaft = rod().union(step)
+  expect_closed(shaft, area: 367.318275, volume: 478.854511)
+  expect shaft.locate(at(1, 2, 3)) == :inside
+  expect rod().intersection(step).face_count() == 0
+}
+
+test "a pocket in a slope has no lid" {
+  start = vec3(2.0, 1.5, 1.5)
+  drilled = wedge().difference(round("pocket", start, vec3(-0.3, -0.4, 0.0), 0.5))
+  expect_closed(drilled, area: 49.568274, volume: 17.609819)
+  expect drilled.locate(start) == :outside
+}
+
+test "a boss is glued to a slope" {
+  start = vec3(2.0, 1.5, 1.5)
+  glued = wedge().union(round("boss", start, vec3(0.3, 0.4, 0.0), 0.5))
+  expect_closed(glued, area: 49.568274, volume: 18.390181)
+  expect glued.locate(start) == :inside
+}
+
+test "a blind hole that's off center is open at its mouth" {
+  drilled = rod().difference(round("hole", at(2, -1, 0), vec3(0.5, 1.0, 1.5), 1.0))
+  expect_closed(drilled, area: 285.167046, volume: 286.144769)
+  expect drilled.locate_all([at(2, -1, 0), vec3(2.5, 0.0, 1.5)]) == [:outside, :boundary]
+}
+
+test "a thin floor stays" {
+  cup = rod().difference(round("bore", at(0, 0, 0), vec3(0.999999, 1.999998, 2.999997), 4.0))
+  expect_closed(cup, area: 367.318181, volume: 105.114592)
+  expect cup.locate_all([at(0, 0, 0), vec3(0.9999995, 1.999999, 2.9999985)]) == [:outside, :inside]
+}
+
+// The slope is the plane x + y = 4. Its second corner is a third of the way along an edge, to six
+// decimals, which dents the outline but leaves it flat.
+test "a hole is open in a slope that's flat but slightly dented" {
+  slope = [
+    at(0, 4, 0),
+    vec3(1.0, 3.0, 0.333334),
+    at(3, 1, 1),
+    at(3, 1, 4),
+    at(2, 2, 5),
+    at(1, 3, 5),
+    at(0, 4, 4),
+  ]
+
+  (start, travel) = (vec3(1.5, 2.5, 2.5), at(-1, -1, 0))
+  slab = solids.prism_tagged_by<Tag>(slope, travel, face => ("slab", face))
+  drilled = slab.difference(round("hole", start, travel, 0.5))
+  expect not has_face(drilled, "hole", :base) and not has_face(drilled, "hole", :top)
+  expect drilled.locate_all([start, start + travel]) == [:outside, :outside]
+}
+
+// The rest draw round prisms of any slant, radius and number of sides.
 
 // What a round prism is made from. The methods give what it should be, in plain floats.
 data Round { name: Text, start: Vec3, travel: Vec3, radius: F64, sides: Size }
 
-fn Round.solid(self) -> Solid<Tag> {
-  solids.round_prism_tagged_by(@start, @travel, @radius, @sides, face => (copy @name, face))
-}
+fn Round.solid(self) -> Solid<Tag> { round(@name, @start, @travel, @radius, @sides) }
 
 fn Round.end(self) -> Vec3 { @start + @travel }
 

@@ -2,7 +2,9 @@
 
 import random
 import solids { Solid, Vec3 }
+import vectors { vec3 }
 import ./helpers/draws { random_vector }
+import ./helpers/named { has_face, rod, round }
 import ./helpers/shapes { at }
 
 fn height_of(solid: Solid<Int>) -> F64? { solid.bounds().map(bounds => bounds.high.z) }
@@ -23,6 +25,15 @@ test "a bar that's cut short from its far end keeps no fin" {
     radius = (F64(width) / (3.0).sqrt() * 1e9).round() / 1e9
     expect height_of(cut_from_above(radius, radius, sides: 6)) == 5.0
   }
+}
+
+test "a slanted round prism is cut short by one as wide, from either end" {
+  half = vec3(0.5, 1.0, 1.5)
+  (start, travel) = each((at(0, 0, 0), half), (half, half * 3), (at(1, 2, 3), -half))
+  stub = rod().difference(round("cutter", start, travel, 5.0))
+  expect stub.area_where(tag => tag.0 == "cutter" and tag.1 is :side(_)) == 0.0
+  expect has_face(stub, "rod", :base) != has_face(stub, "rod", :top)
+  expect stub.volume().is_near(rod().volume() / 2.0, 1e-12)
 }
 
 test "a cutter that's a billionth too narrow leaves a fin" {

@@ -1,9 +1,11 @@
-// A measure is the float that's nearest to the exact one. So these compare them to the last digit.
+// Volumes and areas, at any size and distance. A measure is the float that's nearest to the exact
+// one, so a placed solid's are compared to the last digit.
 
 import random
 import solids { Solid, Vec3 }
 import vectors { vec3 }
 import ./helpers/draws { random_point }
+import ./helpers/named { round }
 import ./helpers/shapes { at, origin }
 
 // Returns the volume, the whole area and each tag's area.
@@ -58,4 +60,31 @@ test "a speck is measured for as long as a float can hold the answer" {
 
   expect found[2] == (1e-81, 6e-54) and found[10] == (1e-297, 6e-198)
   expect found[16] == (0.0, 6e-306) and found[39] == (0.0, 0.0) and speck.faces().size == 6
+}
+
+test "a drilled rod keeps its volume very far from the origin" {
+  volumes = [0.0, 1e40].map(x => {
+    hole = round("hole", vec3(x, 0.3, 0.0), at(0, 3, 1), 1.0, sides: 5)
+    round("rod", vec3(x, 0.0, 0.0), at(0, 1, 2), 2.0, sides: 7).difference(hole).volume()
+  })
+
+  expect volumes[1].is_near(volumes[0], 1e-12)
+}
+
+// Nothing travels along the axis that they're moved on, since a float that large would lose it.
+test "moving solids any distance changes no measurement, even if only one part moves" (seed: Int) {
+  var rng = random.new(seed)
+  units = [at(1, 0, 0), at(0, 1, 0), at(0, 0, 1)]
+  axis = rng.below(3)
+  (u, v) = (units[(axis + 1) % 3], units[(axis + 2) % 3])
+  travels = List.filled_by(2, _ => u * (0.5 + rng.float()) + v * (4.0 * rng.float() - 2.0))
+  far = units[axis] * (10.0).pow(2.0 + 305.0 * rng.float()) * (if rng.chance(0.5) { 1 } else { -1 })
+
+  [here, there] = [at(0, 0, 0), far].map(start => {
+    hole = round("hole", start + u * 0.3, travels[1], 1.0, sides: 5)
+    round("rod", start, travels[0], 2.0, sides: 7).difference(hole)
+  }) else panic("there are 2")
+
+  expect there.volume().is_near(here.volume(), 1e-12) and there.area().is_near(here.area(), 1e-12)
+  expect here.union(there).volume().is_near(2.0 * here.volume(), 1e-12)
 }

@@ -1,83 +1,11 @@
-// Round prisms whose ends are flush with other faces, at a slant.
+// Making a round prism: its faces, and when it's refused.
 
 import random
 import solids { Invalid, PrismFace, Solid, Vec3 }
 import vectors { vec3 }
-import ./helpers/checks
+import ./helpers/checks { expect_closed }
+import ./helpers/named { rod, round }
 import ./helpers/shapes { at }
-
-// A solid's name, and which of its faces.
-type Tag = (Text, PrismFace)
-
-fn round(name: Text, start: Vec3, travel: Vec3, radius: F64, sides: Size = 32) -> Solid<Tag> {
-  solids.round_prism_tagged_by(start, travel, radius, sides, face => (name, face))
-}
-
-fn rod() -> Solid<Tag> { round("rod", at(0, 0, 0), at(1, 2, 3), 5.0) }
-
-fn wedge() -> Solid<Tag> {
-  triangle = [at(0, 0, 0), at(4, 0, 0), at(0, 3, 0)]
-  solids.prism_tagged_by<Tag>(triangle, at(0, 0, 3), face => ("wedge", face))
-}
-
-fn has_face(solid: Solid<Tag>, name: Text, face: PrismFace) -> Bool {
-  solid.faces().any(each => each.tag == (name, face))
-}
-
-fn expect_closed(solid: Solid<Tag>, area: F64, volume: F64) {
-  expect solid.area().is_near(area, 1e-5)
-  expect solid.volume().is_near(volume, 1e-5)
-  expect checks.is_watertight(solid.faces())
-}
-
-test "a slanted tube is open at both ends" {
-  tube = rod().difference(round("bore", at(0, 0, 0), at(1, 2, 3), 4.0))
-  expect_closed(tube, area: 267.432030, volume: 105.114405)
-  expect tube.locate_all([at(0, 0, 0), at(1, 2, 3)]) == [:outside, :outside]
-  expect not has_face(tube, "bore", :base) and not has_face(tube, "bore", :top)
-}
-
-test "a tube at 30 degrees is open at both ends" {
-  angle = (30.0).to_radians()
-  (start, travel) = (at(0, 0, 0), vec3(10.0 * angle.cos(), 0.0, 10.0 * angle.sin()))
-  tube = round("rod", start, travel, 5.0).difference(round("bore", start, travel, 4.0))
-  expect_closed(tube, area: 620.764741, volume: 280.930064)
-  expect tube.locate_all([start, start + travel]) == [:outside, :outside]
-}
-
-test "a stepped shaft has no wall at its step" {
-  step = round("step", at(1, 2, 3), at(1, 2, 3), 4.0)
-  shaft = rod().union(step)
-  expect_closed(shaft, area: 367.318275, volume: 478.854511)
-  expect shaft.locate(at(1, 2, 3)) == :inside
-  expect rod().intersection(step).face_count() == 0
-}
-
-test "a pocket in a slope has no lid" {
-  start = vec3(2.0, 1.5, 1.5)
-  drilled = wedge().difference(round("pocket", start, vec3(-0.3, -0.4, 0.0), 0.5))
-  expect_closed(drilled, area: 49.568274, volume: 17.609819)
-  expect drilled.locate(start) == :outside
-}
-
-test "a boss is glued to a slope" {
-  start = vec3(2.0, 1.5, 1.5)
-  glued = wedge().union(round("boss", start, vec3(0.3, 0.4, 0.0), 0.5))
-  expect_closed(glued, area: 49.568274, volume: 18.390181)
-  expect glued.locate(start) == :inside
-}
-
-test "a blind hole that's off center is open at its mouth" {
-  drilled = rod().difference(round("hole", at(2, -1, 0), vec3(0.5, 1.0, 1.5), 1.0))
-  expect_closed(drilled, area: 285.167046, volume: 286.144769)
-  expect drilled.locate_all([at(2, -1, 0), vec3(2.5, 0.0, 1.5)]) == [:outside, :boundary]
-}
-
-test "a thin floor stays" {
-  cup = rod().difference(round("bore", at(0, 0, 0), vec3(0.999999, 1.999998, 2.999997), 4.0))
-  expect_closed(cup, area: 367.318181, volume: 105.114592)
-  expect cup.locate_all([at(0, 0, 0), vec3(0.9999995, 1.999999, 2.9999985)]) == [:outside, :inside]
-}
 
 test "each end and side is one face with its own tag, on a regular polygon's corners" {
   (start, travel) = (at(1, 2, 3) / 7, at(each(0, 4), each(0, -2), each(1, -1)) / 3)
@@ -146,21 +74,6 @@ test "along an axis, a round prism has the faces of a regular polygon's prism" {
     == solids.prism_tagged_by(outline, travel, face => face).faces()
 }
 
-test "a slanted round prism is cut short by one as wide, from either end" {
-  half = vec3(0.5, 1.0, 1.5)
-  (start, travel) = each((at(0, 0, 0), half), (half, half * 3), (at(1, 2, 3), -half))
-  stub = rod().difference(round("cutter", start, travel, 5.0))
-  expect stub.area_where(tag => tag.0 == "cutter" and tag.1 is :side(_)) == 0.0
-  expect has_face(stub, "rod", :base) != has_face(stub, "rod", :top)
-  expect stub.volume().is_near(rod().volume() / 2.0, 1e-12)
-}
-
-test "a slanted tube is open far from the origin too" {
-  (start, travel) = (vec3(999_990.123456789, -999_990.7, 0.000000001), vec3(0.1, -0.7, 2.000000003))
-  tube = round("rod", start, travel * 2, 5.0).difference(round("bore", start + travel, travel, 4.0))
-  expect has_face(tube, "bore", :base) and not has_face(tube, "bore", :top)
-}
-
 test "a round prism is still convex when its sides are too narrow for the grid" (seed: Int) {
   var rng = random.new(seed)
   travel = vec3(rng.float() - 0.5, rng.float() - 0.5, rng.float() - 0.5)
@@ -186,53 +99,6 @@ test "slanted prisms that are given the same corners still meet" {
     .prism_tagged_by(base, travel, face => (1, face))
     .union(solids.prism_tagged_by(top, travel, face => (2, face)))
   expect stack.area_where(tag => tag is (1, :top) | (2, :base)) == 0.0
-}
-
-// The slope is the plane x + y = 4. Its second corner is a third of the way along an edge, to six
-// decimals, which dents the outline but leaves it flat.
-test "a hole is open in a slope that's flat but slightly dented" {
-  slope = [
-    at(0, 4, 0),
-    vec3(1.0, 3.0, 0.333334),
-    at(3, 1, 1),
-    at(3, 1, 4),
-    at(2, 2, 5),
-    at(1, 3, 5),
-    at(0, 4, 4),
-  ]
-
-  (start, travel) = (vec3(1.5, 2.5, 2.5), at(-1, -1, 0))
-  slab = solids.prism_tagged_by<Tag>(slope, travel, face => ("slab", face))
-  drilled = slab.difference(round("hole", start, travel, 0.5))
-  expect not has_face(drilled, "hole", :base) and not has_face(drilled, "hole", :top)
-  expect drilled.locate_all([start, start + travel]) == [:outside, :outside]
-}
-
-test "a drilled rod keeps its volume very far from the origin" {
-  volumes = [0.0, 1e40].map(x => {
-    hole = round("hole", vec3(x, 0.3, 0.0), at(0, 3, 1), 1.0, sides: 5)
-    round("rod", vec3(x, 0.0, 0.0), at(0, 1, 2), 2.0, sides: 7).difference(hole).volume()
-  })
-
-  expect volumes[1].is_near(volumes[0], 1e-12)
-}
-
-// Nothing travels along the axis that they're moved on, since a float that large would lose it.
-test "moving solids any distance changes no measurement, even if only one part moves" (seed: Int) {
-  var rng = random.new(seed)
-  units = [at(1, 0, 0), at(0, 1, 0), at(0, 0, 1)]
-  axis = rng.below(3)
-  (u, v) = (units[(axis + 1) % 3], units[(axis + 2) % 3])
-  travels = List.filled_by(2, _ => u * (0.5 + rng.float()) + v * (4.0 * rng.float() - 2.0))
-  far = units[axis] * (10.0).pow(2.0 + 305.0 * rng.float()) * (if rng.chance(0.5) { 1 } else { -1 })
-
-  [here, there] = [at(0, 0, 0), far].map(start => {
-    hole = round("hole", start + u * 0.3, travels[1], 1.0, sides: 5)
-    round("rod", start, travels[0], 2.0, sides: 7).difference(hole)
-  }) else panic("there are 2")
-
-  expect there.volume().is_near(here.volume(), 1e-12) and there.area().is_near(here.area(), 1e-12)
-  expect here.union(there).volume().is_near(2.0 * here.volume(), 1e-12)
 }
 
 test "a round prism is refused for the first reason that applies" {

@@ -22,3 +22,9 @@ pub fn is_watertight<Tag: Owned + Copy>(faces: [Face<Tag>]) -> Bool {
 pub fn is_same<Tag: Owned + Copy>(a: Solid<Tag>, b: Solid<Tag>) -> Bool {
   a.difference(b).is_empty() and b.difference(a).is_empty()
 }
+
+pub fn expect_closed<Tag: Owned + Copy>(solid: Solid<Tag>, area: F64, volume: F64) {
+  expect solid.area().is_near(area, 1e-5)
+  expect solid.volume().is_near(volume, 1e-5)
+  expect is_watertight(solid.faces())
+}
