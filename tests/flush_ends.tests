@@ -8,7 +8,7 @@ import vectors { vec3 }
 import ./helpers/checks { expect_closed }
 import ./helpers/draws { random_vector }
 import ./helpers/named { Tag, has_face, rod, round }
-import ./helpers/shapes { at }
+import ./helpers/shapes { at, polygon_area }
 
 fn wedge() -> Solid<Tag> {
   triangle = [at(0, 0, 0), at(4, 0, 0), at(0, 3, 0)]
@@ -99,9 +99,7 @@ fn Round.solid(self) -> Solid<Tag> { round(@name, @start, @travel, @radius, @sid
 
 fn Round.end(self) -> Vec3 { @start + @travel }
 
-fn Round.end_area(self) -> F64 {
-  F64(@sides) * @radius * @radius * (tau / F64(@sides)).sin() / 2.0
-}
+fn Round.end_area(self) -> F64 { polygon_area(@radius, @sides) }
 
 fn Round.side_area(self) -> F64 {
   2.0 * F64(@sides) * @radius * (pi / F64(@sides)).sin() * @travel.length()

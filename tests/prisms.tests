@@ -1,19 +1,17 @@
-import math { tau }
+// Prisms that sweep a caller's outline: making them, refusing them and combining them.
+
 import random
 import solids { PrismFace, Solid, Vec3 }
 import vectors { vec3 }
 import ./helpers/checks
 import ./helpers/draws { random_point }
-import ./helpers/shapes { at }
+import ./helpers/shapes { at, polygon_area }
 
 fn triangle() -> List<Vec3> { [at(0, 0, 0), at(4, 0, 0), at(0, 3, 0)] }
 
-fn rod(center: Vec3, offset: Vec3, radius: F64, sides: Size) -> Solid<Text> {
+// Unlike a round prism's, each of its corners is rounded by itself, which bends a slanted end.
+fn swept_rod(center: Vec3, offset: Vec3, radius: F64, sides: Size) -> Solid<Text> {
   solids.prism<Text>(solids.regular_polygon(center, offset, radius, sides), offset, "rod")
-}
-
-fn polygon_area(radius: F64, sides: Int) -> F64 {
-  F64(sides) * radius * radius * (tau / F64(sides)).sin() / 2.0
 }
 
 test "a prism's outline may run either way, and its offset may lean" {
@@ -39,8 +37,6 @@ test "a prism that's flat, dented or endless is refused" {
     1,
   ) fails :not_convex(0)
   expect solids.prism(triangle(), vec3(0.0, 0.0, F64.nan()), 1) fails :not_finite
-  expect solids.regular_polygon(at(0, 0, 0), at(0, 0, 0), 1.0, 6) fails :no_volume
-  expect solids.regular_polygon(at(0, 0, 0), at(0, 0, 1), F64.nan(), 6) fails :not_finite
 }
 
 test "a flat prism is called flat, though its outline is slanted and slightly dented" {
@@ -103,35 +99,43 @@ test "a bad outline isn't called flat" {
   expect solids.prism([a, b, spike, b, c], up, 1) fails :self_intersecting
 }
 
-test "a round prism can point any way" (x: i8, y: i8, z: i8) {
+test "a regular polygon can be swept along its axis, whichever way that points" (
+  x: i8,
+  y: i8,
+  z: i8,
+) {
   offset = at(x, y, z) / 7
   if offset.length() == 0.0 { return }
-  volume = rod(at(1, 2, 3), offset, 2.0, 12).volume()
+  volume = swept_rod(at(1, 2, 3), offset, 2.0, 12).volume()
   expect volume.is_near(polygon_area(2.0, 12) * offset.length(), 1e-6)
 }
 
 test "prisms stacked by thirds keep no walls" {
   step = vec3(0.0, 0.0, 1.0 / 3.0)
   var stack = Solid<Text>.empty()
-  for i in 0..3 { stack = stack.union(rod(step * F64(i), step, 1.0, 7)) }
+  for i in 0..3 { stack = stack.union(swept_rod(step * F64(i), step, 1.0, 7)) }
   expect stack.face_count() == 2 + 3 * 7
+}
+
+test "slanted prisms that are given the same corners still meet" {
+  travel = at(1, 2, 3) / 7
+  base = solids.regular_polygon(at(0, 0, 0), travel, 5.0, 12)
+  top = base.map(corner => corner + travel)
+  stack = solids
+    .prism_tagged_by(base, travel, face => (1, face))
+    .union(solids.prism_tagged_by(top, travel, face => (2, face)))
+  expect stack.area_where(tag => tag is (1, :top) | (2, :base)) == 0.0
 }
 
 test "a hole is drilled right through a plate, even by a drill that's flush with it" {
   plate = solids.box<Text>(at(0, 0, 0), at(10, 10, 2), "plate")
   overhang = each(0, 1)
-  drilled = plate.difference(rod(at(5, 5, -overhang), at(0, 0, 2 + 2 * overhang), 3.0, 32))
+  drilled = plate.difference(swept_rod(at(5, 5, -overhang), at(0, 0, 2 + 2 * overhang), 3.0, 32))
   expect drilled.volume().is_near(200.0 - 2.0 * polygon_area(3.0, 32), 1e-7)
   expect drilled.faces().count(face => face.tag == "rod") == 32
   expect drilled.locate_all([at(5, 5, 0), at(5, 5, 1), at(8, 5, 1), at(9, 5, 1)])
     == [:outside, :outside, :boundary, :inside]
   expect checks.is_watertight(drilled.faces())
-}
-
-test "only the direction of a regular polygon's axis matters" {
-  axis = at(1, 2, 2)
-  expected = solids.regular_polygon(at(0, 0, 0), axis, 1.0, 5)
-  expect solids.regular_polygon(at(0, 0, 0), axis * each(1e-200, 1e200), 1.0, 5) == expected
 }
 
 test "a block is glued to part of a slope, when its corners are on the slope in decimals" {
@@ -149,7 +153,7 @@ test "a block stays sound while many slanted holes are drilled through each othe
   var is_left = List.filled(points.size, true), removed = 0.0
   for _ in 0..12 {
     along = random_point(edit rng, -5.0, 5.0) * 4
-    drill = rod(random_point(edit rng, -5.0, 5.0) / 3 - along, along * 2, 1.0, 12)
+    drill = swept_rod(random_point(edit rng, -5.0, 5.0) / 3 - along, along * 2, 1.0, 12)
     for i, location in drill.locate_all(points) {
       if location != :outside { is_left[i] = false }
     }

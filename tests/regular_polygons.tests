@@ -70,3 +70,14 @@ test "a regular polygon takes an axis or a radius that's too short for a round p
     expect (corners[i] * 1e10 - corner).length() < 4e-9
   }
 }
+
+test "only the direction of a regular polygon's axis matters" {
+  axis = at(1, 2, 2)
+  expected = solids.regular_polygon(at(0, 0, 0), axis, 1.0, 5)
+  expect solids.regular_polygon(at(0, 0, 0), axis * each(1e-200, 1e200), 1.0, 5) == expected
+}
+
+test "a regular polygon with no axis, or a radius that isn't finite, is refused" {
+  expect solids.regular_polygon(at(0, 0, 0), at(0, 0, 0), 1.0, 6) fails :no_volume
+  expect solids.regular_polygon(at(0, 0, 0), at(0, 0, 1), F64.nan(), 6) fails :not_finite
+}

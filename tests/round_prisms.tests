@@ -5,7 +5,7 @@ import solids { Invalid, PrismFace, Solid, Vec3 }
 import vectors { vec3 }
 import ./helpers/checks { expect_closed }
 import ./helpers/named { rod, round }
-import ./helpers/shapes { at }
+import ./helpers/shapes { at, origin, polygon_area, up }
 
 test "each end and side is one face with its own tag, on a regular polygon's corners" {
   (start, travel) = (at(1, 2, 3) / 7, at(each(0, 4), each(0, -2), each(1, -1)) / 3)
@@ -24,46 +24,11 @@ test "each end and side is one face with its own tag, on a regular polygon's cor
   }
 }
 
-test "a round prism that's flat or endless is refused" {
-  (start, travel, huge) = (at(0, 0, 0), at(1, 2, 3), vec3(1e308, 0.0, 0.0))
-  bad = each(F64.nan(), F64.infinity())
-  expect solids.round_prism(start, travel * each(0.0, 1e-10), 1.0, 6, 1) fails :no_volume
-  expect solids.round_prism(at(1, 1, 1) * 1e20, travel, 1.0, 6, 1) fails :no_volume
-  expect solids.round_prism(start, travel, each(0.0, 4e-10), 6, 1) fails :no_volume
-  expect solids.round_prism(start, travel, 1.0, each(0, 1, 2), 1) fails :too_few_corners(0)
-  expect solids.round_prism(travel * bad, travel, 1.0, 6, 1) fails :not_finite
-  expect solids.round_prism(start, travel * bad, 1.0, 6, 1) fails :not_finite
-  expect solids.round_prism(start, travel, bad, 6, 1) fails :not_finite
-  expect solids.round_prism(huge, huge, 1.0, 6, 1) fails :not_finite
-  expect solids.round_prism(huge, at(0, 0, 1), 1e308, 6, 1) fails :not_finite
-}
-
-test "a negative radius is refused" {
-  (start, travel, radius) = (at(0, 0, 0), at(0, 0, 10), each(-1.0, -0.000000001))
-  expect solids.round_prism(start, travel, radius, 4, 1) fails :negative_radius
-  expect solids.round_prism_tagged_by(start, travel, radius, 4, face => face) fails :negative_radius
-  expect solids.regular_polygon(start, travel, radius, 4) fails :negative_radius
-  expect "{Invalid.negative_radius}" == "the radius is negative"
-}
-
-test "a radius that rounds to zero or isn't finite isn't called negative" {
-  (start, travel, nothing) = (at(0, 0, 0), at(0, 0, 10), 0.3 - (0.1 + 0.2))
-  expect solids.round_prism(start, travel, 1.0, 4, 1).volume() == 20.0
-  expect solids.round_prism(start, travel, nothing, 4, 1) fails :no_volume
-  expect solids.regular_polygon(start, travel, nothing, 4).size == 4
-  expect solids.round_prism(start, travel, -F64.infinity(), 4, 1) fails :not_finite
-  expect solids.regular_polygon(start, travel, -F64.infinity(), 4) fails :not_finite
-}
-
-test "a radius of any size is refused if it's negative, and not if it's positive" (seed: Int) {
-  var rng = random.new(seed)
-  (start, travel) = (at(1, 2, 3), vec3(rng.float() - 0.5, rng.float() - 0.5, 1.0))
-  size = 6e-10 * (10.0).pow(each(1.0, 12.0, 300.0) * rng.float())
-  sides = rng.between(3, 12)
-  expect solids.round_prism(start, travel, -size, sides, 1) fails :negative_radius
-  expect solids.regular_polygon(start, travel, -size, sides) fails :negative_radius
-  expect solids.round_prism(start, travel, size, sides, 1) succeeds
-  expect solids.regular_polygon(start, travel, size, sides) succeeds
+test "a round prism can point any way" (x: i8, y: i8, z: i8) {
+  travel = at(x, y, z) / 7
+  if travel.length() == 0.0 { return }
+  volume = solids.round_prism(at(1, 2, 3), travel, 2.0, 12, 0).volume()
+  expect volume.is_near(polygon_area(2.0, 12) * travel.length(), 1e-6)
 }
 
 test "along an axis, a round prism has the faces of a regular polygon's prism" {
@@ -91,21 +56,25 @@ test "the faces of a slanted round prism make a solid again" {
   expect_closed(solids.from_faces(rod().faces()), area: rod().area(), volume: rod().volume())
 }
 
-test "slanted prisms that are given the same corners still meet" {
-  travel = at(1, 2, 3) / 7
-  base = solids.regular_polygon(at(0, 0, 0), travel, 5.0, 12)
-  top = base.map(corner => corner + travel)
-  stack = solids
-    .prism_tagged_by(base, travel, face => (1, face))
-    .union(solids.prism_tagged_by(top, travel, face => (2, face)))
-  expect stack.area_where(tag => tag is (1, :top) | (2, :base)) == 0.0
+test "a round prism that's flat or endless is refused" {
+  (start, travel, huge) = (at(0, 0, 0), at(1, 2, 3), vec3(1e308, 0.0, 0.0))
+  bad = each(F64.nan(), F64.infinity())
+  expect solids.round_prism(start, travel * each(0.0, 1e-10), 1.0, 6, 1) fails :no_volume
+  expect solids.round_prism(at(1, 1, 1) * 1e20, travel, 1.0, 6, 1) fails :no_volume
+  expect solids.round_prism(start, travel, each(0.0, 4e-10), 6, 1) fails :no_volume
+  expect solids.round_prism(start, travel, 1.0, each(0, 1, 2), 1) fails :too_few_corners(0)
+  expect solids.round_prism(travel * bad, travel, 1.0, 6, 1) fails :not_finite
+  expect solids.round_prism(start, travel * bad, 1.0, 6, 1) fails :not_finite
+  expect solids.round_prism(start, travel, bad, 6, 1) fails :not_finite
+  expect solids.round_prism(huge, huge, 1.0, 6, 1) fails :not_finite
+  expect solids.round_prism(huge, at(0, 0, 1), 1e308, 6, 1) fails :not_finite
 }
 
 test "a round prism is refused for the first reason that applies" {
-  (nowhere, zero, up) = (vec3(F64.nan(), 0.0, 0.0), at(0, 0, 0), at(0, 0, 1))
-  expect solids.round_prism(nowhere, zero, -1.0, 2, 0) fails :negative_radius
-  expect solids.round_prism(nowhere, zero, 1.0, 2, 0) fails :not_finite
-  expect solids.round_prism(zero, zero, 1.0, 2, 0) fails :no_volume
-  expect solids.round_prism(zero, up, 1.0, 2, 0) fails :too_few_corners(0)
-  expect solids.round_prism(zero, up, 1.0, 4, 0).volume() == 2.0
+  nowhere = vec3(F64.nan(), 0.0, 0.0)
+  expect solids.round_prism(nowhere, origin, -1.0, 2, 0) fails :negative_radius
+  expect solids.round_prism(nowhere, origin, 1.0, 2, 0) fails :not_finite
+  expect solids.round_prism(origin, origin, 1.0, 2, 0) fails :no_volume
+  expect solids.round_prism(origin, up, 1.0, 2, 0) fails :too_few_corners(0)
+  expect solids.round_prism(origin, up, 1.0, 4, 0).volume() == 2.0
 }

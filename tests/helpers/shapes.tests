@@ -1,5 +1,6 @@
 // Points and faces for tests to build from.
 
+import math { tau }
 import solids { Face, Vec3 }
 import vectors { vec3 }
 
@@ -52,4 +53,9 @@ pub fn swept_faces(base: [Vec3], offset: Vec3) -> List<Face<Int>> {
   })
 
   numbered(sides + [base.reversed(), top])
+}
+
+// The area of a regular polygon.
+pub fn polygon_area(radius: F64, sides: Int) -> F64 {
+  F64(sides) * radius * radius * (tau / F64(sides)).sin() / 2.0
 }
