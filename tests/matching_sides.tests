@@ -1,7 +1,7 @@
 // Round prisms on one line, whose sides have to coincide.
 
 import random
-import solids { Solid, Vec3 }
+import solids { Solid }
 import vectors { vec3 }
 import ./helpers/draws { random_vector }
 import ./helpers/named { has_face, rod, round }

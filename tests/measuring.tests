@@ -2,7 +2,7 @@
 // one, so a placed solid's are compared to the last digit.
 
 import random
-import solids { Solid, Vec3 }
+import solids { Solid }
 import vectors { vec3 }
 import ./helpers/draws { random_point }
 import ./helpers/named { round }

@@ -1,7 +1,7 @@
 // Making a round prism: its faces, and when it's refused.
 
 import random
-import solids { Invalid, PrismFace, Solid, Vec3 }
+import solids { PrismFace, Vec3 }
 import vectors { vec3 }
 import ./helpers/checks { expect_closed }
 import ./helpers/named { rod, round }

@@ -1,5 +1,5 @@
 import random
-import solids { Bounds, Face, Solid, Vec3 }
+import solids { Bounds, Solid }
 import vectors { vec3 }
 import ./helpers/checks { is_same }
 import ./helpers/shapes { at, origin, up }

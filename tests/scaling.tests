@@ -1,4 +1,4 @@
-import solids { Face, Solid }
+import solids { Solid }
 import vectors { vec3 }
 import ./helpers/checks { is_same }
 import ./helpers/shapes { at, origin }

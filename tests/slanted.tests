@@ -3,7 +3,6 @@
 
 import random
 import solids { Face, Solid, Vec3 }
-import vectors { vec3 }
 import ./helpers/checks
 import ./helpers/draws { random_corner, random_point, random_tetrahedron }
 import ./helpers/shapes { at }
