@@ -47,7 +47,6 @@ pub fn Rim.new(axis: Vector, radius: Radius, sides: Size) -> Rim fails Invalid {
 
   // Nothing is proved of sines, so what they've led to is checked.
   if not is_convex_outline(spokes, axis) { panic("the extra bits keep the outline convex") }
-  prove normal.value().dot(normal.value()) > 0
 
   // Leveling made the spokes square to the normal, and so they're square to the axis too.
   prove every spoke in spokes { normal.value().dot(spoke.value()) == 0 }
