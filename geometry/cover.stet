@@ -30,13 +30,8 @@ pub fn Cover.is_gentle(self) -> Bool { @slope <= gentle_slope }
 pub fn Cover.is_steep(self) -> Bool { @slope > steep_slope }
 
 fn triangle_of(a: Fraction, b: Fraction, c: Fraction) -> Polygon {
-  corners = [
-    a.scaled.scale(b.weight.mul(c.weight)),
-    b.scaled.scale(c.weight.mul(a.weight)),
-    c.scaled.scale(a.weight.mul(b.weight)),
-  ]
-
-  Polygon(corners, a.weight.mul(b.weight).mul(c.weight))
+  (ab, bc, ca) = (a.weight.mul(b.weight), b.weight.mul(c.weight), c.weight.mul(a.weight))
+  Polygon([a.scaled.scale(bc), b.scaled.scale(ca), c.scaled.scale(ab)], ab.mul(c.weight))
 }
 
 fn slope_of(triangle: Polygon, normal: Vector) -> F64 {

@@ -86,7 +86,9 @@ pub fn Ring.corner(self, i: Int) -> read Vector { @corners[i % @corners.size] }
 // counterclockwise from `a`.
 fn Ring.turn(self, a: Vector, b: Vector) -> Integer {
   axis = @normal.dominant_axis()
-  a.cross(b).component(axis).mul_int(@normal.component(axis).sign())
+  (u, v) = ((axis + 1) % 3, (axis + 2) % 3)
+  cross = a.component(u).mul(b.component(v)).sub(a.component(v).mul(b.component(u)))
+  cross.mul_int(@normal.component(axis).sign())
 }
 
 // Whether the highest corner is within some steps of the lowest, along the normal.
